@@ -1,0 +1,1 @@
+# files: legacy/fixed_cutoffs.py

@@ -1,0 +1,36 @@
+const blanks = [Reading { fam: 100, hex: 200 }, Reading { fam: 101, hex: 220 }]
+const one_well = [Reading { fam: 1, hex: 1 }]
+
+test "the real module removes the background and makes each kind of call" {
+  readings = [
+    Reading { fam: 2100.5, hex: 150 },
+    Reading { fam: 1100.5, hex: 1210 },
+    Reading { fam: 200.5, hex: 3210 },
+    Reading { fam: 600.5, hex: 709.999 },
+  ]
+
+  expect correct(readings, blanks) == [
+    Corrected { signal: Signal { fam: 2000, hex: 0 }, old_call: :aa },
+    Corrected { signal: Signal { fam: 1000, hex: 1000 }, old_call: :ab },
+    Corrected { signal: Signal { fam: 100, hex: 3000 }, old_call: :bb },
+    Corrected { signal: Signal { fam: 500, hex: 499.999 }, old_call: none },
+  ]
+}
+
+test "any reading loses just its blank, to the last place" (reading: Reading, blank: Reading) {
+  signal = correct([reading], [blank])[0].signal
+  expect signal.fam == max(reading.fam - blank.fam, 0)
+  expect signal.hex == max(reading.hex - blank.hex, 0)
+}
+
+test "an answer for too few or too many wells is refused" {
+  answer = Answer { corrected: Dyes { fam: 1.0, hex: 1.0 }, call: none }
+  Legacy.read_wells.answer_next(List.filled(each(0, 2), answer))
+  expect correct(one_well, blanks) fails :wrong_count
+}
+
+test "a signal that no correction could give is refused" {
+  corrected = Dyes { fam: 1.0, hex: each(-1.0, 3e9, F64.infinity(), F64.nan()) }
+  Legacy.read_wells.answer_next([Answer { corrected, call: none }])
+  expect correct(one_well, blanks) fails :out_of_range
+}
