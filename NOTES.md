@@ -5,6 +5,7 @@ SPEC.md is a short brief, so these were decided here. The lab should confirm the
 - **Are the thresholds right for this assay?** The brief gives no numbers for "too faint", "glow", "overlap" or the width of a region, and there was no real plate to tune them on.
 - **Are the recorded parents the seed's own mother and father?** They're taken to be. An F2 seed has to name its F1 plant, since an AA and a BB parent can only give AB.
 - **Should one failed control cost the whole plate?** For now it's left out, provided that its genotype has another control that's bright enough.
+- **Should a sample far beyond the AA or BB controls be called?** For now it is, since it has even less of the other dye than they do, and isn't between regions.
 - **Does a run cover several markers?** For now it covers one, so a parent line has one genotype.
 
 ## Rules that must always hold
