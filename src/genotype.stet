@@ -7,6 +7,10 @@ pub table Genotype | label: Str | b_copies: Int {
   bb               | "BB"       | 2
 }
 
+pub fn Genotype.from_label(label: Str) -> Genotype? {
+  Genotype.all.first_where(genotype => genotype.label == label)
+}
+
 // The recorded genotypes of a seed's parents. One that's none is unknown, and could be anything.
 pub data Parents { mother: Genotype?, father: Genotype? }
 

@@ -1,0 +1,94 @@
+const parents_file = "line,genotype\nAlba,AA\nBruna,BB\nF1,AB\nWild,\n"
+const header = "plate,well,role,sample,fam,hex,mother,father\n"
+
+fn plates_in(text: Str) -> List<Plate> { read_plates(text, read_parent_lines(parents_file)) }
+
+fn complaint_about_wells(text: Str) -> Text {
+  _ = plates_in(text) catch e { return "{e}" }
+  "accepted"
+}
+
+fn complaint_about_parents(text: Str) -> Text {
+  _ = read_parent_lines(text) catch e { return "{e}" }
+  "accepted"
+}
+
+test "wells are gathered by plate and role" {
+  rows = """
+    P2,A1,blank,,1,2,,
+    P1,A1,sample,s1,-3,4.5,Wild,
+    P2,A2,AB,F1,5,6,,
+    P2,A3,sample,s2,7e2,8,Alba,Bruna
+    """
+
+  s1 = Sample {
+    well: "A1",
+    name: "s1",
+    reading: Reading { fam: -3, hex: 4.5 },
+    parents: Parents { mother: none, father: none },
+  }
+
+  s2 = Sample {
+    well: "A3",
+    name: "s2",
+    reading: Reading { fam: 700, hex: 8 },
+    parents: Parents { mother: :aa, father: :bb },
+  }
+
+  expect plates_in(header + rows) == [
+    Plate {
+      name: "P2",
+      blanks: [Blank { well: "A1", reading: Reading { fam: 1, hex: 2 } }],
+      controls: [Control { genotype: :ab, reading: Reading { fam: 5, hex: 6 } }],
+      samples: [s2],
+    },
+    Plate { name: "P1", samples: [s1] },
+  ]
+}
+
+test "a spreadsheet's export is read like a plain file" {
+  export = "\u{feff}Well, Plate,Role,Sample,HEX,FAM,Note,Mother,Father\r\n"
+    + "A1, P1 ,sample,s1, 2,1,\"cracked, dry\",F1 ,F1\r\n,,,,,,,,\r\n"
+  expect plates_in(export) == plates_in(header + "P1,A1,sample,s1,1,2,F1,F1")
+}
+
+table BadWell | row: Str                  | message: Str {
+  no_plate    | ",A2,blank,,1,2,,"        | `the column "plate" is empty`
+  no_well     | "P1,,blank,,1,2,,"        | `the column "well" is empty`
+  repeated    | "P1,A1,sample,,1,2,,"     | "well A1 of plate P1 is listed twice"
+  role        | "P1,A2,ntc,,1,2,,"        | `the role "ntc" isn't sample, blank, AA, AB or BB`
+  huge        | "P1,A2,blank,,1,2e9,,"    | "fam and hex must be numbers between -1e9 and 1e9"
+  parent      | "P1,A2,sample,,1,2,,alba" | `the parent "alba" isn't in the file of parent lines`
+}
+
+test "a bad well is refused with its line" {
+  bad = each(BadWell.all)
+  expect complaint_about_wells("{header}P1,A1,blank,,1,2,,\n{bad.row}") == "line 3: {bad.message}"
+}
+
+test "a level that isn't a number is refused" {
+  level = each("", "OVER", "NaN", "inf", "1,5")
+  expect complaint_about_wells("{header}P1,A1,blank,,{level},2,,").contains("line 2")
+}
+
+test "a file needs its columns, even if it has no rows" {
+  expect plates_in(header).is_empty()
+  expect complaint_about_wells("") == "line 1: the file is empty"
+  expect complaint_about_wells(header.replace("mother", "dam"))
+    == `line 1: there's no column named "mother"`
+}
+
+test "a bad parent line is refused" {
+  expect complaint_about_parents(parents_file + "Alba,BB")
+    == `line 6: the parent "Alba" is listed twice`
+  expect complaint_about_parents(parents_file + "Cora,A")
+    == `line 6: the genotype "A" isn't AA, AB, BB or empty`
+  expect complaint_about_parents(parents_file + ",AA") == `line 6: the column "line" is empty`
+}
+
+test "damaged input is read or refused, and never crashes" (position: u16, new_byte: u8?) {
+  var bytes = concat([header, "P1,A1,sample,\"s 1\",1e3,-2.5,Alba,Wild\nP1,A2,BB,,1,2,,\n"])
+  index = Int(position) % bytes.size
+  if new_byte is some(byte) { bytes[index] = byte } else { bytes.truncate(index) }
+  _ = complaint_about_wells(bytes.utf8_lossy())
+}
