@@ -1,0 +1,47 @@
+import ./input
+
+fn called(rows: Str) -> CalledPlate {
+  text = "plate,well,role,sample,fam,hex,mother,father\n{rows}"
+  call_plate(input.read_plates(text, input.ParentLines { genotypes: Map() })[0])
+}
+
+fn CalledPlate.calls(self) -> List<(Genotype?, Call)> {
+  @outcomes.map(outcome => (outcome.old_call, outcome.new_call))
+}
+
+// HEX is weak on this plate, so its AB control falls below the old cutoff for AA.
+const weak_hex = """
+  P,A1,AA,,4200,300,,
+  P,A2,AB,,2600,900,,
+  P,A3,BB,,300,1700,,
+  P,B1,sample,pure,4000,320,,
+  P,B2,sample,hybrid,2500,880,,
+  P,B3,sample,dim,250,1050,,
+  P,B4,sample,empty,210,290,,
+  P,B5,sample,doubtful,1200,1300,,
+  """
+
+test "the new method follows a plate's controls where the old one can't" {
+  plate = called("P,H12,blank,,200,300,,\n{weak_hex}")
+  expect plate.calls() == [
+    (:aa, :called(:aa)),
+    (:aa, :called(:ab)),
+    (none, :called(:bb)),
+    (none, :too_faint),
+    (:ab, :between_regions),
+  ]
+  expect plate.outcomes.map(outcome => outcome.is_changed()) == [false, true, true, false, true]
+  expect plate.outcomes[1].signal == Signal { fam: 2300, hex: 580 }
+}
+
+test "blanks that glow alike are caught, though the correction subtracts them" {
+  plate = called("P,H11,blank,,900,700,,\nP,H12,blank,,900,700,,\n{weak_hex}")
+  expect plate.verdict == :refused(:blank_glows("H11"))
+  expect plate.outcomes.map(outcome => outcome.new_call) == List.filled(5, Call.plate_refused)
+}
+
+test "a plate with nothing but samples keeps its old calls" {
+  plate = called("P,A1,sample,,2000,0,,")
+  expect plate.verdict == :refused(:no_blanks)
+  expect plate.calls() == [(:aa, :plate_refused)]
+}
