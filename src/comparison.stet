@@ -44,7 +44,10 @@ spec fn belongs(outcome: Outcome, row: Int, column: Int) -> Bool {
   old_calls.get(row) == some(outcome.old_call) and new_calls.get(column) == outcome.new_call
 }
 
-pub type Method = fixed_cutoffs | plate_controls
+pub table Method | label: Str {
+  fixed_cutoffs  | "old"
+  plate_controls | "new"
+}
 
 pub fn Method.call(self, outcome: Outcome) -> Genotype? {
   match self {

@@ -1,0 +1,5 @@
+line,genotype
+Alba,AA
+Bruna,BB
+Alba-Bruna F1,AB
+Landrace,

@@ -1,0 +1,129 @@
+// Writes the comparison for people to read.
+import unicode { Align }
+import ./calibration { Call, Refusal }
+import ./comparison { Method, new_calls, old_calls }
+import ./dyes { Share }
+import ./genotype { Genotype }
+import ./methods { CalledPlate, Outcome, Verdict }
+
+pub fn summary(plates: [CalledPlate]) -> Text {
+  outcomes = plates.flat_map(plate => plate.outcomes)
+  [plate_list(plates), comparison_table(outcomes), scores(outcomes), changes(plates)].join("\n")
+}
+
+fn plate_list(plates: [CalledPlate]) -> Text {
+  rows: List<List<Text>> = plates.map(plate => [plate.name, describe(plate.verdict)])
+  "Plates, with each region as HEX's share of the brightness\n" + unicode.format_table(rows, [])
+}
+
+fn describe(verdict: Verdict) -> Text {
+  match verdict {
+    :refused(refusal) => "no new calls: {reason(refusal)}"
+    :accepted(accepted) => {
+      regions = Genotype.all.map(genotype => {
+        span = accepted.regions.of(genotype)
+        "{genotype.label} {percent(span.low)}-{percent(span.high)}%"
+      })
+
+      limit = accepted.faint_limit.text().without_trailing_zeros()
+      "{regions.join(", ")}, too faint below {limit}"
+    }
+  }
+}
+
+fn reason(refusal: Refusal) -> Text {
+  match refusal {
+    :no_blanks => "it has no blanks"
+    :no_controls => "it has no controls"
+    :blank_glows(well) => "the blank in {well} glows"
+    :no_bright_control(genotype) => "it has no {genotype.label} control that's bright enough"
+    :controls_overlap(pair) =>
+      "the {pair.lower.label} and {pair.upper.label} controls overlap or are out of order"
+  }
+}
+
+fn comparison_table(outcomes: [Outcome]) -> Text {
+  cells = comparison.tabulate(outcomes)
+  var rows: List<List<Text>> = [row_of("", new_calls.map(call => new_label(call)) + ["total"])]
+  for at, call in old_calls { rows.push(counts_with_total(old_label(call), cells[at])) }
+  totals = List.filled_by(new_calls.size, column => cells.sum(row => row[column]))
+  rows.push(counts_with_total("total", totals))
+  "Old calls (rows) against new calls (columns)\n" + number_table(rows)
+}
+
+fn counts_with_total(label: Str, counts: [Int]) -> List<Text> {
+  row_of(label, counts.map(count => "{count}") + ["{counts.sum()}"])
+}
+
+fn scores(outcomes: [Outcome]) -> Text {
+  overall = Method.all.map(method => method.score(outcomes))
+  called_by_both = comparison.called_by_both(outcomes)
+  shared = Method.all.map(method => method.score(called_by_both))
+  rows = [
+    row_of("", Method.all.map(method => method.label)),
+    row_of("called", overall.map(score => "{score.called}")),
+    row_of("  and contradict the parents", overall.map(score => "{score.contradictions}")),
+    row_of("called by both methods", shared.map(score => "{score.called}")),
+    row_of("  and contradict the parents", shared.map(score => "{score.contradictions}")),
+  ]
+
+  "Calls against the recorded parents\n" + number_table(rows)
+}
+
+fn changes(plates: [CalledPlate]) -> Text {
+  var rows: List<List<Text>> = [["plate", "well", "sample", "old", "new", "parents", "contradicts"]]
+  for plate in plates {
+    for outcome in plate.outcomes {
+      if outcome.is_changed() { rows.push(change_row(plate.name, outcome)) }
+    }
+  }
+
+  if rows.size == 1 { return "Changed calls: 0\n" }
+  "Changed calls: {rows.size - 1}\n" + unicode.format_table(rows, [])
+}
+
+fn change_row(plate: Str, outcome: Outcome) -> List<Text> {
+  sample = outcome.sample
+  parents = "{sample.parents.mother?.label else "?"} x {sample.parents.father?.label else "?"}"
+  [
+    plate,
+    sample.well,
+    sample.name,
+    old_label(outcome.old_call),
+    new_label(outcome.new_call),
+    parents,
+    contradicting_methods(outcome),
+  ]
+}
+
+fn contradicting_methods(outcome: Outcome) -> Text {
+  match Method.all.filter(method => method.contradicts_parents(outcome)) {
+    [] => "neither"
+    [method] => method.label
+    else => "both"
+  }
+}
+
+fn old_label(call: Genotype?) -> Text { call?.label else "uncalled" }
+
+fn new_label(call: Call) -> Text {
+  match call {
+    :called(genotype) => genotype.label
+    :too_faint => "faint"
+    :between_regions => "between"
+    :plate_refused => "bad plate"
+  }
+}
+
+fn percent(share: Share) -> Text { "{share / 100}.{(share % 100).zero_pad(2)}" }
+
+fn row_of(label: Str, take cells: List<Text>) -> List<Text> {
+  cells.insert(0, label)
+  cells
+}
+
+// The first column has labels, and the rest have numbers.
+fn number_table(rows: [List<Text>]) -> Text {
+  alignments = List.filled_by(rows[0].size, at => if at == 0 { Align.left } else { Align.right })
+  unicode.format_table(rows, alignments)
+}
