@@ -1,4 +1,4 @@
-// seedcalls WELLS PARENTS
+// seedcalls [--csv] WELLS PARENTS
 //
 // Calls each seed by its plate's controls and by the old fixed cutoffs, and compares the two.
 import cli
@@ -12,9 +12,10 @@ import ./report
 data Options {
   wells: cli.File,    // CSV with the columns plate, well, role, sample, fam, hex, mother and father
   parents: cli.File,  // CSV with the columns line and genotype
+  as_csv: Bool,       // print every sample's calls as CSV, in place of the report
 }
 
-Options is cli.Cli { wells as "WELLS", parents as "PARENTS" }
+Options is cli.Cli { wells as "WELLS", parents as "PARENTS", as_csv as "--csv" }
 
 table Stage | exit_code: u8 {
   parsing   | 1
@@ -44,7 +45,8 @@ fn run(options: Options) {
     fail Failure { stage: :python, message: "plate {plate.name}: {e}" }
   })
 
-  io.write_stdout(report.summary(called)) catch e {
+  output = if options.as_csv { report.every_sample(called) } else { report.summary(called) }
+  io.write_stdout(output) catch e {
     fail Failure { stage: :writing, message: "the output is incomplete: {e}" }
   }
 }

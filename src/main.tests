@@ -61,3 +61,28 @@ test "a report that can't be written is a failure" with scenarios {
     expect process.wait_for_exit(1m) == 3
   })
 }
+
+test "--csv lists every sample, changed or not, and no name runs as a formula" with scenarios {
+  rows = """
+    P,A1,blank,,100,100,,
+    P,A2,AA,,2100,100,,
+    P,A3,AB,,1100,1100,,
+    P,A4,BB,,100,2100,,
+    P,B1,sample,"tall, early",2000.5,50,Alba,Bruna
+    P,B2,sample,,100,100,,
+    P,B3,sample,=1+1,100,900,Alba,
+    """
+
+  // The writer quotes a whole row if one of its cells starts with a sign such as ? or =.
+  expected = """
+    plate,well,sample,old,new,parents,contradicts,corrected_fam,corrected_hex
+    P,B1,"tall, early",AA,AA,AA x BB,both,1900.5,0
+    "P","B2","","uncalled","faint","? x ?","neither","0","0"
+    "P","B3","'=1+1","uncalled","BB","AA x ?","new","0","800"
+    """
+
+  with_example(() => {
+    write_file("wells.csv", header + rows)
+    expect run_command("--csv wells.csv parents.csv") == CommandResult { stdout: "{expected}\n" }
+  })
+}

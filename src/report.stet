@@ -1,14 +1,28 @@
-// Writes the comparison for people to read.
+// Writes the comparison as a summary, or as a spreadsheet of every sample.
+import csv
 import unicode { Align }
 import ./calibration { Call, Refusal }
 import ./comparison { Method, new_calls, old_calls }
-import ./dyes { Share }
+import ./dyes { Rfu, Share }
 import ./genotype { Genotype }
 import ./methods { CalledPlate, Outcome, Verdict }
 
 pub fn summary(plates: [CalledPlate]) -> Text {
   outcomes = plates.flat_map(plate => plate.outcomes)
   [plate_list(plates), comparison_table(outcomes), scores(outcomes), changes(plates)].join("\n")
+}
+
+pub fn every_sample(plates: [CalledPlate]) -> Text {
+  var sheet = csv.Writer.for_people(',', line_ending: :lf)
+  sheet.write_row(sample_header() + ["corrected_fam", "corrected_hex"])
+  for plate in plates {
+    for outcome in plate.outcomes {
+      levels = [outcome.signal.fam, outcome.signal.hex].map(level => rfu(level))
+      sheet.write_row(sample_row(plate.name, outcome) + levels)
+    }
+  }
+
+  sheet.take_text()
 }
 
 fn plate_list(plates: [CalledPlate]) -> Text {
@@ -25,8 +39,7 @@ fn describe(verdict: Verdict) -> Text {
         "{genotype.label} {percent(span.low)}-{percent(span.high)}%"
       })
 
-      limit = accepted.faint_limit.text().without_trailing_zeros()
-      "{regions.join(", ")}, too faint below {limit}"
+      "{regions.join(", ")}, too faint below {rfu(accepted.faint_limit)}"
     }
   }
 }
@@ -71,10 +84,10 @@ fn scores(outcomes: [Outcome]) -> Text {
 }
 
 fn changes(plates: [CalledPlate]) -> Text {
-  var rows: List<List<Text>> = [["plate", "well", "sample", "old", "new", "parents", "contradicts"]]
+  var rows: List<List<Text>> = [sample_header()]
   for plate in plates {
     for outcome in plate.outcomes {
-      if outcome.is_changed() { rows.push(change_row(plate.name, outcome)) }
+      if outcome.is_changed() { rows.push(sample_row(plate.name, outcome)) }
     }
   }
 
@@ -82,7 +95,11 @@ fn changes(plates: [CalledPlate]) -> Text {
   "Changed calls: {rows.size - 1}\n" + unicode.format_table(rows, [])
 }
 
-fn change_row(plate: Str, outcome: Outcome) -> List<Text> {
+fn sample_header() -> List<Text> {
+  ["plate", "well", "sample", "old", "new", "parents", "contradicts"]
+}
+
+fn sample_row(plate: Str, outcome: Outcome) -> List<Text> {
   sample = outcome.sample
   parents = "{sample.parents.mother?.label else "?"} x {sample.parents.father?.label else "?"}"
   [
@@ -115,6 +132,7 @@ fn new_label(call: Call) -> Text {
   }
 }
 
+fn rfu(level: Rfu) -> Text { level.text().without_trailing_zeros() }
 fn percent(share: Share) -> Text { "{share / 100}.{(share % 100).zero_pad(2)}" }
 
 fn row_of(label: Str, take cells: List<Text>) -> List<Text> {
