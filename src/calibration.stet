@@ -44,7 +44,7 @@ pub fn calibrate(blanks: [Blank], controls: [Control]) -> Calibration {
 
   // This uses raw readings. The correction subtracts the blanks themselves, so blanks that all
   // glow alike would look dark after it.
-  dark = darkest(blanks, controls)
+  dark = darkest(blanks, controls, limit)
   if blanks.first_where(blank => total(blank.reading) - total(dark) >= limit) is some(blank) {
     fail Refusal.blank_glows(blank.well)
   }
@@ -71,31 +71,33 @@ pub fn Calibration.call(self, signal: Signal) -> Call {
 }
 
 // Returns the least brightness that can be called: a quarter of the median control's. So that a
-// plate on which nothing amplified isn't called from its noise, it's at least a tenth of the dark
-// level.
+// plate on which nothing amplified isn't called from its noise, it's at least a tenth of the
+// dimmest blank's raw reading.
 fn faint_limit(blanks: [Blank], controls: [Control]) -> FaintLimit {
-  require not controls.is_empty()
+  require not blanks.is_empty() and not controls.is_empty()
 
   // Of two in the middle this takes the brighter, since a control that fails is dim.
   median = controls.map(control => control.signal.brightness()).sorted()[controls.size / 2]
-  max(max(median.div(4, :up), total(darkest(blanks, controls)).div(10, :up)), 0.001)
+  background = blanks.map(blank => total(blank.reading)).min() else panic("there's a blank")
+  max(max(median.div(4, :up), background.div(10, :up)), 0.001)
 }
 
 // Returns the lowest raw level of each dye. An AA control makes no HEX and a BB control no FAM, so
-// this is near the true background even if every blank is contaminated.
-fn darkest(blanks: [Blank], controls: [Control]) -> Reading {
-  require not controls.is_empty()
-  claim every blank in blanks {
-    result.fam <= blank.reading.fam and result.hex <= blank.reading.hex
-  }
-
+// this is near the true background even if every blank is contaminated. A faint control is left
+// out, since a well that was never filled reads far below the background.
+fn darkest(blanks: [Blank], controls: [Control], limit: FaintLimit) -> Reading {
+  require not blanks.is_empty()
+  claim every blank in blanks { is_at_most(result, blank.reading) }
   claim every control in controls {
-    result.fam <= control.reading.fam and result.hex <= control.reading.hex
+    if is_bright(control, limit) { is_at_most(result, control.reading) }
   }
 
-  var dark = controls[0].reading
-  for control in controls { dark = darker(dark, control.reading) }
+  var dark = blanks[0].reading
   for blank in blanks { dark = darker(dark, blank.reading) }
+  for control in controls {
+    if control.signal.brightness() >= limit { dark = darker(dark, control.reading) }
+  }
+
   dark
 }
 
@@ -136,7 +138,7 @@ fn span_of(genotype: Genotype, controls: [Control], limit: FaintLimit) -> Span {
 spec fn is_sound(blanks: [Blank], controls: [Control]) -> Bool {
   if blanks.is_empty() or controls.is_empty() { return false }
   limit = faint_limit(blanks, controls)
-  dark = darkest(blanks, controls)
+  dark = darkest(blanks, controls, limit)
   blanks_are_dark = every blank in blanks {
     (blank.reading.fam - dark.fam) + (blank.reading.hex - dark.hex) < limit
   }
@@ -176,3 +178,5 @@ spec fn has_control_at(
     speaks_for(genotype, control, limit) and control.signal.hex_share() == share
   }
 }
+
+spec fn is_at_most(a: Reading, b: Reading) -> Bool { a.fam <= b.fam and a.hex <= b.hex }

@@ -83,3 +83,14 @@ test "a plate that reads zero everywhere is refused" {
 
   expect calibrate([blank("A1", 0, 0)], controls) fails :no_bright_control(:aa)
 }
+
+test "a control well that was never filled doesn't make the blanks look as if they glow" {
+  unfilled = Control {
+    genotype: :aa,
+    reading: Reading { fam: 0, hex: 0 },
+    signal: Signal { fam: 0, hex: 0 },
+  }
+
+  blanks = [blank("H12", 300, 300)]
+  expect calibrate(blanks, good_controls() + [unfilled]) == calibrate(blanks, good_controls())
+}

@@ -66,13 +66,14 @@ def calibrate(wells, signals):
     if not blanks or not controls:
         return None
 
-    dark = min(well.fam for well in blanks + controls) + min(well.hex for well in blanks + controls)
     typical = median_high(sum(signals[well]) for well in controls)
-    limit = max(Fraction(typical, 4), Fraction(dark, 10), Fraction(1, 1000))
+    background = min(blank.fam + blank.hex for blank in blanks)
+    limit = max(Fraction(typical, 4), Fraction(background, 10), Fraction(1, 1000))
+    bright = [well for well in controls if sum(signals[well]) >= limit]
+    dark = min(well.fam for well in blanks + bright) + min(well.hex for well in blanks + bright)
     if any(blank.fam + blank.hex - dark >= limit for blank in blanks):
         return None
 
-    bright = [well for well in controls if sum(signals[well]) >= limit]
     aa, ab, bb = ([hex_share(signals[well]) for well in bright if well.role == g] for g in GENOTYPES)
     if not (aa and ab and bb) or min(ab) - max(aa) < 500 or min(bb) - max(ab) < 500:
         return None
