@@ -15,3 +15,16 @@ SPEC.md is a short brief, so these were decided here. The lab should confirm the
 4. Every sample appears in exactly one cell of the comparison table.
 5. A call counts against a method exactly when the recorded parents couldn't have produced it.
 6. The old calls are the Python module's own, and both methods use its background correction.
+
+## Other rules
+- A call has changed if its genotype differs, or if just one method makes it. A sample that neither calls hasn't changed.
+- An unknown parent could be any genotype. An uncalled sample contradicts nothing.
+- Contradictions are also counted among the samples that both methods call, since a method could avoid them by calling less.
+- Each sample well counts as one sample, so replicates with the same name aren't merged.
+- On a plate with no blanks, the old method subtracts nothing and still makes its calls.
+- A refused plate is given one reason, the first of: no blanks, no controls, a glowing blank, a genotype with no bright control, overlap.
+- The first mistake in a file stops the run, with its line, and nothing is printed. A parent that isn't in the file of parents, or is in it twice, is a mistake.
+- Names are trimmed and then compared exactly, so A1 and A01 are different wells. Columns may be in any order and case. Other columns and empty rows are ignored, as are the parents of blanks and controls.
+- Signals are rounded to a thousandth, and the new method rounds shares down to a hundredth of a percent. With an even number of controls, the median is the brighter of the middle two.
+- Plates are listed in the order in which they first appear, and a plate's samples in the file's order.
+- With `--csv`, a name that a spreadsheet would run as a formula gets a ' before it.

@@ -1,2 +1,60 @@
 # seedcalls
-Calls seed genotypes from two-dye plates, with boundaries drawn from each plate's controls, and compares the calls with those of the lab's fixed cutoffs.
+Calls seed genotypes from two-dye plates, with boundaries drawn from each plate's own controls, and compares the calls with those of the lab's older fixed cutoffs. It tabulates the changes, and counts the calls under each method that the recorded parents rule out.
+
+The older method is a Python module, legacy/fixed_cutoffs.py. The command runs it in a sandbox, for the background correction and for the old calls.
+
+## Running it
+Building needs Python 3.11 or later and a C compiler. Keep the folder main.foreign beside the program.
+
+    stet build
+    tmp/main example/wells.csv example/parents.csv
+    tmp/main --csv example/wells.csv example/parents.csv
+
+The first run prints [example/report.txt](example/report.txt): each plate's regions or why it was refused, this table, the contradictions and a list of the changed calls. With `--csv` it prints every sample's calls and corrected signals instead.
+
+    Old calls (rows) against new calls (columns)
+              AA  AB  BB  faint  between  bad plate  total
+    AA         3   2   0      0        0          0      5
+    AB         0   1   0      0        1          1      3
+    BB         0   0   1      0        0          1      2
+    uncalled   0   0   1      1        0          0      2
+    total      3   3   2      1        1          2     12
+
+It exits with 0 if it printed the comparison, even if plates were refused, 1 for a mistake in a file, 2 for a wrong command line or a file that can't be read, 3 if output was lost, and 4 if the Python module failed.
+
+## Input
+Both files are CSV in UTF-8, with a header, and cover one marker. The file of wells has these columns:
+
+| Column | Holds |
+|-|-|
+| plate, well | Names. A well is listed once on its plate. |
+| role | `sample`, `blank`, or a control's genotype: `AA`, `AB` or `BB`. |
+| sample | The sample's name, which may be empty. |
+| fam, hex | The raw dye signals, from -1e9 to 1e9. FAM reports variant A, and HEX reports B. |
+| mother, father | A sample's parent lines, or empty where unknown. |
+
+The file of parents has the columns line and genotype. A genotype is `AA`, `AB`, `BB`, or empty if it's unknown.
+
+## The two methods
+Both subtract the plate's median blank from each dye, stopping at zero. A well's *brightness* is then the sum of its dyes, and its *share* is HEX's part of that sum.
+
+**Old.** A well with a brightness of 1000 or more is AA with a share up to 25%, AB from 35% to 65%, and BB from 75%.
+
+**New.**
+- A well is *too faint* below a quarter of the median control's brightness, or below a tenth of the dimmest blank's raw sum if that's more. Faint controls are left out of what follows.
+- A blank *glows* if its raw sum is that limit or more above the dark level, which is the lowest raw FAM plus the lowest raw HEX among the blanks and controls. Raw readings are used because the correction would hide blanks that all glow alike.
+- Controls *overlap* unless their shares run in the order AA, AB, BB, with five percentage points or more between genotypes.
+- A plate gets no new calls if a blank glows or its controls overlap, or if it lacks a blank or a control of each genotype.
+- A genotype's *region* covers its controls and a third of the gap to its neighbor's. The middle third is left uncalled. AA reaches down to 0%, and BB up to 100%.
+
+## What's proved, and what's tested
+Proved, for every input:
+- Given its faint limit and dark level, a plate's blanks and controls are accepted exactly when they pass the checks above. Working out those two numbers is only tested.
+- On a refused plate, no sample gets a new call. On an accepted one, a sample is uncalled exactly when it's below the faint limit, or lies between two genotypes' controls and isn't at least twice as near to one of them.
+- A new call is the genotype whose controls' range of shares is nearest, and each bright control would be called as what it is.
+- Each sample of a plate gets one pair of calls. Each pair is counted in just the cell for those calls, and the cells add up to the number of samples.
+- A call is counted as a contradiction exactly when no copy from the mother and copy from the father could make it.
+
+Only tested: the Python module, reading the files, gathering wells into plates, pairing Python's answers with their wells, the list of changed calls, and printing. test/model_test.py compares the built program with a separate model on 1,000 generated plates. No real plates were available.
+
+Checked on every run: Python gives one answer for each well, with signals that are in range.
