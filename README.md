@@ -55,6 +55,6 @@ Proved, for every input:
 - Each sample of a plate gets one pair of calls. Each pair is counted in just the cell for those calls, and the cells add up to the number of samples.
 - A call is counted as a contradiction exactly when no copy from the mother and copy from the father could make it.
 
-Only tested: the Python module, reading the files, gathering wells into plates, pairing Python's answers with their wells, the list of changed calls, and printing. test/model_test.py compares the built program with a separate model on 1,000 generated plates. No real plates were available.
+Only tested: the Python module, reading the files, gathering wells into plates, pairing Python's answers with their wells and passing those to the checks, the counts of called samples, the list of changed calls, and printing. test/model_test.py compares the built program with a separate model on 1,000 generated plates. No real plates were available.
 
 Checked on every run: Python gives one answer for each well, with signals that are in range.

@@ -29,6 +29,13 @@ pub fn calibrate(blanks: [Blank], controls: [Control]) -> Calibration {
   claim succeeds == is_sound(blanks, controls)
   claim if succeeds { result.faint_limit == faint_limit(blanks, controls) }
 
+  // The regions are drawn from exactly the range of each genotype's bright controls.
+  claim if succeeds {
+    every genotype: Genotype {
+      is_range_of(result.regions.controls.of(genotype), genotype, controls, result.faint_limit)
+    }
+  }
+
   // Each control that's bright enough would itself be called as what it is.
   claim if succeeds {
     every control in controls {
@@ -110,14 +117,7 @@ fn total(reading: Reading) -> Rfu { reading.fam + reading.hex }
 // A control that's too faint says nothing about where its genotype lies, so it's left out.
 fn span_of(genotype: Genotype, controls: [Control], limit: FaintLimit) -> Span {
   claim succeeds == any control in controls { speaks_for(genotype, control, limit) }
-  claim if succeeds {
-    every control in controls {
-      if speaks_for(genotype, control, limit) { result.has(control.signal.hex_share()) }
-    }
-  }
-
-  claim if succeeds { has_control_at(result.low, genotype, controls, limit) }
-  claim if succeeds { has_control_at(result.high, genotype, controls, limit) }
+  claim if succeeds { is_range_of(result, genotype, controls, limit) }
 
   var shares = List<Share>()
   for at, control in controls {
@@ -166,6 +166,19 @@ spec fn is_bright(control: Control, limit: FaintLimit) -> Bool {
 
 spec fn speaks_for(genotype: Genotype, control: Control, limit: FaintLimit) -> Bool {
   control.genotype == genotype and is_bright(control, limit)
+}
+
+spec fn is_range_of(
+  span: Span,
+  genotype: Genotype,
+  controls: [Control],
+  limit: FaintLimit,
+) -> Bool {
+  has_control_at(span.low, genotype, controls, limit)
+    and has_control_at(span.high, genotype, controls, limit)
+    and every control in controls {
+      if speaks_for(genotype, control, limit) { span.has(control.signal.hex_share()) }
+    }
 }
 
 spec fn has_control_at(
