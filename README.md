@@ -49,7 +49,7 @@ Both subtract the plate's median blank from each dye, stopping at zero. A well's
 
 ## What's proved, and what's tested
 Proved, for every input:
-- Given its faint limit and dark level, a plate's blanks and controls are accepted exactly when they pass the checks above. Working out those two numbers is only tested.
+- A plate's blanks and controls are accepted exactly when they pass the checks above, and its faint limit is exactly the one above. src/rules.stet states those checks without the code's faint limit or dark level.
 - On a refused plate, no sample gets a new call. On an accepted one, a sample is uncalled exactly when it's below the faint limit, or lies between two genotypes' controls and isn't at least twice as near to one of them.
 - A new call is the genotype whose controls' range of shares is nearest, and each bright control would be called as what it is.
 - Each sample of a plate gets one pair of calls. Each pair is counted in just the cell for those calls, and the cells add up to the number of samples.

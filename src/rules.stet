@@ -1,0 +1,79 @@
+// README.md's rules for the new method, stated well by well for use in claims.
+//
+// They name no faint limit or dark level, and call none of the code that they judge, so a slip
+// there can't change them too. Levels are in thousandths of a unit.
+import ./calibration { Control }
+import ./dyes { Reading, Signal }
+import ./genotype { Genotype }
+import ./plate { Blank }
+import ./regions { Span }
+
+pub spec fn brightness(signal: Signal) -> Int { signal.fam.units + signal.hex.units }
+pub spec fn raw_sum(reading: Reading) -> Int { reading.fam.units + reading.hex.units }
+
+pub spec fn share(signal: Signal) -> Int {
+  if brightness(signal) > 0 { signal.hex.units * 10_000 / brightness(signal) } else { 0 }
+}
+
+// A level is too faint if it's nothing, if it's under a tenth of every blank, or if at least half
+// of the controls are more than four times as bright.
+pub spec fn is_too_faint(level: Int, blanks: [Blank], controls: [Control]) -> Bool {
+  level <= 0
+    or (every blank in blanks { 10 * level < raw_sum(blank.reading) })
+    or 2 * controls.count(control => brightness(control.signal) > 4 * level) >= controls.size
+}
+
+pub spec fn bright_controls(blanks: [Blank], controls: [Control]) -> [Control] {
+  controls.filter(control => not is_too_faint(brightness(control.signal), blanks, controls))
+}
+
+// The raw readings that a blank is compared with.
+pub spec fn references(blanks: [Blank], bright: [Control]) -> [Reading] {
+  blanks.map(blank => blank.reading) + bright.map(control => control.reading)
+}
+
+// A blank glows if what it has above one well's FAM and another's HEX would be enough to call.
+pub spec fn glows(blank: Blank, blanks: [Blank], controls: [Control]) -> Bool {
+  wells = references(blanks, bright_controls(blanks, controls))
+  any one in wells {
+    any other in wells {
+      not is_too_faint(raw_sum(blank.reading) - one.fam.units - other.hex.units, blanks, controls)
+    }
+  }
+}
+
+pub spec fn has_genotype(controls: [Control], genotype: Genotype) -> Bool {
+  any control in controls { control.genotype == genotype }
+}
+
+pub spec fn are_apart(controls: [Control]) -> Bool {
+  every lower in controls {
+    every upper in controls {
+      if lower.genotype.b_copies < upper.genotype.b_copies {
+        share(lower.signal) + 500 <= share(upper.signal)
+      }
+    }
+  }
+}
+
+// What a plate needs in order to be called.
+pub spec fn is_sound(blanks: [Blank], controls: [Control]) -> Bool {
+  bright = bright_controls(blanks, controls)
+  blanks.size > 0
+    and (every blank in blanks { not glows(blank, blanks, controls) })
+    and (every genotype: Genotype { has_genotype(bright, genotype) })
+    and are_apart(bright)
+}
+
+// Whether a span runs from the lowest share among a genotype's controls to the highest.
+pub spec fn is_range_of(span: Span, genotype: Genotype, controls: [Control]) -> Bool {
+  has_control_at(span.low, genotype, controls)
+    and has_control_at(span.high, genotype, controls)
+    and every control in controls {
+      if control.genotype == genotype { span.low <= share(control.signal) <= span.high }
+    }
+}
+
+spec fn has_control_at(at: Int, genotype: Genotype, controls: [Control]) -> Bool {
+  any control in controls { control.genotype == genotype and share(control.signal) == at }
+}
