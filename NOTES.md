@@ -5,6 +5,7 @@ SPEC.md is a short brief, so these were decided here. The lab should confirm the
 - **Are the thresholds right for this assay?** The brief gives no numbers for "too faint", "glow", "overlap" or the width of a region, and there was no real plate to tune them on.
 - **Are the recorded parents the seed's own mother and father?** They're taken to be. An F2 seed has to name its F1 plant, since an AA and a BB parent can only give AB.
 - **Should one failed control cost the whole plate?** For now it's left out, provided that its genotype has another control that's bright enough.
+- **Should a plate on which most controls failed be refused?** For now it is, since its faint limit would come from a failed control, and empty wells would be called. It could instead be called from the controls that worked. Controls in a steep dilution series would be refused too.
 - **Should a sample far beyond the AA or BB controls be called?** For now it is, since it has even less of the other dye than they do, and isn't between regions.
 - **Does a run cover several markers?** For now it covers one, so a parent line has one genotype.
 
@@ -22,7 +23,7 @@ SPEC.md is a short brief, so these were decided here. The lab should confirm the
 - Contradictions are also counted among the samples that both methods call, since a method could avoid them by calling less.
 - Each sample well counts as one sample, so replicates with the same name aren't merged.
 - On a plate with no blanks, the old method subtracts nothing and still makes its calls.
-- A refused plate is given one reason, the first of: no blanks, no controls, a glowing blank, a genotype with no bright control, overlap.
+- A refused plate is given one reason, the first of: no blanks, no controls, a glowing blank, a genotype with no bright control, overlap, most controls failed.
 - The first mistake in a file stops the run, with its line, and nothing is printed. A parent that isn't in the file of parents, or is in it twice, is a mistake.
 - Names are trimmed and then compared exactly, so A1 and A01 are different wells. Columns may be in any order and case. Other columns and empty rows are ignored, as are the parents of blanks and controls.
 - Signals are rounded to a thousandth, and the new method rounds shares down to a hundredth of a percent. With an even number of controls, the median is the brighter of the middle two.

@@ -44,7 +44,8 @@ Both subtract the plate's median blank from each dye, stopping at zero. A well's
 - A well is *too faint* below a quarter of the median control's brightness, or below a tenth of the dimmest blank's raw sum if that's more. Faint controls are left out of what follows.
 - A blank *glows* if its raw sum is that limit or more above the dark level, which is the lowest raw FAM plus the lowest raw HEX among the blanks and controls. Raw readings are used because the correction would hide blanks that all glow alike.
 - Controls *overlap* unless their shares run in the order AA, AB, BB, with five percentage points or more between genotypes.
-- A plate gets no new calls if a blank glows or its controls overlap, or if it lacks a blank or a control of each genotype.
+- *Most controls failed* if each genotype has a control that's more than four times as bright as the median one. The faint limit would then come from a failed control.
+- A plate gets no new calls if a blank glows, its controls overlap or most of them failed, or if it lacks a blank or a bright control of each genotype.
 - A genotype's *region* covers its controls and a third of the gap to its neighbor's. The middle third is left uncalled. AA reaches down to 0%, and BB up to 100%.
 
 ## What's proved, and what's tested

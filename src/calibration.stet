@@ -14,6 +14,7 @@ pub type Refusal =
   | blank_glows(well: Text)
   | no_bright_control(Genotype)
   | controls_overlap(Overlap)
+  | most_controls_failed
 
 pub type Call = called(Genotype) | too_faint | between_regions | plate_refused
 
@@ -52,6 +53,18 @@ pub fn calibrate(blanks: [Blank], controls: [Control]) -> Calibration {
     }
   }
 
+  // However many controls failed, a well isn't called if each genotype has a control that's over
+  // sixteen times as bright.
+  claim if succeeds {
+    any genotype: Genotype {
+      every control in controls {
+        if control.genotype == genotype {
+          rules.brightness(control.signal) <= 16 * result.faint_limit.units
+        }
+      }
+    }
+  }
+
   if blanks.is_empty() { fail Refusal.no_blanks }
   if controls.is_empty() { fail Refusal.no_controls }
 
@@ -74,6 +87,7 @@ pub fn calibrate(blanks: [Blank], controls: [Control]) -> Calibration {
 
   spans = Spans { aa: span_of(:aa, bright), ab: span_of(:ab, bright), bb: span_of(:bb, bright) }
   regions = Regions.draw(spans) catch overlap { fail Refusal.controls_overlap(overlap) }
+  if have_most_failed(controls) { fail Refusal.most_controls_failed }
   Calibration { faint_limit: limit, regions }
 }
 
@@ -97,20 +111,52 @@ fn faint_limit(blanks: [Blank], controls: [Control]) -> FaintLimit {
     (level < result.units) == rules.is_too_faint(level, blanks, controls)
   }
 
-  // Of two in the middle this takes the brighter, since a control that fails is dim.
-  levels = controls.map(control => control.signal.brightness()).sorted()
-  median = levels[controls.size / 2]
+  median = median_brightness(controls)
   prove every level: Int {
     (median.units > 4 * level)
       == (2 * controls.count(each => rules.brightness(each.signal) > 4 * level) >= controls.size)
-  } by {
-    middle_is_above(levels, 4 * level)
-    prove levels.count(each => each.units > 4 * level)
-      == controls.count(each => rules.brightness(each.signal) > 4 * level)
   }
 
   background = blanks.map(blank => total(blank.reading)).min() else panic("there's a blank")
   max(max(median.div(4, :up), background.div(10, :up)), 0.001)
+}
+
+// If most controls failed, the median is one of those, and a limit that's drawn from it would let
+// an empty well be called.
+fn have_most_failed(controls: [Control]) -> Bool {
+  require not controls.is_empty()
+  claim result == rules.have_most_failed(controls)
+
+  median = median_brightness(controls)
+  prove every control in controls {
+    (control.signal.brightness() > median * 4) == rules.outshines_most(control, controls)
+  }
+
+  Genotype.all.all(genotype => {
+    controls.any(
+      control => control.genotype == genotype and control.signal.brightness() > median * 4
+    )
+  })
+}
+
+// Of two in the middle this takes the brighter, since a control that fails is dim.
+fn median_brightness(controls: [Control]) -> Rfu {
+  require not controls.is_empty()
+  claim 2 * controls.count(each => rules.brightness(each.signal) >= result.units) >= controls.size
+  claim 2 * controls.count(each => rules.brightness(each.signal) <= result.units) > controls.size
+
+  levels = controls.map(control => control.signal.brightness()).sorted()
+  median = levels[controls.size / 2]
+  proof middle_is_above(levels, median.units)
+  proof middle_is_above(levels, median.units - 1)
+  prove levels.count(each => each.units > median.units)
+    == controls.count(each => rules.brightness(each.signal) > median.units)
+  prove levels.count(each => each.units > median.units - 1)
+    == controls.count(each => rules.brightness(each.signal) >= median.units)
+  prove controls.count(each => rules.brightness(each.signal) > median.units)
+      + controls.count(each => rules.brightness(each.signal) <= median.units)
+    == controls.size
+  median
 }
 
 // Returns the lowest raw level of each dye. An AA control makes little HEX and a BB control little

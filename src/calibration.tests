@@ -60,6 +60,30 @@ test "failed controls are left out, even if half of them failed" {
   expect calibration == calibrate(dark_blanks(), good_controls())
 }
 
+test "a plate is refused if most controls failed, even if their noise is in the right order" {
+  noise = each(Level.units(0), 60)
+  failed = [
+    control(:aa, noise, 0),
+    control(:aa, noise, 0),
+    control(:bb, 0, noise),
+    control(:bb, 0, noise),
+  ]
+  expect calibrate(dark_blanks(), failed + good_controls()) fails :most_controls_failed
+}
+
+test "most controls have failed if each genotype has one that's over four times as bright" {
+  weak = List.filled(4, control(:aa, 500, 0))
+  expect calibrate(dark_blanks(), weak + good_controls()).faint_limit == 125
+
+  weaker = List.filled(4, control(:aa, 499.999, 0))
+  expect calibrate(dark_blanks(), weaker + good_controls()) fails :most_controls_failed
+}
+
+test "one very bright control doesn't make the others look as if they failed" {
+  expect calibrate(dark_blanks(), good_controls() + [control(:aa, 90_000, 10_000)])
+    == calibrate(dark_blanks(), good_controls())
+}
+
 test "a plate needs a blank, and a bright control of each genotype" {
   expect calibrate([], good_controls()) fails :no_blanks
   expect calibrate(dark_blanks(), []) fails :no_controls

@@ -40,6 +40,24 @@ test "blanks that glow alike are caught, though the correction subtracts them" {
   expect plate.outcomes.map(outcome => outcome.new_call) == List.filled(5, Call.plate_refused)
 }
 
+// The faint limit here would be 0.001, and the empty well would be called BB.
+test "an empty well isn't called on a plate where most controls failed" {
+  plate = called("""
+    P,A1,blank,,0,0,,
+    P,A2,AA,,4000,200,,
+    P,A3,AB,,2000,2000,,
+    P,A4,BB,,200,4000,,
+    P,A5,AA,,0,0,,
+    P,A6,AB,,0,0,,
+    P,A7,BB,,0,0,,
+    P,A8,BB,,0,0,,
+    P,B1,sample,empty,0,1,,
+    """)
+
+  expect plate.verdict == :refused(:most_controls_failed)
+  expect plate.calls() == [(none, :plate_refused)]
+}
+
 test "a plate with nothing but samples keeps its old calls" {
   plate = called("P,A1,sample,,2000,0,,")
   expect plate.verdict == :refused(:no_blanks)

@@ -52,6 +52,7 @@ fn reason(refusal: Refusal) -> Text {
     :no_bright_control(genotype) => "it has no {genotype.label} control that's bright enough"
     :controls_overlap(pair) =>
       "the {pair.lower.label} and {pair.upper.label} controls overlap or are out of order"
+    :most_controls_failed => "most of its controls failed"
   }
 }
 

@@ -56,6 +56,19 @@ pub spec fn are_apart(controls: [Control]) -> Bool {
   }
 }
 
+pub spec fn outshines_most(control: Control, controls: [Control]) -> Bool {
+  2 * controls.count(other => 4 * brightness(other.signal) < brightness(control.signal))
+    > controls.size
+}
+
+pub spec fn have_most_failed(controls: [Control]) -> Bool {
+  every genotype: Genotype {
+    any control in controls {
+      control.genotype == genotype and outshines_most(control, controls)
+    }
+  }
+}
+
 // What a plate needs in order to be called.
 pub spec fn is_sound(blanks: [Blank], controls: [Control]) -> Bool {
   bright = bright_controls(blanks, controls)
@@ -63,6 +76,7 @@ pub spec fn is_sound(blanks: [Blank], controls: [Control]) -> Bool {
     and (every blank in blanks { not glows(blank, blanks, controls) })
     and (every genotype: Genotype { has_genotype(bright, genotype) })
     and are_apart(bright)
+    and not have_most_failed(controls)
 }
 
 // Whether a span runs from the lowest share among a genotype's controls to the highest.

@@ -77,6 +77,8 @@ def calibrate(wells, signals):
     aa, ab, bb = ([hex_share(signals[well]) for well in bright if well.role == g] for g in GENOTYPES)
     if not (aa and ab and bb) or min(ab) - max(aa) < 500 or min(bb) - max(ab) < 500:
         return None
+    if {well.role for well in controls if sum(signals[well]) > 4 * typical} == set(GENOTYPES):
+        return None
     return limit, [aa, ab, bb]
 
 
