@@ -3,6 +3,7 @@
 ## Open questions
 SPEC.md is a short brief, so these were decided here. The lab should confirm them.
 - **Are the thresholds right for this assay?** The brief gives no numbers for "too faint", "glow", "overlap" or the width of a region, and there was no real plate to tune them on.
+- **Does the lab know its reader's true background, or how much each dye leaks into the other?** Either would let the command catch blanks that all glow a little. A plate's own readings can't (README.md, "What the glow check can't see").
 - **Are the recorded parents the seed's own mother and father?** They're taken to be. An F2 seed has to name its F1 plant, since an AA and a BB parent can only give AB.
 - **Should one failed control cost the whole plate?** For now it's left out, provided that its genotype has another control that's bright enough.
 - **Should a plate on which most controls failed be refused?** For now it is, since its faint limit would come from a failed control, and empty wells would be called. It could instead be called from the controls that worked. Controls in a steep dilution series would be refused too.
@@ -11,7 +12,7 @@ SPEC.md is a short brief, so these were decided here. The lab should confirm the
 
 ## Rules that must always hold
 1. A sample that's too faint, or falls between regions, is left uncalled.
-2. A plate whose controls overlap or whose blanks glow gets no new calls, even if all its blanks glow alike.
+2. A plate whose controls overlap or whose blanks glow gets no new calls. Glow is measured from the lowest FAM and HEX among the plate's blanks and bright controls, since nothing else shows its background. So if all its blanks glow alike, glow can go unnoticed up to the faint limit plus what the controls leak into the dye that they lack, and no further.
 3. A new call is always the genotype of the controls that the sample most resembles, on its own plate.
 4. Every sample appears in exactly one cell of the comparison table.
 5. A call counts against a method exactly when the recorded parents couldn't have produced it.

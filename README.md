@@ -48,6 +48,12 @@ Both subtract the plate's median blank from each dye, stopping at zero. A well's
 - A plate gets no new calls if a blank glows, its controls overlap or most of them failed, or if it lacks a blank or a bright control of each genotype.
 - A genotype's *region* covers its controls and a third of the gap to its neighbor's. The middle third is left uncalled. AA reaches down to 0%, and BB up to 100%.
 
+### What the glow check can't see
+No well shows the true background for certain, so the dark level stands in for it.
+- **Blanks that all glow alike** are caught only if they're a faint limit above what the controls read in the dye that they lack. Take two blanks at 900/900 (FAM/HEX), and controls at 4200/700, 2400/2400 and 700/4200. The background could be 700/700, with blanks that are 400 above it, which is under the faint limit of 825. Or it could be 300/300, with dyes that leak 400 each and blanks that glow by 1200. The readings are the same, and the plate is accepted. It's refused once both blanks reach 1089/1089.
+- **One clean blank settles it.** With one of those blanks at 300/300, the other is said to glow. A failed control doesn't settle it, since it can't be told from a well that was never filled.
+- **A blank that was never filled** looks like a clean one, so it can make the others seem to glow, and the plate is then refused.
+
 ## What's proved, and what's tested
 Proved, for every input:
 - A plate's blanks and controls are accepted exactly when they pass the checks above, and its faint limit is exactly the one above. src/rules.stet states those checks without the code's faint limit or dark level.

@@ -35,6 +35,8 @@ pub fn calibrate(blanks: [Blank], controls: [Control]) -> Calibration {
     }
   }
 
+  claim if fails refusal { rules.is_reason(refusal, blanks, controls) }
+
   // The regions are drawn from exactly the range of each genotype's bright controls.
   claim if succeeds {
     every genotype: Genotype {
@@ -86,9 +88,68 @@ pub fn calibrate(blanks: [Blank], controls: [Control]) -> Calibration {
   }
 
   spans = Spans { aa: span_of(:aa, bright), ab: span_of(:ab, bright), bb: span_of(:bb, bright) }
-  regions = Regions.draw(spans) catch overlap { fail Refusal.controls_overlap(overlap) }
+  prove every genotype: Genotype { rules.has_genotype(bright, genotype) }
+  regions = Regions.draw(spans) catch overlap {
+    prove rules.overlap(overlap.lower, overlap.upper, bright)
+    fail Refusal.controls_overlap(overlap)
+  }
+
+  prove rules.are_apart(bright)
   if have_most_failed(controls) { fail Refusal.most_controls_failed }
   Calibration { faint_limit: limit, regions }
+}
+
+// How much glow can go unnoticed, whatever the plate's true background is: less than the faint
+// limit, plus the FAM that any one bright control has above that background, and the HEX that
+// another has.
+pub proof fn unnoticed_glow_is_limited(blanks: [Blank], controls: [Control], background: Reading) {
+  spec bright = rules.bright_controls(blanks, controls)
+  claim if calibrate(blanks, controls) returns accepted {
+    every blank in blanks {
+      every one in bright {
+        every other in bright {
+          rules.raw_sum(blank.reading) - rules.raw_sum(background)
+            < accepted.faint_limit.units
+              + (one.reading.fam.units - background.fam.units)
+              + (other.reading.hex.units - background.hex.units)
+        }
+      }
+    }
+  }
+
+  wells = rules.references(blanks, bright)
+  prove every at, control in bright { wells[blanks.size + at] == control.reading }
+  prove every control in bright { wells.has(control.reading) }
+}
+
+// Beside a blank that's clean, no glow that would be enough to call goes unnoticed.
+pub proof fn a_clean_blank_shows_glow(blanks: [Blank], controls: [Control]) {
+  claim if calibrate(blanks, controls) returns accepted {
+    every blank in blanks {
+      every clean in blanks {
+        rules.raw_sum(blank.reading) - rules.raw_sum(clean.reading) < accepted.faint_limit.units
+      }
+    }
+  }
+}
+
+// A blank that's said to glow really does, unless a blank or a bright control reads below the
+// background.
+pub proof fn reported_glow_is_real(blanks: [Blank], controls: [Control], background: Reading) {
+  require every well in rules.references(blanks, rules.bright_controls(blanks, controls)) {
+    well.fam >= background.fam and well.hex >= background.hex
+  }
+
+  claim if calibrate(blanks, controls) fails :blank_glows(well) {
+    any blank in blanks {
+      blank.well == well
+        and not rules.is_too_faint(
+          rules.raw_sum(blank.reading) - rules.raw_sum(background),
+          blanks,
+          controls,
+        )
+    }
+  }
 }
 
 pub fn Calibration.call(self, signal: Signal) -> Call {

@@ -40,6 +40,31 @@ test "blanks that glow alike are caught, though the correction subtracts them" {
   expect plate.outcomes.map(outcome => outcome.new_call) == List.filled(5, Call.plate_refused)
 }
 
+// These read 700 in the dye that they lack. That could all be background, or be partly a leak from
+// the other dye.
+const leaky_controls = "P,A1,AA,,4200,700,,\nP,A2,AB,,2400,2400,,\nP,A3,BB,,700,4200,,"
+
+fn verdict_with_blanks(first: Str, second: Str) -> Verdict {
+  called(
+    "P,H11,blank,,{first},{first},,\nP,H12,blank,,{second},{second},,\n{leaky_controls}"
+  ).verdict
+}
+
+test "blanks that glow alike are caught only once they're a faint limit above the controls" {
+  expect verdict_with_blanks("900", "900") is :accepted(accepted) and accepted.faint_limit == 825
+  expect verdict_with_blanks("1088.888", "1088.888") is :accepted(_)
+  expect verdict_with_blanks("1088.889", "1088.889") == :refused(:blank_glows("H11"))
+}
+
+test "one clean blank shows glow that the controls can't" {
+  expect verdict_with_blanks("300", "900") == :refused(:blank_glows("H12"))
+}
+
+test "a blank that was never filled makes a clean one seem to glow" {
+  expect verdict_with_blanks("700", "700") is :accepted(_)
+  expect verdict_with_blanks("0", "700") == :refused(:blank_glows("H12"))
+}
+
 // The faint limit here would be 0.001, and the empty well would be called BB.
 test "an empty well isn't called on a plate where most controls failed" {
   plate = called("""

@@ -2,7 +2,7 @@
 //
 // They name no faint limit or dark level, and call none of the code that they judge, so a slip
 // there can't change them too. Levels are in thousandths of a unit.
-import ./calibration { Control }
+import ./calibration { Control, Refusal }
 import ./dyes { Reading, Signal }
 import ./genotype { Genotype }
 import ./plate { Blank }
@@ -77,6 +77,33 @@ pub spec fn is_sound(blanks: [Blank], controls: [Control]) -> Bool {
     and (every genotype: Genotype { has_genotype(bright, genotype) })
     and are_apart(bright)
     and not have_most_failed(controls)
+}
+
+// Whether a refusal is true of the plate, and no reason that's listed before it is.
+pub spec fn is_reason(refusal: Refusal, blanks: [Blank], controls: [Control]) -> Bool {
+  bright = bright_controls(blanks, controls)
+  has_wells = blanks.size > 0 and controls.size > 0
+  is_dark = has_wells and every blank in blanks { not glows(blank, blanks, controls) }
+  is_complete = is_dark and every genotype: Genotype { has_genotype(bright, genotype) }
+  match refusal {
+    :no_blanks => blanks.size == 0
+    :no_controls => blanks.size > 0 and controls.size == 0
+    :blank_glows(well) => has_wells
+      and any blank in blanks { blank.well == well and glows(blank, blanks, controls) }
+    :no_bright_control(genotype) => is_dark and not has_genotype(bright, genotype)
+    :controls_overlap(pair) => is_complete and overlap(pair.lower, pair.upper, bright)
+    :most_controls_failed => is_complete and are_apart(bright) and have_most_failed(controls)
+  }
+}
+
+pub spec fn overlap(lower: Genotype, upper: Genotype, controls: [Control]) -> Bool {
+  lower.b_copies < upper.b_copies and any one in controls {
+    any other in controls {
+      one.genotype == lower
+        and other.genotype == upper
+        and share(one.signal) + 500 > share(other.signal)
+    }
+  }
 }
 
 // Whether a span runs from the lowest share among a genotype's controls to the highest.
