@@ -29,24 +29,8 @@ pub type Calibration { pub readonly faint_limit: FaintLimit, pub readonly region
 
 pub fn calibrate(blanks: [Blank], controls: [Control]) -> Calibration {
   claim succeeds == rules.is_sound(blanks, controls)
-  claim if succeeds {
-    every level: Int {
-      (level < result.faint_limit.units) == rules.is_too_faint(level, blanks, controls)
-    }
-  }
-
+  claim if succeeds { rules.is_drawn_from(result, blanks, controls) }
   claim if fails refusal { rules.is_reason(refusal, blanks, controls) }
-
-  // The regions are drawn from exactly the range of each genotype's bright controls.
-  claim if succeeds {
-    every genotype: Genotype {
-      rules.is_range_of(
-        result.regions.controls.of(genotype),
-        genotype,
-        rules.bright_controls(blanks, controls),
-      )
-    }
-  }
 
   // Each control that's bright enough would itself be called as what it is.
   claim if succeeds {

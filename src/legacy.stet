@@ -30,6 +30,30 @@ pub Failure is Shown {
 pub fn correct(readings: [Reading], blanks: [Reading]) -> List<Corrected> {
   claim if succeeds { result.size == readings.size }
 
+  // Python is asked once, about just these wells.
+  claim Legacy.read_wells.calls.size == 1
+  claim before Legacy.read_wells(asked, asked_blanks) {
+    are_floats_of(asked, readings) and are_floats_of(asked_blanks, blanks)
+  }
+
+  // Each well gets the answer in its own position, and good answers are never refused.
+  claim if succeeds {
+    any Legacy.read_wells(_, _) returned answers {
+      answers.size == result.size and every at, answer in answers {
+        result[at].old_call == answer.call
+          and result[at].signal == Signal.of(answer.corrected.fam, answer.corrected.hex)
+      }
+    }
+  }
+
+  claim if fails {
+    every Legacy.read_wells(_, _) returned answers {
+      answers.size != readings.size or any answer in answers {
+        Signal.of(answer.corrected.fam, answer.corrected.hex) is none
+      }
+    }
+  }
+
   answers = Legacy.read_wells(as_floats(readings), as_floats(blanks)) catch e {
     fail Failure.raised(e.message)
   }
@@ -43,4 +67,10 @@ pub fn correct(readings: [Reading], blanks: [Reading]) -> List<Corrected> {
 
 fn as_floats(readings: [Reading]) -> List<Dyes> {
   readings.map(reading => Dyes { fam: F64(reading.fam), hex: F64(reading.hex) })
+}
+
+spec fn are_floats_of(floats: [Dyes], readings: [Reading]) -> Bool {
+  floats.size == readings.size and every at, reading in readings {
+    identical(floats[at].fam, F64(reading.fam)) and identical(floats[at].hex, F64(reading.hex))
+  }
 }

@@ -1,6 +1,14 @@
 const blanks = [Reading { fam: 100, hex: 200 }, Reading { fam: 101, hex: 220 }]
 const one_well = [Reading { fam: 1, hex: 1 }]
 
+type BrokenModule {}
+
+BrokenModule is Legacy {
+  fn read_wells(self, _readings: [Dyes], _blanks: [Dyes]) -> List<Answer> {
+    fail glue.LibraryError { message: "division by zero" }
+  }
+}
+
 test "the real module removes the background and makes each kind of call" {
   readings = [
     Reading { fam: 2100.5, hex: 150 },
@@ -27,6 +35,10 @@ test "an answer for too few or too many wells is refused" {
   answer = Answer { corrected: Dyes { fam: 1.0, hex: 1.0 }, call: none }
   Legacy.read_wells.answer_next(List.filled(each(0, 2), answer))
   expect correct(one_well, blanks) fails :wrong_count
+}
+
+test "an exception in the module is passed on with its message" with Legacy = BrokenModule {} {
+  expect correct(one_well, blanks) fails :raised("division by zero")
 }
 
 test "a signal that no correction could give is refused" {

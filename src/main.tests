@@ -1,5 +1,6 @@
 // These run the real main, and the real Python module, on a simulated machine.
 import server/scenarios { CommandResult, run_command, start_command, write_file }
+import ./legacy { Legacy }
 
 const wells: [u8] = embed "../example/wells.csv"
 const parents: [u8] = embed "../example/parents.csv"
@@ -59,6 +60,14 @@ test "a report that can't be written is a failure" with scenarios {
     process = start_command("wells.csv parents.csv")
     process.close_output()
     expect process.wait_for_exit(1m) == 3
+  })
+}
+
+test "a bad answer from Python stops the run, and nothing is printed" with scenarios {
+  with_example(() => {
+    Legacy.read_wells.answer_next([])
+    expect run_command("wells.csv parents.csv")
+      == failure(4, "plate P1: the Python module didn't give one answer for each well")
   })
 }
 

@@ -1,9 +1,10 @@
 // Runs the old method and the new one on each plate.
-import ./calibration { Calibration, Call, Refusal }
-import ./dyes { Signal }
+import ./calibration { Calibration, Call, Control, Refusal }
+import ./dyes { Reading, Signal }
 import ./genotype { Genotype }
 import ./legacy { Corrected }
-import ./plate { Plate, Sample }
+import ./plate { Blank, Plate, Sample }
+import ./rules
 
 pub data Outcome { sample: Sample, signal: Signal, old_call: Genotype?, new_call: Call }
 
@@ -15,6 +16,30 @@ pub type Verdict = accepted(Calibration) | refused(Refusal)
 pub data CalledPlate { name: Text, verdict: Verdict, outcomes: List<Outcome> }
 
 pub fn call_plate(plate: Plate) -> CalledPlate {
+  claim if fails { legacy.correct failed _ }
+  claim if succeeds { result.name == plate.name }
+
+  // The verdict is the one that this plate's own blanks and controls call for.
+  claim if succeeds {
+    any legacy.correct(readings, blanks) returned corrected {
+      readings == plate.controls.map(control => control.reading)
+        and blanks == plate.blanks.map(blank => blank.reading)
+        and is_verdict_on(result.verdict, plate, corrected)
+    }
+  }
+
+  // A sample's signal and old call come from its own reading and this plate's blanks.
+  claim if succeeds {
+    any legacy.correct(readings, blanks) returned corrected {
+      readings == plate.samples.map(sample => sample.reading)
+        and blanks == plate.blanks.map(blank => blank.reading)
+        and result.outcomes.size == corrected.size
+        and every at, outcome in result.outcomes {
+          outcome.signal == corrected[at].signal and outcome.old_call == corrected[at].old_call
+        }
+    }
+  }
+
   // No sample is dropped or repeated, even on a plate that's refused.
   claim if succeeds {
     result.outcomes.size == plate.samples.size
@@ -46,13 +71,15 @@ pub fn call_plate(plate: Plate) -> CalledPlate {
 
 fn judge(plate: Plate, corrected: [Corrected]) -> Verdict {
   require corrected.size == plate.controls.size
+  claim is_verdict_on(result, plate, corrected)
 
-  controls = List.filled_by(corrected.size, at => calibration.Control {
+  controls = List.filled_by(corrected.size, at => Control {
     genotype: plate.controls[at].genotype,
     reading: plate.controls[at].reading,
     signal: corrected[at].signal,
   })
 
+  prove controls == paired(plate, corrected)
   :accepted(calibration.calibrate(plate.blanks, controls) catch refusal {
     return :refused(refusal)
   })
@@ -63,4 +90,25 @@ fn Verdict.call(self, signal: Signal) -> Call {
     :accepted(accepted) => accepted.call(signal)
     :refused(_) => :plate_refused
   }
+}
+
+spec fn is_verdict_on(verdict: Verdict, plate: Plate, corrected: [Corrected]) -> Bool {
+  if corrected.size != plate.controls.size { return false }
+  controls = paired(plate, corrected)
+  match verdict {
+    :accepted(accepted) => rules.is_sound(plate.blanks, controls)
+      and rules.is_drawn_from(accepted, plate.blanks, controls)
+    :refused(refusal) => not rules.is_sound(plate.blanks, controls)
+      and rules.is_reason(refusal, plate.blanks, controls)
+  }
+}
+
+spec fn paired(plate: Plate, corrected: [Corrected]) -> [Control] {
+  require corrected.size == plate.controls.size
+
+  range_list(0, corrected.size).map(at => Control {
+    genotype: plate.controls[at].genotype,
+    reading: plate.controls[at].reading,
+    signal: corrected[at].signal,
+  })
 }

@@ -2,7 +2,7 @@
 //
 // They name no faint limit or dark level, and call none of the code that they judge, so a slip
 // there can't change them too. Levels are in thousandths of a unit.
-import ./calibration { Control, Refusal }
+import ./calibration { Calibration, Control, Refusal }
 import ./dyes { Reading, Signal }
 import ./genotype { Genotype }
 import ./plate { Blank }
@@ -104,6 +104,18 @@ pub spec fn overlap(lower: Genotype, upper: Genotype, controls: [Control]) -> Bo
         and share(one.signal) + 500 > share(other.signal)
     }
   }
+}
+
+// Whether the faint limit is the plate's own, and the regions are drawn from exactly the range of
+// each genotype's bright controls.
+pub spec fn is_drawn_from(calibration: Calibration, blanks: [Blank], controls: [Control]) -> Bool {
+  bright = bright_controls(blanks, controls)
+  (every level: Int {
+    (level < calibration.faint_limit.units) == is_too_faint(level, blanks, controls)
+  })
+    and every genotype: Genotype {
+      is_range_of(calibration.regions.controls.of(genotype), genotype, bright)
+    }
 }
 
 // Whether a span runs from the lowest share among a genotype's controls to the highest.
