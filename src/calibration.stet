@@ -136,6 +136,43 @@ pub proof fn reported_glow_is_real(blanks: [Blank], controls: [Control], backgro
   }
 }
 
+// The control that's nearest to a called sample has the genotype that it's called.
+pub proof fn call_matches_nearest_control(
+  accepted: Calibration,
+  blanks: [Blank],
+  controls: [Control],
+  signal: Signal,
+  genotype: Genotype,
+) {
+  require rules.is_drawn_from(accepted, blanks, controls),
+    accepted.call(signal) == :called(genotype)
+
+  spec bright = rules.bright_controls(blanks, controls)
+  claim every other in bright {
+    other.genotype == genotype or any own in bright {
+      own.genotype == genotype
+        and rules.distance(own.signal, signal) < rules.distance(other.signal, signal)
+    }
+  }
+
+  spans = accepted.regions.controls
+  span = spans.of(genotype)
+  prove rules.is_range_of(span, genotype, bright)
+  prove accepted.regions.genotype_at(signal.hex_share()) == genotype
+  prove rules.share(signal) == signal.hex_share()
+  prove every other in bright {
+    spans.of(other.genotype).low <= rules.share(other.signal) <= spans.of(other.genotype).high
+  }
+
+  prove every other in bright {
+    other.genotype == genotype
+      or (rules.share(other.signal) < span.low
+        and 2 * rules.share(signal) > rules.share(other.signal) + span.low)
+      or (rules.share(other.signal) > span.high
+        and 2 * rules.share(signal) < rules.share(other.signal) + span.high)
+  }
+}
+
 pub fn Calibration.call(self, signal: Signal) -> Call {
   claim (result == :too_faint) == (signal.fam + signal.hex < @faint_limit)
   claim result != :plate_refused

@@ -70,6 +70,13 @@ pub fn Method.score(self, outcomes: [Outcome]) -> Score {
       == outcomes.count(o => o.new_call is :called(seed) and o.sample.parents.contradict(seed))
   }
 
+  claim result.called
+    == if self is :fixed_cutoffs {
+      outcomes.count(o => o.old_call is not none)
+    } else {
+      outcomes.count(o => o.new_call is :called(_))
+    }
+
   claim result.contradictions <= result.called
 
   Score {
@@ -80,5 +87,8 @@ pub fn Method.score(self, outcomes: [Outcome]) -> Score {
 
 // A method can avoid contradictions by calling less, so the two are also scored on these alone.
 pub fn called_by_both(outcomes: [Outcome]) -> List<Outcome> {
+  claim result
+    == outcomes.filter(outcome => every method: Method { method.call(outcome) is not none })
+
   outcomes.filter(outcome => outcome.old_call is not none and outcome.new_call is :called(_))
 }

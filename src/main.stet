@@ -5,7 +5,8 @@ import cli
 import io
 import system
 import ./input
-import ./methods
+import ./methods { CalledPlate }
+import ./plate { Plate }
 import ./report
 
 // Calls seed genotypes by each plate's controls, and compares them with the old fixed cutoffs.
@@ -31,6 +32,10 @@ fn read_file(file: cli.File) -> Text {
 }
 
 fn run(options: Options) {
+  // The report is of just the plates and samples that were read, in the same order.
+  claim before report.summary(called) { has_every_sample_read(called) }
+  claim before report.every_sample(called) { has_every_sample_read(called) }
+
   parents_text = read_file(options.parents)
   lines = input.read_parent_lines(parents_text) catch e {
     fail Failure { stage: :parsing, message: "{options.parents.text()}: {e}" }
@@ -41,13 +46,37 @@ fn run(options: Options) {
     fail Failure { stage: :parsing, message: "{options.wells.text()}: {e}" }
   }
 
-  called = plates.map(plate => methods.call_plate(plate) catch e {
-    fail Failure { stage: :python, message: "plate {plate.name}: {e}" }
-  })
-
+  called = call_plates(plates)
   output = if options.as_csv { report.every_sample(called) } else { report.summary(called) }
   io.write_stdout(output) catch e {
     fail Failure { stage: :writing, message: "the output is incomplete: {e}" }
+  }
+}
+
+fn call_plates(plates: [Plate]) -> List<CalledPlate> {
+  claim if succeeds { has_same_samples(result, plates) }
+
+  var called = List<CalledPlate>()
+  for at, plate in plates {
+    invariant has_same_samples(called, plates[..at])
+
+    called.push(methods.call_plate(plate) catch e {
+      fail Failure { stage: :python, message: "plate {plate.name}: {e}" }
+    })
+  }
+
+  called
+}
+
+spec fn has_every_sample_read(called: [CalledPlate]) -> Bool {
+  any input.read_plates(_, _) returned plates { has_same_samples(called, plates) }
+}
+
+spec fn has_same_samples(called: [CalledPlate], plates: [Plate]) -> Bool {
+  called.size == plates.size and every at, plate in plates {
+    called[at].name == plate.name
+      and called[at].outcomes.size == plate.samples.size
+      and every index, outcome in called[at].outcomes { outcome.sample == plate.samples[index] }
   }
 }
 

@@ -9,7 +9,14 @@ import ./rules
 pub data Outcome { sample: Sample, signal: Signal, old_call: Genotype?, new_call: Call }
 
 // A sample that neither method calls hasn't changed, whatever the reasons.
-pub fn Outcome.is_changed(self) -> Bool { @old_call != @new_call.genotype() }
+pub fn Outcome.is_changed(self) -> Bool {
+  claim result == match @new_call {
+    :called(genotype) => @old_call != genotype
+    else => @old_call is not none
+  }
+
+  @old_call != @new_call.genotype()
+}
 
 pub type Verdict = accepted(Calibration) | refused(Refusal)
 

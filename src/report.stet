@@ -8,6 +8,10 @@ import ./genotype { Genotype }
 import ./methods { CalledPlate, Outcome, Verdict }
 
 pub fn summary(plates: [CalledPlate]) -> Text {
+  // The table counts every plate's samples, once each.
+  claim comparison.tabulate.calls.size == 1
+  claim before comparison.tabulate(counted) { counted == plates.flat_map(plate => plate.outcomes) }
+
   outcomes = plates.flat_map(plate => plate.outcomes)
   [plate_list(plates), comparison_table(outcomes), scores(outcomes), changes(plates)].join("\n")
 }

@@ -15,6 +15,8 @@ pub spec fn share(signal: Signal) -> Int {
   if brightness(signal) > 0 { signal.hex.units * 10_000 / brightness(signal) } else { 0 }
 }
 
+pub spec fn distance(a: Signal, b: Signal) -> Int { max(share(a) - share(b), share(b) - share(a)) }
+
 // A level is too faint if it's nothing, if it's under a tenth of every blank, or if at least half
 // of the controls are more than four times as bright.
 pub spec fn is_too_faint(level: Int, blanks: [Blank], controls: [Control]) -> Bool {
