@@ -27,6 +27,7 @@ SPEC.md is a short brief, so these were decided here. The lab should confirm the
 - A refused plate is given one reason, the first of: no blanks, no controls, a glowing blank, a genotype with no bright control, overlap, most controls failed.
 - The first mistake in a file stops the run, with its line, and nothing is printed. A parent that isn't in the file of parents, or is in it twice, is a mistake.
 - Names are trimmed and then compared exactly, so A1 and A01 are different wells. Columns may be in any order and case. Other columns and empty rows are ignored, as are the parents of blanks and controls.
-- Signals are rounded to a thousandth, and the new method rounds shares down to a hundredth of a percent. With an even number of controls, the median is the brighter of the middle two.
+- The old module works in floats, so with decimal readings a well that's exactly on an old cutoff may fall on either side of it. So may a corrected signal that's halfway between two thousandths.
+- Readings are rounded to a thousandth before either method sees them, with a tie going to the even side, and corrected signals are rounded again. The new method rounds the faint limit up to a thousandth, and shares and a region's third of a gap down to a hundredth of a percent. With an even number of controls, the median is the brighter of the middle two.
 - Plates are listed in the order in which they first appear, and a plate's samples in the file's order.
 - With `--csv`, a name that a spreadsheet would run as a formula gets a ' before it.

@@ -31,6 +31,14 @@ test "any reading loses just its blank, to the last place" (reading: Reading, bl
   expect signal.hex == max(reading.hex - blank.hex, 0)
 }
 
+test "the module's floats decide a well that's exactly on an old cutoff" {
+  signal = Signal { fam: 1000, hex: 0 }
+  expect correct([Reading { fam: 1024.5, hex: 0 }], [Reading { fam: 24.5, hex: 0 }])
+    == [Corrected { signal, old_call: :aa }]
+  expect correct([Reading { fam: 1024.1, hex: 0 }], [Reading { fam: 24.1, hex: 0 }])
+    == [Corrected { signal, old_call: none }]
+}
+
 test "an answer for too few or too many wells is refused" {
   answer = Answer { corrected: Dyes { fam: 1.0, hex: 1.0 }, call: none }
   Legacy.read_wells.answer_next(List.filled(each(0, 2), answer))

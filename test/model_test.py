@@ -1,28 +1,33 @@
 #!/usr/bin/env python3
 """Compares the built program, $PROGRAM, with a plain model of README.md on generated plates.
 
-The model uses exact fractions, and shares no code with the program or the old module.
-Pass a number to choose how many 96-well plates there are.
+The model shares no code with the program or the old module, and every printed cell is compared.
+Pass a number to choose how many 96-well plates have whole readings. Half as many more have decimals.
 """
 
 import csv
 import os
 import random
+import re
 import subprocess
 import sys
 from collections import Counter, namedtuple
+from decimal import Decimal
 from fractions import Fraction
-from math import floor
+from math import ceil
 from statistics import median, median_high
 
 GENOTYPES = ["AA", "AB", "BB"]
 NEW_CALLS = GENOTYPES + ["faint", "between", "bad plate"]
+SAMPLE_HEADER = ["plate", "well", "sample", "old", "new", "parents", "contradicts"]
 LINES = {"Alba": "AA", "F1": "AB", "Bruna": "BB", "Wild": ""}
 
 Well = namedtuple("Well", "plate well role sample fam hex mother father")
+Calibration = namedtuple("Calibration", "limit shares")
+Outcome = namedtuple("Outcome", "well signal old new")
 
 
-def generate_plate(name, rng):
+def generate_plate(name, places, rng):
     """Makes a plate with its own gains and background, and sometimes a fault."""
     gain, hex_gain = rng.choice([20, 900, 4000, 4000]), rng.uniform(0.3, 1.5)
     background, noise = rng.choice([0, 300, 800]), rng.choice([0.01, 0.04, 0.15])
@@ -35,55 +40,96 @@ def generate_plate(name, rng):
         fam = background + gain * (amount * (1 - share) + rng.gauss(0, noise))
         hex_ = background + gain * hex_gain * (amount * share + rng.gauss(0, noise))
         mother, father = rng.choices([*LINES, ""], k=2)
-        yield Well(name, f"W{number}", role, f"s{number}", round(fam), round(hex_), mother, father)
+        fam, hex_ = (f"{level:.{places}f}" for level in (fam, hex_))
+        yield Well(name, f"W{number}", role, f"s{number}", fam, hex_, mother, father)
 
 
-def corrected_signals(wells):
-    blanks = [well for well in wells if well.role == "blank"]
-    fam = median([Fraction(blank.fam) for blank in blanks] or [0])
-    hex_ = median([Fraction(blank.hex) for blank in blanks] or [0])
-    return {well: (max(well.fam - fam, 0), max(well.hex - hex_, 0)) for well in wells}
+def thousandths(text):
+    """Rounds a level as it's written, with a tie going to the even side."""
+    return round(Decimal(text) * 1000)
 
 
-def old_call(signal):
+def raw(well):
+    return thousandths(well.fam), thousandths(well.hex)
+
+
+def corrected(wells, number):
+    """Returns each well's signal in whole units, as a float or a Fraction."""
+    readings = [[number(level) / 1000 for level in raw(well)] for well in wells]
+    blanks = [reading for well, reading in zip(wells, readings) if well.role == "blank"]
+    background = [median([blank[dye] for blank in blanks] or [0]) for dye in (0, 1)]
+    return [[max(reading[dye] - background[dye], 0) for dye in (0, 1)] for reading in readings]
+
+
+def old_call(signal, number):
     if sum(signal) < 1000:
         return "uncalled"
-    percent = Fraction(100 * signal[1], sum(signal))
+    share = signal[1] / sum(signal)
     for genotype, low, high in [("AA", 0, 25), ("AB", 35, 65), ("BB", 75, 100)]:
-        if low <= percent <= high:
+        if number(low) / 100 <= share <= number(high) / 100:
             return genotype
     return "uncalled"
 
 
+def old_method(wells):
+    """Returns each well's signal in thousandths, and its old call.
+
+    The old module works in floats, so they decide a tie. Anything else has to be the exact answer.
+    """
+    signals, calls = {}, {}
+    for well, floats, exact in zip(wells, corrected(wells, float), corrected(wells, Fraction)):
+        signals[well] = [thousandths(repr(level)) for level in floats]
+        calls[well] = old_call(floats, float)
+        for rounded, level in zip(signals[well], exact):
+            assert 2 * abs(rounded - level * 1000) <= 1, well
+        if calls[well] != old_call(exact, Fraction):
+            assert sum(exact) == 1000 or 100 * exact[1] / sum(exact) in (25, 35, 65, 75), well
+    return signals, calls
+
+
 def hex_share(signal):
-    return floor(Fraction(10000 * signal[1], sum(signal)))
+    return 10000 * signal[1] // sum(signal)
 
 
 def calibrate(wells, signals):
-    """Returns the faint limit and each genotype's control shares, or None for a bad plate."""
+    """Returns the faint limit and each genotype's control shares, or why the plate is refused."""
     blanks = [well for well in wells if well.role == "blank"]
     controls = [well for well in wells if well.role in GENOTYPES]
-    if not blanks or not controls:
-        return None
+    if not blanks:
+        return "it has no blanks"
+    if not controls:
+        return "it has no controls"
 
     typical = median_high(sum(signals[well]) for well in controls)
-    background = min(blank.fam + blank.hex for blank in blanks)
-    limit = max(Fraction(typical, 4), Fraction(background, 10), Fraction(1, 1000))
+    background = min(sum(raw(blank)) for blank in blanks)
+    limit = ceil(max(Fraction(typical, 4), Fraction(background, 10), 1))
     bright = [well for well in controls if sum(signals[well]) >= limit]
-    dark = min(well.fam for well in blanks + bright) + min(well.hex for well in blanks + bright)
-    if any(blank.fam + blank.hex - dark >= limit for blank in blanks):
-        return None
+    dark = sum(min(raw(well)[dye] for well in blanks + bright) for dye in (0, 1))
+    for blank in blanks:
+        if sum(raw(blank)) - dark >= limit:
+            return f"the blank in {blank.well} glows"
 
-    aa, ab, bb = ([hex_share(signals[well]) for well in bright if well.role == g] for g in GENOTYPES)
-    if not (aa and ab and bb) or min(ab) - max(aa) < 500 or min(bb) - max(ab) < 500:
-        return None
+    shares = [[hex_share(signals[well]) for well in bright if well.role == g] for g in GENOTYPES]
+    for genotype, own in zip(GENOTYPES, shares):
+        if not own:
+            return f"it has no {genotype} control that's bright enough"
+    for lower in (0, 1):
+        if min(shares[lower + 1]) - max(shares[lower]) < 500:
+            pair = " and ".join(GENOTYPES[lower : lower + 2])
+            return f"the {pair} controls overlap or are out of order"
     if {well.role for well in controls if sum(signals[well]) > 4 * typical} == set(GENOTYPES):
-        return None
-    return limit, [aa, ab, bb]
+        return "most of its controls failed"
+    return Calibration(limit, shares)
+
+
+def regions(calibration):
+    aa, ab, bb = calibration.shares
+    lower, upper = (min(ab) - max(aa)) // 3, (min(bb) - max(ab)) // 3
+    return [(0, max(aa) + lower), (min(ab) - lower, max(ab) + upper), (min(bb) - upper, 10000)]
 
 
 def new_call(signal, calibration):
-    if calibration is None:
+    if isinstance(calibration, str):
         return "bad plate"
     limit, shares = calibration
     if sum(signal) < limit:
@@ -104,15 +150,41 @@ def contradicts(well, call):
     return call in GENOTYPES and call not in {"".join(sorted(m + f)) for m in mother for f in father}
 
 
-def model(plates):
-    calls = {}
-    for wells in plates:
-        signals = corrected_signals(wells)
-        calibration = calibrate(wells, signals)
-        for well in wells:
-            if well.role == "sample":
-                calls[well] = old_call(signals[well]), new_call(signals[well], calibration)
-    return calls
+def model(wells):
+    """Returns each plate's verdict and each sample's outcome, in the order that they're printed."""
+    plates = {}
+    for well in wells:
+        plates.setdefault(well.plate, []).append(well)
+
+    verdicts, outcomes = {}, []
+    for name, plate in plates.items():
+        signals, old_calls = old_method(plate)
+        verdicts[name] = calibrate(plate, signals)
+        outcomes += [
+            Outcome(well, signals[well], old_calls[well], new_call(signals[well], verdicts[name]))
+            for well in plate
+            if well.role == "sample"
+        ]
+    return verdicts, outcomes
+
+
+def level_text(level):
+    return f"{Decimal(level) / 1000:f}"
+
+
+def verdict_text(verdict):
+    if isinstance(verdict, str):
+        return f"no new calls: {verdict}"
+    spans = zip(GENOTYPES, regions(verdict))
+    parts = [f"{genotype} {low / 100:.2f}-{high / 100:.2f}%" for genotype, (low, high) in spans]
+    return ", ".join(parts + [f"too faint below {level_text(verdict.limit)}"])
+
+
+def sample_row(outcome):
+    well, _, old, new = outcome
+    parents = " x ".join(LINES.get(name) or "?" for name in (well.mother, well.father))
+    blamed = ["neither", "old", "new", "both"][contradicts(well, old) + 2 * contradicts(well, new)]
+    return [well.plate, well.well, well.sample, old, new, parents, blamed]
 
 
 def run(*options):
@@ -120,43 +192,45 @@ def run(*options):
     return subprocess.run(command, check=True, stdout=subprocess.PIPE, text=True).stdout
 
 
-def numbers(section):
-    """Returns the numbers in each row of a table, below its title and its header."""
-    return [[int(word) for word in row.split() if word.isdigit()] for row in section.splitlines()[2:]]
+def cells(section):
+    """Returns the cells in each row of a table, below its title."""
+    return [re.split("  +", row.strip()) for row in section.splitlines()[1:]]
 
 
-def check_report(calls):
-    _, table, scores, changes = run().split("\n\n")
-    counts = Counter(calls.values())
-    rows = [[counts[old, new] for new in NEW_CALLS] for old in GENOTYPES + ["uncalled"]]
-    rows.append([sum(column) for column in zip(*rows)])
-    assert all(rows[-1]), "the generated plates should give every kind of new call"
-    assert numbers(table) == [row + [sum(row)] for row in rows], table
-
-    expected = []
-    for wells in calls, [well for well in calls if set(calls[well]) <= set(GENOTYPES)]:
-        expected.append([sum(calls[well][m] in GENOTYPES for well in wells) for m in (0, 1)])
-        expected.append([sum(contradicts(well, calls[well][m]) for well in wells) for m in (0, 1)])
-    assert numbers(scores) == expected, scores
-
-    changed = [
-        [well.plate, well.well]
-        for well, (old, new) in calls.items()
-        if old != (new if new in GENOTYPES else "uncalled")
-    ]
-    title, _, *listed = changes.splitlines()
-    assert title == f"Changed calls: {len(changed)}", title
-    assert sorted(row.split()[:2] for row in listed) == sorted(changed)
+def check_rows(printed, expected):
+    for row, expected_row in zip(printed, expected, strict=True):
+        assert row == [str(cell) for cell in expected_row], (row, expected_row)
 
 
-def check_every_sample(calls):
-    rows = list(csv.DictReader(run("--csv").splitlines()))
-    by_well = {(row["plate"], row["well"]): row for row in rows}
-    assert len(rows) == len(calls)
-    for well, (old, new) in calls.items():
-        row = by_well[well.plate, well.well]
-        blamed = ["neither", "old", "new", "both"][contradicts(well, old) + 2 * contradicts(well, new)]
-        assert (row["old"], row["new"], row["contradicts"]) == (old, new, blamed), (well, row)
+def check_report(verdicts, outcomes):
+    plates, table, scores, changes = run().split("\n\n")
+    check_rows(cells(plates), [[name, verdict_text(verdict)] for name, verdict in verdicts.items()])
+
+    counts = Counter((outcome.old, outcome.new) for outcome in outcomes)
+    rows = {old: [counts[old, new] for new in NEW_CALLS] for old in GENOTYPES + ["uncalled"]}
+    rows["total"] = [sum(column) for column in zip(*rows.values())]
+    assert all(rows["total"]), "the generated plates should give every kind of new call"
+    expected = [[label, *row, sum(row)] for label, row in rows.items()]
+    check_rows(cells(table), [NEW_CALLS + ["total"], *expected])
+
+    expected = [["old", "new"]]
+    both = [outcome for outcome in outcomes if {outcome.old, outcome.new} <= set(GENOTYPES)]
+    for label, scored in ("called", outcomes), ("called by both methods", both):
+        methods = [(o.well, o.old) for o in scored], [(o.well, o.new) for o in scored]
+        called = [sum(call in GENOTYPES for _, call in calls) for calls in methods]
+        wrong = [sum(contradicts(well, call) for well, call in calls) for calls in methods]
+        expected += [[label, *called], ["and contradict the parents", *wrong]]
+    check_rows(cells(scores), expected)
+
+    changed = [o for o in outcomes if o.old != (o.new if o.new in GENOTYPES else "uncalled")]
+    assert changes.startswith(f"Changed calls: {len(changed)}\n"), changes.splitlines()[0]
+    check_rows(cells(changes), [SAMPLE_HEADER, *map(sample_row, changed)])
+
+
+def check_every_sample(outcomes):
+    header = SAMPLE_HEADER + ["corrected_fam", "corrected_hex"]
+    rows = [[*sample_row(outcome), *map(level_text, outcome.signal)] for outcome in outcomes]
+    check_rows(csv.reader(run("--csv").splitlines()), [header, *rows])
 
 
 def write_csv(name, header, rows):
@@ -167,15 +241,16 @@ def write_csv(name, header, rows):
 def main():
     rng = random.Random(1)
     plate_count = int(sys.argv[1]) if len(sys.argv) > 1 else 1000
-    plates = [list(generate_plate(f"P{number}", rng)) for number in range(plate_count)]
+    plates = [generate_plate(f"P{number}", 0, rng) for number in range(plate_count)]
+    plates += [generate_plate(f"D{number}", 1 + number % 4, rng) for number in range(plate_count // 2)]
     wells = [well for plate in plates for well in plate]
     rng.shuffle(wells)
     write_csv("wells.csv", Well._fields, wells)
     write_csv("parents.csv", ["line", "genotype"], LINES.items())
 
-    calls = model(plates)
-    check_report(calls)
-    check_every_sample(calls)
+    verdicts, outcomes = model(wells)
+    check_report(verdicts, outcomes)
+    check_every_sample(outcomes)
 
 
 if __name__ == "__main__":
