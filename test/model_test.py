@@ -2,7 +2,7 @@
 """Compares the built program, $PROGRAM, with a plain model of README.md on generated plates.
 
 The model shares no code with the program or the old module, and every printed cell is compared.
-Pass a number to choose how many 96-well plates have whole readings. Half as many more have decimals.
+Pass a number to choose how many 96-well plates have whole readings. Half as many have decimals.
 """
 
 import csv
@@ -91,6 +91,12 @@ def hex_share(signal):
     return 10000 * signal[1] // sum(signal)
 
 
+def faint_limit(wells, signals):
+    typical = median_high(sum(signals[well]) for well in wells if well.role in GENOTYPES)
+    background = min(sum(raw(well)) for well in wells if well.role == "blank")
+    return ceil(max(Fraction(typical, 4), Fraction(background, 10), 1))
+
+
 def calibrate(wells, signals):
     """Returns the faint limit and each genotype's control shares, or why the plate is refused."""
     blanks = [well for well in wells if well.role == "blank"]
@@ -100,9 +106,7 @@ def calibrate(wells, signals):
     if not controls:
         return "it has no controls"
 
-    typical = median_high(sum(signals[well]) for well in controls)
-    background = min(sum(raw(blank)) for blank in blanks)
-    limit = ceil(max(Fraction(typical, 4), Fraction(background, 10), 1))
+    limit = faint_limit(wells, signals)
     bright = [well for well in controls if sum(signals[well]) >= limit]
     dark = sum(min(raw(well)[dye] for well in blanks + bright) for dye in (0, 1))
     for blank in blanks:
@@ -117,6 +121,7 @@ def calibrate(wells, signals):
         if min(shares[lower + 1]) - max(shares[lower]) < 500:
             pair = " and ".join(GENOTYPES[lower : lower + 2])
             return f"the {pair} controls overlap or are out of order"
+    typical = median_high(sum(signals[well]) for well in controls)
     if {well.role for well in controls if sum(signals[well]) > 4 * typical} == set(GENOTYPES):
         return "most of its controls failed"
     return Calibration(limit, shares)
@@ -238,19 +243,24 @@ def write_csv(name, header, rows):
         csv.writer(file).writerows([header, *rows])
 
 
+def check_program(wells):
+    """Runs the program on the wells, and returns the verdicts and outcomes that it agreed with."""
+    write_csv("wells.csv", Well._fields, wells)
+    write_csv("parents.csv", ["line", "genotype"], LINES.items())
+    verdicts, outcomes = model(wells)
+    check_report(verdicts, outcomes)
+    check_every_sample(outcomes)
+    return verdicts, outcomes
+
+
 def main():
     rng = random.Random(1)
     plate_count = int(sys.argv[1]) if len(sys.argv) > 1 else 1000
     plates = [generate_plate(f"P{number}", 0, rng) for number in range(plate_count)]
-    plates += [generate_plate(f"D{number}", 1 + number % 4, rng) for number in range(plate_count // 2)]
+    plates += [generate_plate(f"D{n}", 1 + n % 4, rng) for n in range(plate_count // 2)]
     wells = [well for plate in plates for well in plate]
     rng.shuffle(wells)
-    write_csv("wells.csv", Well._fields, wells)
-    write_csv("parents.csv", ["line", "genotype"], LINES.items())
-
-    verdicts, outcomes = model(wells)
-    check_report(verdicts, outcomes)
-    check_every_sample(outcomes)
+    check_program(wells)
 
 
 if __name__ == "__main__":
