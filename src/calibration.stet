@@ -39,18 +39,6 @@ pub fn calibrate(blanks: [Blank], controls: [Control]) -> Calibration {
     }
   }
 
-  // However many controls failed, a well isn't called if each genotype has a control that's over
-  // sixteen times as bright.
-  claim if succeeds {
-    any genotype: Genotype {
-      every control in controls {
-        if control.genotype == genotype {
-          rules.brightness(control.signal) <= 16 * result.faint_limit.units
-        }
-      }
-    }
-  }
-
   if blanks.is_empty() { fail Refusal.no_blanks }
   if controls.is_empty() { fail Refusal.no_controls }
 
@@ -71,6 +59,7 @@ pub fn calibrate(blanks: [Blank], controls: [Control]) -> Calibration {
     fail Refusal.blank_glows(blank.well)
   }
 
+  prove every blank in blanks { not rules.glows(blank, blanks, controls) }
   spans = Spans { aa: span_of(:aa, bright), ab: span_of(:ab, bright), bb: span_of(:bb, bright) }
   prove every genotype: Genotype { rules.has_genotype(bright, genotype) }
   regions = Regions.draw(spans) catch overlap {
@@ -81,96 +70,6 @@ pub fn calibrate(blanks: [Blank], controls: [Control]) -> Calibration {
   prove rules.are_apart(bright)
   if have_most_failed(controls) { fail Refusal.most_controls_failed }
   Calibration { faint_limit: limit, regions }
-}
-
-// How much glow can go unnoticed, whatever the plate's true background is: less than the faint
-// limit, plus the FAM that any one bright control has above that background, and the HEX that
-// another has.
-pub proof fn unnoticed_glow_is_limited(blanks: [Blank], controls: [Control], background: Reading) {
-  spec bright = rules.bright_controls(blanks, controls)
-  claim if calibrate(blanks, controls) returns accepted {
-    every blank in blanks {
-      every one in bright {
-        every other in bright {
-          rules.raw_sum(blank.reading) - rules.raw_sum(background)
-            < accepted.faint_limit.units
-              + (one.reading.fam.units - background.fam.units)
-              + (other.reading.hex.units - background.hex.units)
-        }
-      }
-    }
-  }
-
-  wells = rules.references(blanks, bright)
-  prove every at, control in bright { wells[blanks.size + at] == control.reading }
-  prove every control in bright { wells.has(control.reading) }
-}
-
-// Beside a blank that's clean, no glow that would be enough to call goes unnoticed.
-pub proof fn a_clean_blank_shows_glow(blanks: [Blank], controls: [Control]) {
-  claim if calibrate(blanks, controls) returns accepted {
-    every blank in blanks {
-      every clean in blanks {
-        rules.raw_sum(blank.reading) - rules.raw_sum(clean.reading) < accepted.faint_limit.units
-      }
-    }
-  }
-}
-
-// A blank that's said to glow really does, unless a blank or a bright control reads below the
-// background.
-pub proof fn reported_glow_is_real(blanks: [Blank], controls: [Control], background: Reading) {
-  require every well in rules.references(blanks, rules.bright_controls(blanks, controls)) {
-    well.fam >= background.fam and well.hex >= background.hex
-  }
-
-  claim if calibrate(blanks, controls) fails :blank_glows(well) {
-    any blank in blanks {
-      blank.well == well
-        and not rules.is_too_faint(
-          rules.raw_sum(blank.reading) - rules.raw_sum(background),
-          blanks,
-          controls,
-        )
-    }
-  }
-}
-
-// The control that's nearest to a called sample has the genotype that it's called.
-pub proof fn call_matches_nearest_control(
-  accepted: Calibration,
-  blanks: [Blank],
-  controls: [Control],
-  signal: Signal,
-  genotype: Genotype,
-) {
-  require rules.is_drawn_from(accepted, blanks, controls),
-    accepted.call(signal) == :called(genotype)
-
-  spec bright = rules.bright_controls(blanks, controls)
-  claim every other in bright {
-    other.genotype == genotype or any own in bright {
-      own.genotype == genotype
-        and rules.distance(own.signal, signal) < rules.distance(other.signal, signal)
-    }
-  }
-
-  spans = accepted.regions.controls
-  span = spans.of(genotype)
-  prove rules.is_range_of(span, genotype, bright)
-  prove accepted.regions.genotype_at(signal.hex_share()) == genotype
-  prove rules.share(signal) == signal.hex_share()
-  prove every other in bright {
-    spans.of(other.genotype).low <= rules.share(other.signal) <= spans.of(other.genotype).high
-  }
-
-  prove every other in bright {
-    other.genotype == genotype
-      or (rules.share(other.signal) < span.low
-        and 2 * rules.share(signal) > rules.share(other.signal) + span.low)
-      or (rules.share(other.signal) > span.high
-        and 2 * rules.share(signal) < rules.share(other.signal) + span.high)
-  }
 }
 
 pub fn Calibration.call(self, signal: Signal) -> Call {
@@ -274,15 +173,113 @@ fn span_of(genotype: Genotype, bright: [Control]) -> Span {
     else fail Refusal.no_bright_control(genotype)
 }
 
+// However many controls failed, a well isn't called if each genotype has a control that's over
+// sixteen times as bright.
+pub proof fn a_dim_well_is_too_faint(blanks: [Blank], controls: [Control], level: Int) {
+  require rules.is_sound(blanks, controls)
+  require every genotype: Genotype {
+    any control in controls {
+      control.genotype == genotype and rules.brightness(control.signal) > 16 * level
+    }
+  }
+
+  claim rules.is_too_faint(level, blanks, controls)
+
+  // Otherwise most controls are at most four times as bright as the well, and so have failed.
+  prove controls.count(each => rules.brightness(each.signal) > 4 * level)
+      + controls.count(each => rules.brightness(each.signal) <= 4 * level)
+    == controls.size
+  prove rules.is_too_faint(level, blanks, controls) or every control in controls {
+    rules.brightness(control.signal) <= 16 * level or rules.outshines_most(control, controls)
+  }
+}
+
+// How much glow can go unnoticed, whatever the plate's true background is: less than the faint
+// limit, plus the FAM that any one bright control has above that background, and the HEX that
+// another has.
+pub proof fn unnoticed_glow_is_limited(blanks: [Blank], controls: [Control], background: Reading) {
+  spec bright = rules.bright_controls(blanks, controls)
+  claim if calibrate(blanks, controls) returns accepted {
+    every blank in blanks {
+      every one in bright {
+        every other in bright {
+          rules.raw_sum(blank.reading) - rules.raw_sum(background)
+            < accepted.faint_limit.units
+              + (one.reading.fam.units - background.fam.units)
+              + (other.reading.hex.units - background.hex.units)
+        }
+      }
+    }
+  }
+
+  wells = rules.references(blanks, bright)
+  prove every at, control in bright { wells[blanks.size + at] == control.reading }
+}
+
+// Beside a blank that's clean, no glow that would be enough to call goes unnoticed.
+pub proof fn a_clean_blank_shows_glow(blanks: [Blank], controls: [Control]) {
+  claim if calibrate(blanks, controls) returns accepted {
+    every blank in blanks {
+      every clean in blanks {
+        rules.raw_sum(blank.reading) - rules.raw_sum(clean.reading) < accepted.faint_limit.units
+      }
+    }
+  }
+}
+
+// A blank that's said to glow really does, unless a blank or a bright control reads below the
+// background.
+pub proof fn reported_glow_is_real(blanks: [Blank], controls: [Control], background: Reading) {
+  require every well in rules.references(blanks, rules.bright_controls(blanks, controls)) {
+    well.fam >= background.fam and well.hex >= background.hex
+  }
+
+  claim if calibrate(blanks, controls) fails :blank_glows(well) {
+    any blank in blanks {
+      blank.well == well
+        and not rules.is_too_faint(
+          rules.raw_sum(blank.reading) - rules.raw_sum(background),
+          blanks,
+          controls,
+        )
+    }
+  }
+}
+
+// The control that's nearest to a called sample has the genotype that it's called.
+pub proof fn call_matches_nearest_control(
+  accepted: Calibration,
+  blanks: [Blank],
+  controls: [Control],
+  signal: Signal,
+  genotype: Genotype,
+) {
+  require rules.is_drawn_from(accepted, blanks, controls),
+    accepted.call(signal) == :called(genotype)
+
+  spec bright = rules.bright_controls(blanks, controls)
+  claim every other in bright {
+    other.genotype == genotype or any own in bright {
+      own.genotype == genotype
+        and rules.distance(own.signal, signal) < rules.distance(other.signal, signal)
+    }
+  }
+
+  spans = accepted.regions.controls
+  span = spans.of(genotype)
+  prove rules.is_range_of(span, genotype, bright)
+  prove rules.share(signal) == signal.hex_share()
+}
+
 // The middle of a sorted list is above a level just when at least half of the list is.
 proof fn middle_is_above(levels: [Rfu], level: Int) {
   require levels.size > 0, levels.is_sorted()
   claim (levels[levels.size / 2].units > level)
     == (2 * levels.count(each => each.units > level) >= levels.size)
 
+  // All of the list on one side of the cut is above the level, or none of it is.
   middle = levels.size / 2
   cut = if levels[middle].units > level { middle } else { middle + 1 }
-  count_join(levels[..cut], levels[cut..], each => each.units > level)
   count_range(levels[..cut], each => each.units > level)
   count_range(levels[cut..], each => each.units > level)
 }

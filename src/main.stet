@@ -57,9 +57,7 @@ fn call_plates(plates: [Plate]) -> List<CalledPlate> {
   claim if succeeds { has_same_samples(result, plates) }
 
   var called = List<CalledPlate>()
-  for at, plate in plates {
-    invariant has_same_samples(called, plates[..at])
-
+  for plate in plates {
     called.push(methods.call_plate(plate) catch e {
       fail Failure { stage: :python, message: "plate {plate.name}: {e}" }
     })
