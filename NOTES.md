@@ -11,8 +11,8 @@ SPEC.md is a short brief, so these were decided here. The lab should confirm the
 - **Does a run cover several markers?** For now it covers one, so a parent line has one genotype.
 
 ## Rules that must always hold
-1. A sample that's too faint, or falls between regions, is left uncalled.
-2. A plate whose controls overlap or whose blanks glow gets no new calls. Glow is measured from the lowest FAM and HEX among the plate's blanks and bright controls, since nothing else shows its background. So if all its blanks glow alike, glow can go unnoticed up to the faint limit plus what the controls leak into the dye that they lack, and no further.
+1. A sample that's too faint, or falls between regions, is left uncalled. However many controls failed, it's never called if each genotype has a control that's over sixteen times as bright.
+2. A plate whose controls overlap or whose blanks glow gets no new calls. Glow is measured from the lowest FAM and HEX among the plate's blanks and bright controls, since nothing else shows its background. So if all its blanks glow alike, glow can go unnoticed up to the faint limit plus what the controls have above the background in the dye that they lack, and no further.
 3. A new call is always the genotype of the controls that the sample most resembles, on its own plate.
 4. Every sample appears in exactly one cell of the comparison table.
 5. A call counts against a method exactly when the recorded parents couldn't have produced it.

@@ -55,13 +55,22 @@ No well shows the true background for certain, so the dark level stands in for i
 - **A blank that was never filled** looks like a clean one, so it can make the others seem to glow, and the plate is then refused.
 
 ## What's proved, and what's tested
-Proved, for every input:
-- A plate's blanks and controls are accepted exactly when they pass the checks above, and its faint limit is exactly the one above. src/rules.stet states those checks without the code's faint limit or dark level.
-- On a refused plate, no sample gets a new call. On an accepted one, a sample is uncalled exactly when it's below the faint limit, or lies between two genotypes' controls and isn't at least twice as near to one of them.
-- A new call is the genotype whose controls' range of shares is nearest, and each bright control would be called as what it is.
-- Each sample of a plate gets one pair of calls. Each pair is counted in just the cell for those calls, and the cells add up to the number of samples.
-- A call is counted as a contradiction exactly when no copy from the mother and copy from the father could make it.
+Proved, for every input, whatever signals and old calls Python returns:
+- **Accepting a plate.** A plate is accepted exactly when its own blanks and controls pass the checks above. Its faint limit is exactly the one above, and its regions are drawn from just its own bright controls. A refused plate's reason is true of it. src/rules.stet states these rules without calling the code that they judge.
+- **Glow.** On an accepted plate, no blank is a faint limit above another. Whatever the true background is, each blank is less far above it than the faint limit, plus any bright control's FAM above it, plus any bright control's HEX above it. A blank that's said to glow is at least a faint limit above the background, unless a blank or a bright control reads below that.
+- **Leaving a sample uncalled.** On a refused plate, no sample gets a new call. On an accepted one, a sample is uncalled exactly when it's below the faint limit, or lies between two genotypes' controls and isn't at least twice as near to one of them. However many controls failed, it's never called if each genotype has a control that's over sixteen times as bright.
+- **Calling it.** A new call is the genotype of the bright control on its plate whose share is nearest, and each bright control would be called as what it is.
+- **Python's answers.** A plate's controls and samples are sent to Python with that plate's blanks, and each gets the answer in its own position. Both a sample's old call and the signal for its new one come from that answer. Calling a plate fails only if Python does, or if its answers fail the checks below.
+- **The table.** Each sample that was read gets one pair of calls. Each pair is counted in just the cell for those calls, and the cells add up to the number of samples.
+- **The counts.** A call is counted as a contradiction exactly when no copy from the mother and copy from the father could make it. The functions that count a method's calls, pick the samples that both call and say whether a call has changed do just that.
 
-Only tested: the Python module, reading the files, gathering wells into plates, pairing Python's answers with their wells and passing those to the checks, the counts of called samples, the list of changed calls, and printing. test/model_test.py compares the built program with a separate model on 1,000 generated plates. No real plates were available.
+The proofs start from the plates as they were read, and stop before anything is turned into text. They don't say that the thresholds suit the assay, and no real plates were available.
+
+Only tested:
+- Reading the files, gathering wells into plates, looking up parents, and rounding readings and signals to a thousandth.
+- The Python module and src/legacy.py, including that they answer in the order that they were asked.
+- Which samples the report passes to the counts of calls and contradictions, its list of changed calls, its totals, and all printing.
+
+Two scripts compare every cell of the built program's report and CSV with a separate model's. test/model_test.py uses 1,500 generated plates, of which 500 have decimal readings. test/boundary_test.py uses 1,440 that are built on a boundary of the checks or a step to either side, with samples placed likewise at the faint limit, the edges of the regions and the old cutoffs.
 
 Checked on every run: Python gives one answer for each well, with signals that are in range.
