@@ -268,7 +268,6 @@ pub proof fn call_matches_nearest_control(
   spans = accepted.regions.controls
   span = spans.of(genotype)
   prove rules.is_range_of(span, genotype, bright)
-  prove rules.share(signal) == signal.hex_share()
 }
 
 // The middle of a sorted list is above a level just when at least half of the list is.
