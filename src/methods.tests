@@ -83,6 +83,22 @@ test "an empty well isn't called on a plate where most controls failed" {
   expect plate.calls() == [(none, :plate_refused)]
 }
 
+// The noise in the AB and BB controls happens to be in the right order. By regions drawn from it,
+// both the empty well and the hybrid would be called BB.
+test "nothing is called on a plate where just one of three controls worked" {
+  plate = called("""
+    P,A1,blank,,300,200,,
+    P,A2,AA,,4100,400,,
+    P,A3,AB,,345,215,,
+    P,A4,BB,,325,235,,
+    P,B1,sample,empty,310,255,,
+    P,B2,sample,hybrid,2200,2250,,
+    """)
+
+  expect plate.calls() == [(none, :plate_refused), (:ab, :plate_refused)]
+  expect plate.verdict == :refused(:most_controls_failed)
+}
+
 test "a plate with nothing but samples keeps its old calls" {
   plate = called("P,A1,sample,,2000,0,,")
   expect plate.verdict == :refused(:no_blanks)
