@@ -173,16 +173,10 @@ fn span_of(genotype: Genotype, bright: [Control]) -> Span {
     else fail Refusal.no_bright_control(genotype)
 }
 
-// However many controls failed, a well isn't called if each genotype has a control that's over
-// sixteen times as bright.
+// Whichever controls failed, a well isn't called if any control is over sixteen times as bright.
 pub proof fn a_dim_well_is_too_faint(blanks: [Blank], controls: [Control], level: Int) {
   require rules.is_sound(blanks, controls)
-  require every genotype: Genotype {
-    any control in controls {
-      control.genotype == genotype and rules.brightness(control.signal) > 16 * level
-    }
-  }
-
+  require any control in controls { rules.brightness(control.signal) > 16 * level }
   claim rules.is_too_faint(level, blanks, controls)
 
   // Otherwise most controls are at most four times as bright as the well, and so have failed.
