@@ -6,12 +6,12 @@ SPEC.md is a short brief, so these were decided here. The lab should confirm the
 - **Does the lab know its reader's true background, or how much each dye leaks into the other?** Either would let the command catch blanks that all glow a little. A plate's own readings can't (README.md, "What the glow check can't see").
 - **Are the recorded parents the seed's own mother and father?** They're taken to be. An F2 seed has to name its F1 plant, since an AA and a BB parent can only give AB.
 - **Should one failed control cost the whole plate?** For now it's left out, provided that its genotype has another control that's bright enough.
-- **Should a plate on which most controls failed be refused?** For now it is, since its faint limit would come from a failed control, and empty wells would be called. It could instead be called from the controls that worked. Controls in a steep dilution series would be refused too.
+- **Should a plate on which most controls failed be refused?** For now it is, since its faint limit would come from a failed control, and empty wells would be called. The sign of it is a control that's over four times as bright as the median one, so a plate with one control that's far too bright, or with a steep dilution series, is refused too. A higher ratio would refuse fewer of those, and let more noise be called.
 - **Should a sample far beyond the AA or BB controls be called?** For now it is, since it has even less of the other dye than they do, and isn't between regions.
 - **Does a run cover several markers?** For now it covers one, so a parent line has one genotype.
 
 ## Rules that must always hold
-1. A sample that's too faint, or falls between regions, is left uncalled. However many controls failed, it's never called if each genotype has a control that's over sixteen times as bright.
+1. A sample that's too faint, or falls between regions, is left uncalled. It's never called if any control on its plate is over sixteen times as bright.
 2. A plate whose controls overlap or whose blanks glow gets no new calls. Glow is measured from the lowest FAM and HEX among the plate's blanks and bright controls, since nothing else shows its background. So if all its blanks glow alike, glow can go unnoticed up to the faint limit plus what the controls have above the background in the dye that they lack, and no further.
 3. A new call is always the genotype of the controls that the sample most resembles, on its own plate.
 4. Every sample appears in exactly one cell of the comparison table.

@@ -44,7 +44,7 @@ Both subtract the plate's median blank from each dye, stopping at zero. A well's
 - A well is *too faint* below a quarter of the median control's brightness, or below a tenth of the dimmest blank's raw sum if that's more. Faint controls are left out of what follows.
 - A blank *glows* if its raw sum is that limit or more above the dark level, which is the lowest raw FAM plus the lowest raw HEX among the blanks and controls. Raw readings are used because the correction would hide blanks that all glow alike.
 - Controls *overlap* unless their shares run in the order AA, AB, BB, with five percentage points or more between genotypes.
-- *Most controls failed* if each genotype has a control that's more than four times as bright as the median one. The faint limit would then come from a failed control.
+- *Most controls failed* if any control is more than four times as bright as the median one. The faint limit would then come from a failed control. One control that's far too bright looks the same, and also costs its plate.
 - A plate gets no new calls if a blank glows, its controls overlap or most of them failed, or if it lacks a blank or a bright control of each genotype.
 - A genotype's *region* covers its controls and a third of the gap to its neighbor's. The middle third is left uncalled. AA reaches down to 0%, and BB up to 100%.
 
@@ -58,7 +58,7 @@ No well shows the true background for certain, so the dark level stands in for i
 Proved, for every input, whatever signals and old calls Python returns:
 - **Accepting a plate.** A plate is accepted exactly when its own blanks and controls pass the checks above. Its faint limit is exactly the one above, and its regions are drawn from just its own bright controls. A refused plate's reason is true of it. src/rules.stet states these rules without calling the code that they judge.
 - **Glow.** On an accepted plate, no blank is a faint limit above another. Whatever the true background is, each blank is less far above it than the faint limit, plus any bright control's FAM above it, plus any bright control's HEX above it. A blank that's said to glow is at least a faint limit above the background, unless a blank or a bright control reads below that.
-- **Leaving a sample uncalled.** On a refused plate, no sample gets a new call. On an accepted one, a sample is uncalled exactly when it's below the faint limit, or lies between two genotypes' controls and isn't at least twice as near to one of them. However many controls failed, it's never called if each genotype has a control that's over sixteen times as bright.
+- **Leaving a sample uncalled.** On a refused plate, no sample gets a new call. On an accepted one, a sample is uncalled exactly when it's below the faint limit, or lies between two genotypes' controls and isn't at least twice as near to one of them. It's never called if any control on its plate is over sixteen times as bright.
 - **Calling it.** A new call is the genotype of the bright control on its plate whose share is nearest, and each bright control would be called as what it is.
 - **Python's answers.** A plate's controls and samples are sent to Python with that plate's blanks, and each gets the answer in its own position. Both a sample's old call and the signal for its new one come from that answer. Calling a plate fails only if Python does, or if its answers fail the checks below.
 - **The table.** Each sample that was read gets one pair of calls. Each pair is counted in just the cell for those calls, and the cells add up to the number of samples.
@@ -71,6 +71,6 @@ Only tested:
 - The Python module and src/legacy.py, including that they answer in the order that they were asked.
 - Which samples the report passes to the counts of calls and contradictions, its list of changed calls, its totals, and all printing.
 
-Two scripts compare every cell of the built program's report and CSV with a separate model's. test/model_test.py uses 1,500 generated plates, of which 500 have decimal readings. test/boundary_test.py uses 1,440 that are built on a boundary of the checks or a step to either side, with samples placed likewise at the faint limit, the edges of the regions and the old cutoffs.
+Two scripts compare every cell of the built program's report and CSV with a separate model's. test/model_test.py uses 1,500 generated plates, of which 500 have decimal readings. test/boundary_test.py uses 1,620 that are built on a boundary of the checks or a step to either side, with samples placed likewise at the faint limit, the edges of the regions and the old cutoffs.
 
 Checked on every run: Python gives one answer for each well, with signals that are in range.

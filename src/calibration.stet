@@ -103,7 +103,7 @@ fn faint_limit(blanks: [Blank], controls: [Control]) -> FaintLimit {
 }
 
 // If most controls failed, the median is one of those, and a limit that's drawn from it would let
-// an empty well be called.
+// an empty well be called. One bright control is enough to show it, as it may be all that worked.
 fn have_most_failed(controls: [Control]) -> Bool {
   require not controls.is_empty()
   claim result == rules.have_most_failed(controls)
@@ -113,11 +113,7 @@ fn have_most_failed(controls: [Control]) -> Bool {
     (control.signal.brightness() > median * 4) == rules.outshines_most(control, controls)
   }
 
-  Genotype.all.all(genotype => {
-    controls.any(
-      control => control.genotype == genotype and control.signal.brightness() > median * 4
-    )
-  })
+  controls.any(control => control.signal.brightness() > median * 4)
 }
 
 // Of two in the middle this takes the brighter, since a control that fails is dim.

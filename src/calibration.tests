@@ -71,7 +71,7 @@ test "a plate is refused if most controls failed, even if their noise is in the 
   expect calibrate(dark_blanks(), failed + good_controls()) fails :most_controls_failed
 }
 
-test "most controls have failed if each genotype has one that's over four times as bright" {
+test "most controls have failed if any is over four times as bright" {
   weak = List.filled(4, control(:aa, 500, 0))
   expect calibrate(dark_blanks(), weak + good_controls()).faint_limit == 125
 
@@ -79,9 +79,12 @@ test "most controls have failed if each genotype has one that's over four times 
   expect calibrate(dark_blanks(), weaker + good_controls()) fails :most_controls_failed
 }
 
-test "one very bright control doesn't make the others look as if they failed" {
-  expect calibrate(dark_blanks(), good_controls() + [control(:aa, 90_000, 10_000)])
+test "one very bright control changes nothing, until it could be the only one that worked" {
+  expect calibrate(dark_blanks(), good_controls() + [control(:aa, 7200, 800)])
     == calibrate(dark_blanks(), good_controls())
+
+  brighter = each(control(:aa, 7200.001, 800), control(:aa, 90_000, 10_000))
+  expect calibrate(dark_blanks(), good_controls() + [brighter]) fails :most_controls_failed
 }
 
 test "a plate needs a blank, and a bright control of each genotype" {

@@ -64,11 +64,7 @@ pub spec fn outshines_most(control: Control, controls: [Control]) -> Bool {
 }
 
 pub spec fn have_most_failed(controls: [Control]) -> Bool {
-  every genotype: Genotype {
-    any control in controls {
-      control.genotype == genotype and outshines_most(control, controls)
-    }
-  }
+  any control in controls { outshines_most(control, controls) }
 }
 
 // What a plate needs in order to be called.

@@ -115,6 +115,12 @@ def most_controls_are_weak(plate, step):
         plate.add("AA", (weak, 0))
 
 
+def one_control_outshines(plate, step):
+    shares = plate.add_controls()
+    genotype = plate.rng.choice(GENOTYPES)
+    plate.add(genotype, signal_at(shares[genotype], 4 * plate.brightness + step))
+
+
 def half_the_controls_are_dead(plate, step):
     """Here a step is one more dead control."""
     plate.add_controls()
@@ -130,6 +136,7 @@ KINDS = [
     only_control_is_dim,
     stray_control_is_dim,
     most_controls_are_weak,
+    one_control_outshines,
     half_the_controls_are_dead,
 ]
 

@@ -122,7 +122,7 @@ def calibrate(wells, signals):
             pair = " and ".join(GENOTYPES[lower : lower + 2])
             return f"the {pair} controls overlap or are out of order"
     typical = median_high(sum(signals[well]) for well in controls)
-    if {well.role for well in controls if sum(signals[well]) > 4 * typical} == set(GENOTYPES):
+    if max(sum(signals[well]) for well in controls) > 4 * typical:
         return "most of its controls failed"
     return Calibration(limit, shares)
 
