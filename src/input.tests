@@ -52,6 +52,21 @@ test "a spreadsheet's export is read like a plain file" {
   expect plates_in(export) == plates_in(header + "P1,A1,sample,s1,1,2,F1,F1")
 }
 
+test "an empty row is ignored, however wide it is and even above the header" {
+  row = "P1,A1,sample,s1,1,2,F1,F1\n"
+  text = each(header + "  \n" + row, header + row + ",,\n", ",,,,,,,\n" + header + row)
+  expect plates_in(text) == plates_in(header + row)
+}
+
+test "other columns are ignored, even if two have the same name" {
+  expect plates_in("note,note,{header}cracked,dry,P1,A1,blank,,1,2,,")
+    == plates_in(header + "P1,A1,blank,,1,2,,")
+}
+
+test "a missing column is reported with the header's own line" {
+  expect complaint_about_parents("\n\nline,type\n") == `line 3: there's no column named "genotype"`
+}
+
 table BadWell | row: Str                  | message: Str {
   no_plate    | ",A2,blank,,1,2,,"        | `the column "plate" is empty`
   no_well     | "P1,,blank,,1,2,,"        | `the column "well" is empty`
