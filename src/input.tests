@@ -107,3 +107,48 @@ test "damaged input is read or refused, and never crashes" (position: u16, new_b
   if new_byte is some(byte) { bytes[index] = byte } else { bytes.truncate(index) }
   _ = complaint_about_wells(bytes.utf8_lossy())
 }
+
+// What a spreadsheet may put around the data. Positions wrap around.
+type Clutter = empty_row(at: u8, cells: u8, is_spaced: Bool) | column(at: u8, name: UnusedName)
+
+table UnusedName | heading: Str {
+  unnamed        | ""
+  note           | "note"
+  capitalized    | " Note"
+}
+
+fn cluttered(text: Str, clutter: [Clutter]) -> Text {
+  var rows: List<List<Text>> = csv.rows(text, ',')
+  for item in clutter {
+    if item is :column(at, name) {
+      for index, edit row in rows {
+        row.insert(Int(at) % (row.size + 1), if index == 0 { name.heading } else { "AA" })
+      }
+    }
+  }
+
+  for item in clutter {
+    if item is :empty_row(at, cells, is_spaced) {
+      cell: Text = if is_spaced { " " } else { "" }
+      rows.insert(Int(at) % (rows.size + 1), List.filled(Int(cells) % 12, cell))
+    }
+  }
+
+  rows.map(row => row.join(",")).join("\n")
+}
+
+test "no mix of empty rows and other columns changes what's read" (clutter: List<Clutter>) {
+  wells = header + "P1,A1,blank,,1,2,,\nP2,A1,AB,,3,4,,\nP1,A2,sample,s1,5,6,Alba,Bruna\n"
+  expect plates_in(cluttered(wells, clutter)) == plates_in(wells)
+  expect read_parent_lines(cluttered(parents_file, clutter)) == read_parent_lines(parents_file)
+}
+
+test "a row of the wrong width, or a needed column that's repeated, is refused" {
+  text = each(
+    header + "P1,A1,sample,s1,1,2,Alba",
+    header + "P1,A1,sample,s1,1,2,,,",
+    "\nFAM,{header}3,P1,A1,blank,,1,2,,",
+  )
+
+  expect complaint_about_wells(text).contains("line 2")
+}
