@@ -12,9 +12,12 @@ pub data Invalid { line: Int, problem: Problem }
 pub type Problem =
   | no_header
   | missing_column(Text)
+  | repeated_column(Text)
+  | wrong_cell_count
   | empty_cell(column: Text)
   | bad_genotype(Text)
   | bad_role(Text)
+  | not_a_number(column: Text)
   | out_of_range
   | repeated_parent(Text)
   | repeated_well(plate: Text, well: Text)
@@ -25,9 +28,12 @@ pub Invalid is Shown {
     message = match @problem {
       :no_header => "the file is empty"
       :missing_column(column) => "there's no column named \"{column}\""
+      :repeated_column(column) => "two columns are named \"{column}\""
+      :wrong_cell_count => "the row has a different number of cells than the header"
       :empty_cell(column) => "the column \"{column}\" is empty"
       :bad_genotype(cell) => "the genotype \"{cell}\" isn't AA, AB, BB or empty"
       :bad_role(cell) => "the role \"{cell}\" isn't sample, blank, AA, AB or BB"
+      :not_a_number(column) => "the column \"{column}\" must be a number"
       :out_of_range => "fam and hex must be numbers between -1e9 and 1e9"
       :repeated_parent(name) => "the parent \"{name}\" is listed twice"
       :repeated_well(plate, well) => "well {well} of plate {plate} is listed twice"
@@ -38,27 +44,21 @@ pub Invalid is Shown {
   }
 }
 
-data ParentRow is csv.Csv { line: Text, genotype: Text }
+const parent_columns: List<Text> = ["line", "genotype"]
 
-data WellRow is csv.Csv {
-  plate: Text,
-  well: Text,
-  role: Text,
-  sample: Text,
-  fam: F64,
-  hex: F64,
-  mother: Text,
-  father: Text,
-}
+const well_columns: List<Text> = [
+  "plate", "well", "role", "sample", "fam", "hex", "mother", "father",
+]
 
 pub fn read_parent_lines(text: Str) -> ParentLines {
   var genotypes = Map<Text, Genotype?>()
-  each_row<ParentRow>(text, row => {
-    if row.line.is_empty() { fail Problem.empty_cell("line") }
-    if genotypes.has(row.line) { fail Problem.repeated_parent(row.line) }
-    genotype = Genotype.from_label(row.genotype)
-    if genotype is none and not row.genotype.is_empty() { fail Problem.bad_genotype(row.genotype) }
-    genotypes[row.line] = genotype
+  each_row(text, parent_columns, row => {
+    name = row.filled("line")
+    if genotypes.has(name) { fail Problem.repeated_parent(name) }
+    label = row.cell("genotype")
+    genotype = Genotype.from_label(label)
+    if genotype is none and not label.is_empty() { fail Problem.bad_genotype(label) }
+    genotypes[name] = genotype
   })
 
   ParentLines { genotypes }
@@ -67,27 +67,32 @@ pub fn read_parent_lines(text: Str) -> ParentLines {
 // Returns the plates in the order in which they first appear. A plate's rows needn't be together.
 pub fn read_plates(text: Str, lines: ParentLines) -> List<Plate> {
   var plates = Map<Text, Plate>(), seen = Set<(Text, Text)>()
-  each_row<WellRow>(text, row => {
-    if row.plate.is_empty() { fail Problem.empty_cell("plate") }
-    if row.well.is_empty() { fail Problem.empty_cell("well") }
-    if not seen.add((row.plate, row.well)) { fail Problem.repeated_well(row.plate, row.well) }
-    edit plate = plates.get_or_insert(row.plate, Plate { name: row.plate })
-    add_well(edit plate, row, lines)
+  each_row(text, well_columns, row => {
+    name = row.filled("plate")
+    well = row.filled("well")
+    if not seen.add((name, well)) { fail Problem.repeated_well(name, well) }
+    edit plate = plates.get_or_insert(name, Plate { name })
+    add_well(edit plate, well, row, lines)
   })
 
   plates.values()
 }
 
-fn add_well(edit plate: Plate, row: WellRow, lines: ParentLines) {
-  reading = Reading.of(row.fam, row.hex) else fail Problem.out_of_range
-  match row.role {
-    "blank" => plate.blanks.push(Blank { well: row.well, reading })
+fn add_well(edit plate: Plate, well: Str, row: Row, lines: ParentLines) {
+  reading = Reading.of(row.number("fam"), row.number("hex")) else fail Problem.out_of_range
+  role = row.cell("role")
+  match role {
+    "blank" => plate.blanks.push(Blank { well, reading })
     "sample" => {
-      parents = Parents { mother: lines.find(row.mother), father: lines.find(row.father) }
-      plate.samples.push(Sample { well: row.well, name: row.sample, reading, parents })
+      parents = Parents {
+        mother: lines.find(row.cell("mother")),
+        father: lines.find(row.cell("father")),
+      }
+
+      plate.samples.push(Sample { well, name: row.cell("sample"), reading, parents })
     }
     else => {
-      genotype = Genotype.from_label(row.role) else fail Problem.bad_role(row.role)
+      genotype = Genotype.from_label(role) else fail Problem.bad_role(role)
       plate.controls.push(Control { genotype, reading })
     }
   }
@@ -99,18 +104,48 @@ fn ParentLines.find(self, name: Str) -> Genotype? {
   @genotypes.get(name) else fail Problem.unknown_parent(name)
 }
 
-fn each_row<T: csv.Csv + Owned>(text: Str, handle: fn(T) fails Problem) {
-  var reader = csv.named_reader(text, ',')
-  reader.rename_columns(name => name.trim().lower_ascii())
-  if reader.names.is_empty() { fail Invalid { line: 1, problem: :no_header } }
-  for column in csv.column_names<T>() {
-    if not reader.names.has(column) { fail Invalid { line: 1, problem: :missing_column(column) } }
+// A row that has a cell for each heading.
+type Row { headings: [Text], cells: [Text] }
+
+fn Row.cell(self, column: Str) -> Str {
+  @cells[@headings.find(column) else panic("the header has every column that's read")].trim()
+}
+
+fn Row.filled(self, column: Str) -> Str {
+  cell = @cell(column)
+  if cell.is_empty() { fail Problem.empty_cell(column) }
+  cell
+}
+
+fn Row.number(self, column: Str) -> F64 {
+  @filled(column).to_float() else fail Problem.not_a_number(column)
+}
+
+// csv.named_reader won't do here, since it also judges the rows and columns that are ignored.
+fn each_row(text: Str, columns: [Text], handle: fn(Row) fails Problem) {
+  var reader = csv.reader(text, ',')
+  if not next_filled_row(edit reader) { fail Invalid { line: 1, problem: :no_header } }
+  headings = reader.row.map(cell => cell.trim().lower_ascii())
+  {
+    for column in columns {
+      if not headings.has(column) { fail Problem.missing_column(column) }
+      if headings.count(heading => heading == column) > 1 { fail Problem.repeated_column(column) }
+    }
+
+    while next_filled_row(edit reader) {
+      if reader.row.size != headings.size { fail Problem.wrong_cell_count }
+      handle(Row { headings, cells: reader.row })
+    }
+  } catch Problem(problem) {
+    fail Invalid { line: reader.line, problem }
+  }
+}
+
+// Spreadsheets export an empty row as a line of commas.
+fn next_filled_row(edit reader: csv.Reader) -> Bool {
+  while reader.next() {
+    if not reader.row.all(cell => cell.is_blank()) { return true }
   }
 
-  while reader.next() {
-    // Spreadsheets export an empty row as a line of commas.
-    if reader.row.all(cell => cell.is_blank()) { continue }
-    row = reader.decode<T>(csv.RecordOptions { trim_cells: true })
-    handle(row) catch problem { fail Invalid { line: reader.line, problem } }
-  }
+  false
 }

@@ -73,6 +73,9 @@ table BadWell | row: Str                  | message: Str {
   repeated    | "P1,A1,sample,,1,2,,"     | "well A1 of plate P1 is listed twice"
   role        | "P1,A2,ntc,,1,2,,"        | `the role "ntc" isn't sample, blank, AA, AB or BB`
   huge        | "P1,A2,blank,,1,2e9,,"    | "fam and hex must be numbers between -1e9 and 1e9"
+  word        | "P1,A2,blank,,OVER,2,,"   | `the column "fam" must be a number`
+  no_level    | "P1,A2,blank,,1,,,"       | `the column "hex" is empty`
+  short       | "P1,A2,blank,,1,2,"       | "the row has a different number of cells than the header"
   parent      | "P1,A2,sample,,1,2,,alba" | `the parent "alba" isn't in the file of parent lines`
 }
 
