@@ -67,6 +67,16 @@ test "a missing column is reported with the header's own line" {
   expect complaint_about_parents("\n\nline,type\n") == `line 3: there's no column named "genotype"`
 }
 
+test "any kind of space around a name is trimmed" {
+  space = each("\t", "\u{a0}", "\u{202f}", "\u{3000}")
+  text = header + "P1,A1,blank,,1,2,,\n"
+  row = "P1,A2,sample,s1,3,4,Alba,\n"
+  expect plates_in(text + row.replace("P1", "P1{space}")) == plates_in(text + row)
+  expect plates_in((text + ",,\n" + row).replace(",", "{space},{space}")) == plates_in(text + row)
+  expect complaint_about_wells("{text}P1,A1{space},blank,,1,2,,")
+    == "line 3: well A1 of plate P1 is listed twice"
+}
+
 table BadWell | row: Str                  | message: Str {
   no_plate    | ",A2,blank,,1,2,,"        | `the column "plate" is empty`
   no_well     | "P1,,blank,,1,2,,"        | `the column "well" is empty`
