@@ -1,5 +1,6 @@
 // Reads the file of parent lines and the file of wells.
 import csv
+import unicode
 import ./dyes { Reading }
 import ./genotype { Genotype, Parents }
 import ./plate { Blank, Control, Plate, Sample }
@@ -108,7 +109,7 @@ fn ParentLines.find(self, name: Str) -> Genotype? {
 type Row { headings: [Text], cells: [Text] }
 
 fn Row.cell(self, column: Str) -> Str {
-  @cells[@headings.find(column) else panic("the header has every column that's read")].trim()
+  unicode.trim(@cells[@headings.find(column) else panic("the header has every column that's read")])
 }
 
 fn Row.filled(self, column: Str) -> Str {
@@ -125,7 +126,7 @@ fn Row.number(self, column: Str) -> F64 {
 fn each_row(text: Str, columns: [Text], handle: fn(Row) fails Problem) {
   var reader = csv.reader(text, ',')
   if not next_filled_row(edit reader) { fail Invalid { line: 1, problem: :no_header } }
-  headings = reader.row.map(cell => cell.trim().lower_ascii())
+  headings = reader.row.map(cell => unicode.trim(cell).lower_ascii())
   {
     for column in columns {
       if not headings.has(column) { fail Problem.missing_column(column) }
@@ -144,7 +145,7 @@ fn each_row(text: Str, columns: [Text], handle: fn(Row) fails Problem) {
 // Spreadsheets export an empty row as a line of commas.
 fn next_filled_row(edit reader: csv.Reader) -> Bool {
   while reader.next() {
-    if not reader.row.all(cell => cell.is_blank()) { return true }
+    if not reader.row.all(cell => unicode.trim(cell).is_empty()) { return true }
   }
 
   false
