@@ -32,7 +32,7 @@ fn read_file(file: cli.File) -> Text {
 }
 
 fn run(options: Options) {
-  // The report is of just the plates and samples that were read, in the same order.
+  // The report is of just the plates and samples that were read, in order and with their own calls.
   claim before report.summary(called) { has_every_sample_read(called) }
   claim before report.every_sample(called) { has_every_sample_read(called) }
 
@@ -54,7 +54,9 @@ fn run(options: Options) {
 }
 
 fn call_plates(plates: [Plate]) -> List<CalledPlate> {
-  claim if succeeds { has_same_samples(result, plates) }
+  claim if succeeds {
+    has_same_samples(result, plates) and are_calls_of(result, plates)
+  }
 
   var called = List<CalledPlate>()
   for plate in plates {
@@ -67,7 +69,16 @@ fn call_plates(plates: [Plate]) -> List<CalledPlate> {
 }
 
 spec fn has_every_sample_read(called: [CalledPlate]) -> Bool {
-  any input.read_plates(_, _) returned plates { has_same_samples(called, plates) }
+  any input.read_plates(_, _) returned plates {
+    has_same_samples(called, plates) and are_calls_of(called, plates)
+  }
+}
+
+// Each plate was called just as it was read, and its calls haven't been changed since.
+spec fn are_calls_of(called: [CalledPlate], plates: [Plate]) -> Bool {
+  called.size == plates.size and every at, plate in plates {
+    any methods.call_plate(given) returned answer { given == plate and answer == called[at] }
+  }
 }
 
 spec fn has_same_samples(called: [CalledPlate], plates: [Plate]) -> Bool {
