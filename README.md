@@ -52,7 +52,12 @@ Both subtract the plate's median blank from each dye, stopping at zero. A well's
 No well shows the true background for certain, so the dark level stands in for it.
 - **Blanks that all glow alike** are caught only if they're a faint limit above what the controls read in the dye that they lack. Take two blanks at 900/900 (FAM/HEX), and controls at 4200/700, 2400/2400 and 700/4200. The background could be 700/700, with blanks that are 400 above it, which is under the faint limit of 825. Or it could be 300/300, with dyes that leak 400 each and blanks that glow by 1200. The readings are the same, and the plate is accepted. It's refused once both blanks reach 1089/1089.
 - **One clean blank settles it.** With one of those blanks at 300/300, the other is said to glow. A failed control doesn't settle it, since it can't be told from a well that was never filled.
-- **A blank that was never filled** looks like a clean one, so it can make the others seem to glow, and the plate is then refused.
+- **A blank that was never filled** looks like a clean one, so it can make the others seem to glow, and the plate is then refused. If no blank was filled, no background is removed, and a well with no DNA can be called: 700/700 is AB beside the controls above.
+- **Glow that's let through is still subtracted,** which can change a dim sample's call. With a background of 300/300 and controls of brightness 4000, a blank at 1000/300 is accepted, and turns an AB sample at 1100/1100 into BB.
+
+### What the checks on controls can't see
+- **Controls that all failed** are taken for dim ones if their noise is in the right order and reaches a tenth of the blank. Empty wells are then called, and real samples may be called wrongly. It's rare, and its sign is a very low faint limit in the report.
+- **A wrong control that's the only one of its genotype** is believed if it's five points from its neighbors. An AB control that's really AA can then make AA samples AB.
 
 ## What's proved, and what's tested
 Proved, for every input, whatever signals and old calls Python returns:
@@ -61,15 +66,15 @@ Proved, for every input, whatever signals and old calls Python returns:
 - **Leaving a sample uncalled.** On a refused plate, no sample gets a new call. On an accepted one, a sample is uncalled exactly when it's below the faint limit, or lies between two genotypes' controls and isn't at least twice as near to one of them. It's never called if any control on its plate is over sixteen times as bright.
 - **Calling it.** A new call is the genotype of the bright control on its plate whose share is nearest, and each bright control would be called as what it is.
 - **Python's answers.** A plate's controls and samples are sent to Python with that plate's blanks, and each gets the answer in its own position. Both a sample's old call and the signal for its new one come from that answer. Calling a plate fails only if Python does, or if its answers fail the checks below.
-- **The table.** Each sample that was read gets one pair of calls. Each pair is counted in just the cell for those calls, and the cells add up to the number of samples.
+- **The table.** Each sample that was read gets one pair of calls, from its own plate. Each pair is counted in just the cell for those calls, and the cells add up to the number of samples.
 - **The counts.** A call is counted as a contradiction exactly when no copy from the mother and copy from the father could make it. The functions that count a method's calls, pick the samples that both call and say whether a call has changed do just that.
 
-The proofs start from the plates as they were read, and stop before anything is turned into text. They don't say that the thresholds suit the assay, and no real plates were available.
+The proofs start from the plates as they were read, and stop before anything is turned into text. They're about runs that finish, and don't rule out a crash. They don't say that the thresholds suit the assay, and no real plates were available.
 
 Only tested:
 - Reading the files, gathering wells into plates, looking up parents, and rounding readings and signals to a thousandth.
 - The Python module and src/legacy.py, including that they answer in the order that they were asked.
-- Which samples the report passes to the counts of calls and contradictions, its list of changed calls, its totals, and all printing.
+- Which samples the report passes to the counts of calls and contradictions, its list of changed calls, the column "contradicts", its totals, and all printing.
 
 Two scripts compare every cell of the built program's report and CSV with a separate model's. test/model_test.py uses 1,500 generated plates, of which 500 have decimal readings. test/boundary_test.py uses 1,620 that are built on a boundary of the checks or a step to either side, with samples placed likewise at the faint limit, the edges of the regions and the old cutoffs.
 

@@ -85,7 +85,7 @@ pub fn Calibration.call(self, signal: Signal) -> Call {
 
 // Returns the least brightness that can be called: a quarter of the median control's. So that a
 // plate on which nothing amplified isn't called from its noise, it's at least a tenth of the
-// dimmest blank's raw reading.
+// dimmest blank's raw reading. That's no help where the reader has subtracted a baseline.
 fn faint_limit(blanks: [Blank], controls: [Control]) -> FaintLimit {
   require not blanks.is_empty() and not controls.is_empty()
   claim every level: Int {

@@ -99,6 +99,43 @@ test "nothing is called on a plate where just one of three controls worked" {
   expect plate.verdict == :refused(:most_controls_failed)
 }
 
+// The next four are wrong calls that README.md warns of, and that NOTES.md asks the lab about.
+test "a plate whose controls all failed is called if their noise is in the right order" {
+  plate = called("""
+    P,A1,blank,,0,0,,
+    P,A2,AA,,3,0,,
+    P,A3,AB,,3,1,,
+    P,A4,BB,,2,2,,
+    P,B1,sample,empty,0,1,,
+    P,B2,sample,hybrid,2000,2000,,
+    """)
+
+  expect plate.calls() == [(none, :called(:bb)), (:ab, :called(:bb))]
+}
+
+test "if no blank was filled, a well with only background can be called" {
+  plate = called("P,H12,blank,,0,0,,\n{leaky_controls}\nP,B1,sample,no DNA,700,700,,")
+  expect plate.calls() == [(:ab, :called(:ab))]
+}
+
+test "glow in one dye that's under the faint limit can change a dim sample's call" {
+  rows = "P,A1,AA,,4300,300,,\nP,A2,AB,,2300,2300,,\nP,A3,BB,,300,4300,,\nP,B1,sample,,1100,1100,,"
+  expect called("P,H12,blank,,300,300,,\n{rows}").calls() == [(:ab, :called(:ab))]
+  expect called("P,H12,blank,,1000,300,,\n{rows}").calls() == [(none, :called(:bb))]
+}
+
+test "a genotype's only control is believed, even if it's nearly the same as another's" {
+  plate = called("""
+    P,A1,blank,,300,300,,
+    P,A2,AA,,4300,400,,
+    P,A3,AB,really AA,4000,650,,
+    P,A4,BB,,400,4300,,
+    P,B1,sample,pure,4100,600,,
+    """)
+
+  expect plate.calls() == [(:aa, :called(:ab))]
+}
+
 test "a plate with nothing but samples keeps its old calls" {
   plate = called("P,A1,sample,,2000,0,,")
   expect plate.verdict == :refused(:no_blanks)
