@@ -109,10 +109,6 @@ fn have_most_failed(controls: [Control]) -> Bool {
   claim result == rules.have_most_failed(controls)
 
   median = median_brightness(controls)
-  prove every control in controls {
-    (control.signal.brightness() > median * 4) == rules.outshines_most(control, controls)
-  }
-
   controls.any(control => control.signal.brightness() > median * 4)
 }
 
@@ -175,10 +171,12 @@ pub proof fn a_dim_well_is_too_faint(blanks: [Blank], controls: [Control], level
   require any control in controls { rules.brightness(control.signal) > 16 * level }
   claim rules.is_too_faint(level, blanks, controls)
 
-  // Otherwise most controls are at most four times as bright as the well, and so have failed.
+  // Otherwise most controls are at most four times as bright as the well.
   prove controls.count(each => rules.brightness(each.signal) > 4 * level)
       + controls.count(each => rules.brightness(each.signal) <= 4 * level)
     == controls.size
+
+  // The bright control would then outshine most of them, and the plate would have been refused.
   prove rules.is_too_faint(level, blanks, controls) or every control in controls {
     rules.brightness(control.signal) <= 16 * level or rules.outshines_most(control, controls)
   }
