@@ -20,6 +20,8 @@ The first run prints [example/report.txt](example/report.txt): each plate's regi
     uncalled   0   0   1      1        0          0      2
     total      3   3   2      1        1          2     12
 
+In CSV, names are written as they are, apart from formulas. So Excel may read 007 as 7 or 1-2 as a date, and garble accents.
+
 It exits with 0 if it printed the comparison, even if plates were refused, 1 for a mistake in a file, 2 for a wrong command line or a file that can't be read, 3 if output was lost, and 4 if the Python module failed.
 
 ## Input
@@ -35,6 +37,8 @@ Both files are CSV in UTF-8, with a header, and cover one marker. The file of we
 
 The file of parents has the columns line and genotype. A genotype is `AA`, `AB`, `BB`, or empty if it's unknown.
 
+The recorded parents are taken to be the seed's own. So an F2 seed has to name its F1 plant, since an AA and a BB parent can only give AB.
+
 ## The two methods
 Both subtract the plate's median blank from each dye, stopping at zero. A well's *brightness* is then the sum of its dyes, and its *share* is HEX's part of that sum.
 
@@ -44,9 +48,11 @@ Both subtract the plate's median blank from each dye, stopping at zero. A well's
 - A well is *too faint* below a quarter of the median control's brightness, or below a tenth of the dimmest blank's raw sum if that's more. Faint controls are left out of what follows.
 - A blank *glows* if its raw sum is that limit or more above the dark level, which is the lowest raw FAM plus the lowest raw HEX among the blanks and controls. Raw readings are used because the correction would hide blanks that all glow alike.
 - Controls *overlap* unless their shares run in the order AA, AB, BB, with five percentage points or more between genotypes.
-- *Most controls failed* if any control is more than four times as bright as the median one. The faint limit would then come from a failed control. One control that's far too bright looks the same, and also costs its plate.
-- A plate gets no new calls if a blank glows, its controls overlap or most of them failed, or if it lacks a blank or a bright control of each genotype.
-- A genotype's *region* covers its controls and a third of the gap to its neighbor's. The middle third is left uncalled. AA reaches down to 0%, and BB up to 100%.
+- *Most controls failed* if any control is more than four times as bright as the median one. The faint limit would then come from a failed control. One control that's far too bright looks the same, as does a steep dilution series, and also costs its plate.
+- A plate gets no new calls if a blank glows, its controls overlap or most of them failed, or if it lacks a blank or a bright control of each genotype. One of each is enough.
+- A genotype's *region* covers its controls and a third of the gap to its neighbor's. The middle third is left uncalled. AA reaches down to 0%, and BB up to 100%, so a sample that's far beyond their controls is still called.
+
+These thresholds weren't tuned on real plates.
 
 ### What the glow check can't see
 No well shows the true background for certain, so the dark level stands in for it.

@@ -99,7 +99,7 @@ test "nothing is called on a plate where just one of three controls worked" {
   expect plate.verdict == :refused(:most_controls_failed)
 }
 
-// The next four are wrong calls that README.md warns of, and that NOTES.md asks the lab about.
+// The next four are wrong calls that README.md warns of, and that the lab has accepted.
 test "a plate whose controls all failed is called if their noise is in the right order" {
   plate = called("""
     P,A1,blank,,0,0,,
