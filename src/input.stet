@@ -3,10 +3,15 @@ import csv
 import unicode
 import ./dyes { Reading }
 import ./genotype { Genotype, Parents }
-import ./plate { Blank, Control, Plate, Sample }
+import ./plate { Blank, Control, Plate, Sample, sole_marker }
 
-// Each parent line's genotype, or none where it hasn't been tested.
-pub data ParentLines { genotypes: Map<Text, Genotype?> }
+pub data ParentLines {
+  has_markers: Bool = false,  // whether the file has that column
+  names: Set<Text> = Set(),
+
+  // By marker, and then by line. A genotype is none where it hasn't been tested.
+  genotypes: Map<Text, Map<Text, Genotype?>> = Map(),
+}
 
 pub data Invalid { line: Int, problem: Problem }
 
@@ -14,6 +19,8 @@ pub type Problem =
   | no_header
   | missing_column(Text)
   | repeated_column(Text)
+  | markers_only_in_wells
+  | markers_only_in_parents
   | wrong_cell_count
   | empty_cell(column: Text)
   | bad_genotype(Text)
@@ -21,8 +28,10 @@ pub type Problem =
   | not_a_number(column: Text)
   | out_of_range
   | repeated_parent(Text)
+  | repeated_at_marker(parent: Text, marker: Text)
   | repeated_well(plate: Text, well: Text)
   | unknown_parent(Text)
+  | unknown_marker(Text)
 
 pub Invalid is Shown {
   fn text(self) -> Text {
@@ -30,6 +39,9 @@ pub Invalid is Shown {
       :no_header => "the file is empty"
       :missing_column(column) => "there's no column named \"{column}\""
       :repeated_column(column) => "two columns are named \"{column}\""
+      :markers_only_in_wells => "the file of parent lines needs a column named \"marker\" too"
+      :markers_only_in_parents =>
+        "there's no column named \"marker\", though the file of parent lines has one"
       :wrong_cell_count => "the row has a different number of cells than the header"
       :empty_cell(column) => "the column \"{column}\" is empty"
       :bad_genotype(cell) => "the genotype \"{cell}\" isn't AA, AB, BB or empty"
@@ -37,8 +49,11 @@ pub Invalid is Shown {
       :not_a_number(column) => "the column \"{column}\" must be a number"
       :out_of_range => "fam and hex must be numbers between -1e9 and 1e9"
       :repeated_parent(name) => "the parent \"{name}\" is listed twice"
+      :repeated_at_marker(name, marker) =>
+        "the parent \"{name}\" is listed twice at the marker \"{marker}\""
       :repeated_well(plate, well) => "well {well} of plate {plate} is listed twice"
       :unknown_parent(name) => "the parent \"{name}\" isn't in the file of parent lines"
+      :unknown_marker(marker) => "the marker \"{marker}\" isn't in the file of parent lines"
     }
 
     "line {@line}: {message}"
@@ -52,27 +67,41 @@ const well_columns: List<Text> = [
 ]
 
 pub fn read_parent_lines(text: Str) -> ParentLines {
-  var genotypes = Map<Text, Genotype?>()
-  each_row(text, parent_columns, row => {
+  var sheet = Sheet.open(text, parent_columns)
+  var lines = ParentLines { has_markers: sheet.has_markers() }
+  sheet.each_row(row => {
     name = row.filled("line")
-    if genotypes.has(name) { fail Problem.repeated_parent(name) }
+    marker = row.marker()
+    edit genotypes = lines.genotypes.get_or_insert(marker, Map())
+    if genotypes.has(name) {
+      if lines.has_markers { fail Problem.repeated_at_marker(name, marker) }
+      fail Problem.repeated_parent(name)
+    }
+
     label = row.cell("genotype")
     genotype = Genotype.from_label(label)
     if genotype is none and not label.is_empty() { fail Problem.bad_genotype(label) }
     genotypes[name] = genotype
+    lines.names.add(name)
   })
 
-  ParentLines { genotypes }
+  lines
 }
 
-// Returns the plates in the order in which they first appear. A plate's rows needn't be together.
+// Returns a Plate for each marker on each plate, in the order in which they first appear. Their
+// rows needn't be together.
 pub fn read_plates(text: Str, lines: ParentLines) -> List<Plate> {
-  var plates = Map<Text, Plate>(), seen = Set<(Text, Text)>()
-  each_row(text, well_columns, row => {
+  var sheet = Sheet.open(text, well_columns)
+  if sheet.has_markers() and not lines.has_markers { fail sheet.invalid(:markers_only_in_wells) }
+  if lines.has_markers and not sheet.has_markers() { fail sheet.invalid(:markers_only_in_parents) }
+
+  var plates = Map<(Text, Text), Plate>(), seen = Set<(Text, Text)>()
+  sheet.each_row(row => {
     name = row.filled("plate")
     well = row.filled("well")
     if not seen.add((name, well)) { fail Problem.repeated_well(name, well) }
-    edit plate = plates.get_or_insert(name, Plate { name })
+    marker = row.marker()
+    edit plate = plates.get_or_insert((name, marker), Plate { name, marker })
     add_well(edit plate, well, row, lines)
   })
 
@@ -86,8 +115,8 @@ fn add_well(edit plate: Plate, well: Str, row: Row, lines: ParentLines) {
     "blank" => plate.blanks.push(Blank { well, reading })
     "sample" => {
       parents = Parents {
-        mother: lines.find(row.cell("mother")),
-        father: lines.find(row.cell("father")),
+        mother: lines.find(row.cell("mother"), plate.marker),
+        father: lines.find(row.cell("father"), plate.marker),
       }
 
       plate.samples.push(Sample { well, name: row.cell("sample"), reading, parents })
@@ -99,10 +128,13 @@ fn add_well(edit plate: Plate, well: Str, row: Row, lines: ParentLines) {
   }
 }
 
-// A name that isn't listed is refused, since a misspelled parent would hide contradictions.
-fn ParentLines.find(self, name: Str) -> Genotype? {
+// A parent or a marker that's listed nowhere is refused, since a misspelling would hide
+// contradictions. A parent that's only listed at other markers is unknown at this one.
+fn ParentLines.find(self, name: Str, marker: Str) -> Genotype? {
   if name.is_empty() { return none }
-  @genotypes.get(name) else fail Problem.unknown_parent(name)
+  if @has_markers and not @genotypes.has(marker) { fail Problem.unknown_marker(marker) }
+  if not @names.has(name) { fail Problem.unknown_parent(name) }
+  try (try @genotypes.get(marker)).get(name)
 }
 
 // A row that has a cell for each heading.
@@ -118,27 +150,41 @@ fn Row.filled(self, column: Str) -> Str {
   cell
 }
 
+fn Row.marker(self) -> Str {
+  if @headings.has("marker") { @filled("marker") } else { sole_marker }
+}
+
 fn Row.number(self, column: Str) -> F64 {
   @filled(column).to_float() else fail Problem.not_a_number(column)
 }
 
-// csv.named_reader won't do here, since it also judges the rows and columns that are ignored.
-fn each_row(text: Str, columns: [Text], handle: fn(Row) fails Problem) {
+// A file whose header has been read. csv.named_reader won't do here, since it also judges the rows
+// and columns that are ignored.
+type Sheet { reader: csv.Reader, headings: List<Text> }
+
+fn Sheet.open(text: Str, columns: [Text]) -> Sheet {
   var reader = csv.reader(text, ',')
   if not next_filled_row(edit reader) { fail Invalid { line: 1, problem: :no_header } }
   headings = reader.row.map(cell => unicode.trim(cell).lower_ascii())
-  {
-    for column in columns {
-      if not headings.has(column) { fail Problem.missing_column(column) }
-      if headings.count(heading => heading == column) > 1 { fail Problem.repeated_column(column) }
-    }
+  sheet = Sheet { reader, headings }
+  for column in columns { sheet.check_column(column) }
+  if sheet.has_markers() { sheet.check_column("marker") }
+  sheet
+}
 
-    while next_filled_row(edit reader) {
-      if reader.row.size != headings.size { fail Problem.wrong_cell_count }
-      handle(Row { headings, cells: reader.row })
-    }
-  } catch Problem(problem) {
-    fail Invalid { line: reader.line, problem }
+fn Sheet.check_column(self, column: Str) {
+  count = @headings.count(heading => heading == column)
+  if count == 0 { fail @invalid(:missing_column(column)) }
+  if count > 1 { fail @invalid(:repeated_column(column)) }
+}
+
+fn Sheet.has_markers(self) -> Bool { @headings.has("marker") }
+fn Sheet.invalid(self, take problem: Problem) -> Invalid { Invalid { line: @reader.line, problem } }
+
+fn Sheet.each_row(edit self, handle: fn(Row) fails Problem) {
+  while next_filled_row(edit @reader) {
+    if @reader.row.size != @headings.size { fail @invalid(:wrong_cell_count) }
+    handle(Row { headings: @headings, cells: @reader.row }) catch problem { fail @invalid(problem) }
   }
 }
 

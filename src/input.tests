@@ -165,3 +165,80 @@ test "a row of the wrong width, or a needed column that's repeated, is refused" 
 
   expect complaint_about_wells(text).contains("line 2")
 }
+
+const marked_parents = "line,marker,genotype\nAlba,M1,AA\nAlba,M2,BB\nDora,M1,BB\nWild,M3,\n"
+const marked_header = "plate,marker,well,role,sample,fam,hex,mother,father\n"
+
+fn marked_plates(rows: Str) -> List<Plate> {
+  read_plates(marked_header + rows, read_parent_lines(marked_parents))
+}
+
+fn complaint_about_files(wells: Str, parents: Str) -> Text {
+  _ = read_plates(wells, read_parent_lines(parents)) catch e { return "{e}" }
+  "accepted"
+}
+
+test "each marker's wells on a plate are a plate of their own" {
+  plates = marked_plates("""
+    P1,M2,A1,blank,,1,2,,
+    P2,M2,A1,blank,,1,2,,
+    P1,M1,A2,blank,,1,2,,
+    P1,M2,A3,blank,,1,2,,
+    """)
+
+  expect plates.map(p => "{p.name} {p.marker} {p.blanks.map(blank => blank.well).join(" ")}")
+    == ["P1 M2 A1 A3", "P2 M2 A1", "P1 M1 A2"]
+}
+
+test "parents are looked up at the well's marker, and are unknown where they aren't listed" {
+  plates = marked_plates("""
+    P1,M1,A1,sample,s1,1,2,Alba,Dora
+    P1,M2,A2,sample,s1,1,2,Alba,Dora
+    P1,M3,A3,sample,s1,1,2,Alba,Wild
+    """)
+
+  expect plates.map(plate => plate.samples[0].parents) == [
+    Parents { mother: :aa, father: :bb },
+    Parents { mother: :bb, father: none },
+    Parents { mother: none, father: none },
+  ]
+}
+
+test "a marker needn't be in the file of parents unless a sample names a parent" {
+  expect marked_plates("P1,M9,A1,sample,s1,1,2,,\nP1,M9,A2,AA,,1,2,Alba,Dora").size == 1
+}
+
+table BadMarked | row: Str                     | message: Str {
+  no_marker     | "P1, ,A2,blank,,1,2,,"       | `the column "marker" is empty`
+  repeated      | "P1,M2,A1,blank,,1,2,,"      | "well A1 of plate P1 is listed twice"
+  parent        | "P1,M1,A2,sample,,1,2,Al,"   | `the parent "Al" isn't in the file of parent lines`
+  marker        | "P1,m1,A2,sample,,1,2,,Alba" | `the marker "m1" isn't in the file of parent lines`
+  both          | "P1,m1,A2,sample,,1,2,Al,"   | `the marker "m1" isn't in the file of parent lines`
+}
+
+test "a bad well in a file with markers is refused with its line" {
+  bad = each(BadMarked.all)
+  expect complaint_about_files("{marked_header}P1,M1,A1,blank,,1,2,,\n{bad.row}", marked_parents)
+    == "line 3: {bad.message}"
+}
+
+test "a parent line is listed at most once at a marker, which has to be named" {
+  expect complaint_about_parents(marked_parents + "Alba,M2,BB")
+    == `line 6: the parent "Alba" is listed twice at the marker "M2"`
+  expect complaint_about_parents(marked_parents + "Cora,,BB")
+    == `line 6: the column "marker" is empty`
+}
+
+test "both files have one column of markers or neither has, even with no rows" {
+  expect complaint_about_files("\n" + marked_header, "line,genotype")
+    == `line 2: the file of parent lines needs a column named "marker" too`
+  expect complaint_about_files(header, "line, Marker ,genotype")
+    == `line 1: there's no column named "marker", though the file of parent lines has one`
+  expect complaint_about_parents("line,marker,genotype,MARKER")
+    == `line 1: two columns are named "marker"`
+}
+
+test "without markers, an empty file of parents lacks the parent and not the marker" {
+  expect complaint_about_files(header + "P1,A1,sample,,1,2,Alba,", "line,genotype")
+    == `line 2: the parent "Alba" isn't in the file of parent lines`
+}

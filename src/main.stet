@@ -11,8 +11,8 @@ import ./report
 
 // Calls seed genotypes by each plate's controls, and compares them with the old fixed cutoffs.
 data Options {
-  wells: cli.File,    // CSV with the columns plate, well, role, sample, fam, hex, mother and father
-  parents: cli.File,  // CSV with the columns line and genotype
+  wells: cli.File,    // CSV of plate, well, role, sample, fam, hex, mother, father and maybe marker
+  parents: cli.File,  // CSV of line, genotype and maybe marker
   as_csv: Bool,       // print every sample's calls as CSV, in place of the report
 }
 
@@ -33,8 +33,8 @@ fn read_file(file: cli.File) -> Text {
 
 fn run(options: Options) {
   // The report is of just the plates and samples that were read, in order and with their own calls.
-  claim before report.summary(called) { has_every_sample_read(called) }
-  claim before report.every_sample(called) { has_every_sample_read(called) }
+  claim before report.summary(called, _) { has_every_sample_read(called) }
+  claim before report.every_sample(called, _) { has_every_sample_read(called) }
 
   parents_text = read_file(options.parents)
   lines = input.read_parent_lines(parents_text) catch e {
@@ -46,14 +46,19 @@ fn run(options: Options) {
     fail Failure { stage: :parsing, message: "{options.wells.text()}: {e}" }
   }
 
-  called = call_plates(plates)
-  output = if options.as_csv { report.every_sample(called) } else { report.summary(called) }
+  called = call_plates(plates, lines.has_markers)
+  output = if options.as_csv {
+    report.every_sample(called, lines.has_markers)
+  } else {
+    report.summary(called, lines.has_markers)
+  }
+
   io.write_stdout(output) catch e {
     fail Failure { stage: :writing, message: "the output is incomplete: {e}" }
   }
 }
 
-fn call_plates(plates: [Plate]) -> List<CalledPlate> {
+fn call_plates(plates: [Plate], has_markers: Bool) -> List<CalledPlate> {
   claim if succeeds {
     has_same_samples(result, plates) and are_calls_of(result, plates)
   }
@@ -61,7 +66,8 @@ fn call_plates(plates: [Plate]) -> List<CalledPlate> {
   var called = List<CalledPlate>()
   for plate in plates {
     called.push(methods.call_plate(plate) catch e {
-      fail Failure { stage: :python, message: "plate {plate.name}: {e}" }
+      place = if has_markers { "{plate.name}, marker {plate.marker}" } else { plate.name }
+      fail Failure { stage: :python, message: "plate {place}: {e}" }
     })
   }
 
@@ -84,6 +90,7 @@ spec fn are_calls_of(called: [CalledPlate], plates: [Plate]) -> Bool {
 spec fn has_same_samples(called: [CalledPlate], plates: [Plate]) -> Bool {
   called.size == plates.size and every at, plate in plates {
     called[at].name == plate.name
+      and called[at].marker == plate.marker
       and called[at].outcomes.size == plate.samples.size
       and every index, outcome in called[at].outcomes { outcome.sample == plate.samples[index] }
   }

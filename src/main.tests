@@ -95,3 +95,146 @@ test "--csv lists every sample, changed or not, and no name runs as a formula" w
     expect run_command("--csv wells.csv parents.csv") == CommandResult { stdout: "{expected}\n" }
   })
 }
+
+const marked_header = "plate,marker,well,role,sample,fam,hex,mother,father\n"
+
+const marked_parents = """
+  line,marker,genotype
+  Alba,M1,AA
+  Alba,M2,BB
+  Bruna,M1,BB
+  Bruna,M2,AA
+  Cora,M1,AA
+  Cora,M2,AA
+  Dora,M1,BB
+  Wild,M1,
+  """
+
+fn with_markers(rows: Str, scene: fn()) {
+  scenarios.run(main, autostart: false, () => {
+    write_file("wells.csv", marked_header + rows)
+    write_file("parents.csv", marked_parents)
+    scene()
+  })
+}
+
+fn printed(lines: Str) -> CommandResult { CommandResult { stdout: "{lines}\n" } }
+
+test "each marker on a plate has its own regions, and the counts cover them all" with scenarios {
+  rows = """
+    P1,M1,A1,blank,,300,200,,
+    P1,M1,A2,AA,,4100,400,,
+    P1,M1,A3,AB,,2300,2200,,
+    P1,M1,A4,BB,,500,4000,,
+    P1,M2,E1,blank,,500,400,,
+    P1,M2,E2,AA,,4420,480,,
+    P1,M2,E3,AB,,2900,1000,,
+    P1,M2,E4,BB,,700,2200,,
+    P1,M1,B1,sample,s1,2200,2250,Alba,Bruna
+    P1,M2,F1,sample,s1,2800,950,Alba,Bruna
+    P1,M1,B2,sample,s2,3900,420,Alba,Bruna
+    P1,M2,F2,sample,s2,600,1100,Alba,Dora
+    """
+
+  expected = """
+    Plates, with each region as HEX's share of the brightness
+    P1  M1  AA 0.00-20.00%, AB 35.00-65.00%, BB 80.00-100.00%, too faint below 1000
+    P1  M2  AA 0.00-8.00%, AB 14.00-43.33%, BB 66.67-100.00%, too faint below 750
+
+    Old calls (rows) against new calls (columns)
+              AA  AB  BB  faint  between  bad plate  total
+    AA         1   1   0      0        0          0      2
+    AB         0   1   0      0        0          0      1
+    BB         0   0   0      0        0          0      0
+    uncalled   0   0   1      0        0          0      1
+    total      1   2   1      0        0          0      4
+
+    Calls against the recorded parents
+                                  old  new
+    called                          3    4
+      and contradict the parents    2    1
+    called by both methods          3    3
+      and contradict the parents    2    1
+
+    Changed calls: 2
+    plate  marker  well  sample  old       new  parents  contradicts
+    P1     M2      F1    s1      AA        AB   BB x AA  old
+    P1     M2      F2    s2      uncalled  BB   BB x ?   neither
+    """
+
+  with_markers(rows, () => {
+    expect run_command("wells.csv parents.csv") == printed(expected)
+  })
+}
+
+test "each marker on a plate has its own blanks, refusal and place in the order" with scenarios {
+  rows = """
+    P1,M1,A1,blank,,300,200,,
+    P1,M1,A2,AA,,4100,400,,
+    P1,M1,A3,AB,,2300,2200,,
+    P1,M1,A4,BB,,500,4000,,
+    P2,M1,A1,blank,,300,200,,
+    P2,M1,A2,AA,,4100,400,,
+    P2,M1,A3,AB,,2300,2200,,
+    P2,M1,A4,BB,,500,4000,,
+    P1,M2,E1,blank,,500,400,,
+    P1,M2,E2,AA,,4420,480,,
+    P1,M2,E3,AB,,2900,1000,,
+    P1,M2,E4,BB,,700,2200,,
+    P1,M2,E5,blank,,2500,400,,
+    P2,M2,E2,AA,,4420,480,,
+    P2,M2,E3,AB,,2900,1000,,
+    P2,M2,E4,BB,,700,2200,,
+    P2,M2,F1,sample,s1,800,400,Alba,Dora
+    P1,M2,F1,sample,s1,2800,950,Alba,Bruna
+    P2,M1,B1,sample,,500,3900,Dora,Alba
+    P1,M1,B1,sample,s1,2200,2250,Alba,Bruna
+    """
+
+  expected = """
+    plate,marker,well,sample,old,new,parents,contradicts,corrected_fam,corrected_hex
+    P1,M1,B1,s1,AB,AB,AA x BB,neither,1900,2050
+    P2,M1,B1,,BB,BB,BB x AA,both,200,3700
+    P1,M2,F1,s1,uncalled,bad plate,BB x AA,neither,1300,550
+    P2,M2,F1,s1,uncalled,bad plate,BB x ?,neither,800,400
+    """
+
+  with_markers(rows, () => {
+    expect run_command("--csv wells.csv parents.csv") == printed(expected)
+  })
+}
+
+test "--csv has the column of markers even if there are no wells" with scenarios {
+  with_markers("", () => {
+    expect run_command("--csv wells.csv parents.csv")
+      == printed("plate,marker,well,sample,old,new,parents,contradicts,corrected_fam,corrected_hex")
+  })
+}
+
+test "a marker that the file of parents lacks is a mistake" with scenarios {
+  rows = """
+    P1,M1,A1,blank,,300,200,,
+    P1,M1,A2,AA,,4100,400,,
+    P1,M1,A3,AB,,2300,2200,,
+    P1,M1,A4,BB,,500,4000,,
+    P1,M1,B1,sample,s1,2200,2250,Alba,Bruna
+    P1,snp9,B2,sample,s1,2200,2250,Alba,Bruna
+    """
+
+  with_markers(rows, () => {
+    expect run_command("wells.csv parents.csv")
+      == failure(1, `wells.csv: line 7: the marker "snp9" isn't in the file of parent lines`)
+
+    write_file("parents.csv", "line,genotype\nAlba,AA\nBruna,BB\n")
+    expect run_command("wells.csv parents.csv")
+      == failure(1, `wells.csv: line 1: the file of parent lines needs a column named "marker" too`)
+  })
+}
+
+test "a bad answer from Python is reported with its marker" with scenarios {
+  with_markers("P1,M2,A1,AA,,1,2,,", () => {
+    Legacy.read_wells.answer_next([])
+    expect run_command("wells.csv parents.csv")
+      == failure(4, "plate P1, marker M2: the Python module didn't give one answer for each well")
+  })
+}

@@ -20,11 +20,11 @@ pub fn Outcome.is_changed(self) -> Bool {
 
 pub type Verdict = accepted(Calibration) | refused(Refusal)
 
-pub data CalledPlate { name: Text, verdict: Verdict, outcomes: List<Outcome> }
+pub data CalledPlate { name: Text, marker: Text, verdict: Verdict, outcomes: List<Outcome> }
 
 pub fn call_plate(plate: Plate) -> CalledPlate {
   claim if fails { legacy.correct failed _ }
-  claim if succeeds { result.name == plate.name }
+  claim if succeeds { result.name == plate.name and result.marker == plate.marker }
 
   // The verdict is the one that this plate's own blanks and controls call for.
   claim if succeeds {
@@ -73,7 +73,7 @@ pub fn call_plate(plate: Plate) -> CalledPlate {
     new_call: verdict.call(samples[at].signal),
   })
 
-  CalledPlate { name: plate.name, verdict, outcomes }
+  CalledPlate { name: plate.name, marker: plate.marker, verdict, outcomes }
 }
 
 fn judge(plate: Plate, corrected: [Corrected]) -> Verdict {

@@ -10,8 +10,13 @@ pub data Control { genotype: Genotype, reading: Reading }
 
 pub data Sample { well: Text, name: Text, reading: Reading, parents: Parents }
 
+// The name of the one marker in files that have no column for it.
+pub const sole_marker = "marker"
+
+// One marker's wells on a plate. Both methods treat them as a plate of their own.
 pub data Plate {
   name: Text,
+  marker: Text = sole_marker,
   blanks: List<Blank> = [],
   controls: List<Control> = [],
   samples: List<Sample> = [],

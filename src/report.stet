@@ -7,30 +7,38 @@ import ./dyes { Rfu, Share }
 import ./genotype { Genotype }
 import ./methods { CalledPlate, Outcome, Verdict }
 
-pub fn summary(plates: [CalledPlate]) -> Text {
+pub fn summary(plates: [CalledPlate], has_markers: Bool) -> Text {
   // The table counts every plate's samples, once each.
   claim comparison.tabulate.calls.size == 1
   claim before comparison.tabulate(counted) { counted == plates.flat_map(plate => plate.outcomes) }
 
   outcomes = plates.flat_map(plate => plate.outcomes)
-  [plate_list(plates), comparison_table(outcomes), scores(outcomes), changes(plates)].join("\n")
+  [
+    plate_list(plates, has_markers),
+    comparison_table(outcomes),
+    scores(outcomes),
+    changes(plates, has_markers),
+  ].join("\n")
 }
 
-pub fn every_sample(plates: [CalledPlate]) -> Text {
+pub fn every_sample(plates: [CalledPlate], has_markers: Bool) -> Text {
   var sheet = csv.Writer.for_people(',', line_ending: :lf)
-  sheet.write_row(sample_header() + ["corrected_fam", "corrected_hex"])
+  sheet.write_row(sample_header(has_markers) + ["corrected_fam", "corrected_hex"])
   for plate in plates {
     for outcome in plate.outcomes {
       levels = [outcome.signal.fam, outcome.signal.hex].map(level => rfu(level))
-      sheet.write_row(sample_row(plate.name, outcome) + levels)
+      sheet.write_row(sample_row(plate, outcome, has_markers) + levels)
     }
   }
 
   sheet.take_text()
 }
 
-fn plate_list(plates: [CalledPlate]) -> Text {
-  rows: List<List<Text>> = plates.map(plate => [plate.name, describe(plate.verdict)])
+fn plate_list(plates: [CalledPlate], has_markers: Bool) -> Text {
+  rows = plates.map(plate => {
+    with_marker([plate.name, describe(plate.verdict)], plate.marker, has_markers)
+  })
+
   "Plates, with each region as HEX's share of the brightness\n" + unicode.format_table(rows, [])
 }
 
@@ -88,11 +96,11 @@ fn scores(outcomes: [Outcome]) -> Text {
   "Calls against the recorded parents\n" + number_table(rows)
 }
 
-fn changes(plates: [CalledPlate]) -> Text {
-  var rows: List<List<Text>> = [sample_header()]
+fn changes(plates: [CalledPlate], has_markers: Bool) -> Text {
+  var rows: List<List<Text>> = [sample_header(has_markers)]
   for plate in plates {
     for outcome in plate.outcomes {
-      if outcome.is_changed() { rows.push(sample_row(plate.name, outcome)) }
+      if outcome.is_changed() { rows.push(sample_row(plate, outcome, has_markers)) }
     }
   }
 
@@ -100,15 +108,16 @@ fn changes(plates: [CalledPlate]) -> Text {
   "Changed calls: {rows.size - 1}\n" + unicode.format_table(rows, [])
 }
 
-fn sample_header() -> List<Text> {
-  ["plate", "well", "sample", "old", "new", "parents", "contradicts"]
+fn sample_header(has_markers: Bool) -> List<Text> {
+  headings: List<Text> = ["plate", "well", "sample", "old", "new", "parents", "contradicts"]
+  with_marker(headings, "marker", has_markers)
 }
 
-fn sample_row(plate: Str, outcome: Outcome) -> List<Text> {
+fn sample_row(plate: CalledPlate, outcome: Outcome, has_markers: Bool) -> List<Text> {
   sample = outcome.sample
   parents = "{sample.parents.mother?.label else "?"} x {sample.parents.father?.label else "?"}"
-  [
-    plate,
+  cells: List<Text> = [
+    plate.name,
     sample.well,
     sample.name,
     old_label(outcome.old_call),
@@ -116,6 +125,14 @@ fn sample_row(plate: Str, outcome: Outcome) -> List<Text> {
     parents,
     contradicting_methods(outcome),
   ]
+
+  with_marker(cells, plate.marker, has_markers)
+}
+
+// If the files have markers, that column comes after the first, which is the plate's.
+fn with_marker(take cells: List<Text>, marker: Str, has_markers: Bool) -> List<Text> {
+  if has_markers { cells.insert(1, marker) }
+  cells
 }
 
 fn contradicting_methods(outcome: Outcome) -> Text {
