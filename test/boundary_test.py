@@ -144,7 +144,7 @@ KINDS = [
 def check_boundaries_were_crossed(verdicts, outcomes):
     """Fails if the generators drift off a boundary, so that a step no longer changes the answer."""
     answers = defaultdict(set)
-    for name, verdict in verdicts.items():
+    for (name,), verdict in verdicts.items():
         kind, seed, _ = name.split("/")
         answers[kind, seed].add(isinstance(verdict, str))
     for well, _, old, new in outcomes:

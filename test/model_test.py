@@ -19,10 +19,20 @@ from statistics import median, median_high
 
 GENOTYPES = ["AA", "AB", "BB"]
 NEW_CALLS = GENOTYPES + ["faint", "between", "bad plate"]
-SAMPLE_HEADER = ["plate", "well", "sample", "old", "new", "parents", "contradicts"]
+SAMPLE_HEADER = ["well", "sample", "old", "new", "parents", "contradicts"]
 LINES = {"Alba": "AA", "F1": "AB", "Bruna": "BB", "Wild": ""}
 
-Well = namedtuple("Well", "plate well role sample fam hex mother father")
+# The lines' genotypes at each marker. The marker is None in files that have no such column.
+PARENTS = {
+    None: LINES,
+    "snp9": LINES,
+    "snp10": {"Alba": "BB", "F1": "AB", "Bruna": "AA"},
+    "Rht": {"Alba": "AA", "F1": "AA", "Bruna": "AA", "Wild": "BB"},
+    "Lr 34": {"Bruna": "BB", "Wild": "AB", "F1": ""},
+}
+MARKERS = [marker for marker in PARENTS if marker]
+
+Well = namedtuple("Well", "plate well role sample fam hex mother father marker", defaults=[None])
 Calibration = namedtuple("Calibration", "limit shares")
 Outcome = namedtuple("Outcome", "well signal old new")
 
@@ -151,15 +161,20 @@ def new_call(signal, calibration):
 
 
 def contradicts(well, call):
-    mother, father = (LINES.get(name) or "AB" for name in (well.mother, well.father))
+    mother, father = (PARENTS[well.marker].get(name) or "AB" for name in (well.mother, well.father))
     return call in GENOTYPES and call not in {"".join(sorted(m + f)) for m in mother for f in father}
+
+
+def place(well):
+    """Returns the cells that name the plate that a well is called with."""
+    return (well.plate, well.marker) if well.marker else (well.plate,)
 
 
 def model(wells):
     """Returns each plate's verdict and each sample's outcome, in the order that they're printed."""
     plates = {}
     for well in wells:
-        plates.setdefault(well.plate, []).append(well)
+        plates.setdefault(place(well), []).append(well)
 
     verdicts, outcomes = {}, []
     for name, plate in plates.items():
@@ -187,9 +202,13 @@ def verdict_text(verdict):
 
 def sample_row(outcome):
     well, _, old, new = outcome
-    parents = " x ".join(LINES.get(name) or "?" for name in (well.mother, well.father))
+    parents = " x ".join(PARENTS[well.marker].get(n) or "?" for n in (well.mother, well.father))
     blamed = ["neither", "old", "new", "both"][contradicts(well, old) + 2 * contradicts(well, new)]
-    return [well.plate, well.well, well.sample, old, new, parents, blamed]
+    return [*place(well), well.well, well.sample, old, new, parents, blamed]
+
+
+def sample_header(outcomes):
+    return (["plate", "marker"] if outcomes[0].well.marker else ["plate"]) + SAMPLE_HEADER
 
 
 def run(*options):
@@ -209,7 +228,7 @@ def check_rows(printed, expected):
 
 def check_report(verdicts, outcomes):
     plates, table, scores, changes = run().split("\n\n")
-    check_rows(cells(plates), [[name, verdict_text(verdict)] for name, verdict in verdicts.items()])
+    check_rows(cells(plates), [[*at, verdict_text(verdict)] for at, verdict in verdicts.items()])
 
     counts = Counter((outcome.old, outcome.new) for outcome in outcomes)
     rows = {old: [counts[old, new] for new in NEW_CALLS] for old in GENOTYPES + ["uncalled"]}
@@ -229,11 +248,11 @@ def check_report(verdicts, outcomes):
 
     changed = [o for o in outcomes if o.old != (o.new if o.new in GENOTYPES else "uncalled")]
     assert changes.startswith(f"Changed calls: {len(changed)}\n"), changes.splitlines()[0]
-    check_rows(cells(changes), [SAMPLE_HEADER, *map(sample_row, changed)])
+    check_rows(cells(changes), [sample_header(outcomes), *map(sample_row, changed)])
 
 
 def check_every_sample(outcomes):
-    header = SAMPLE_HEADER + ["corrected_fam", "corrected_hex"]
+    header = sample_header(outcomes) + ["corrected_fam", "corrected_hex"]
     rows = [[*sample_row(outcome), *map(level_text, outcome.signal)] for outcome in outcomes]
     check_rows(csv.reader(run("--csv").splitlines()), [header, *rows])
 
@@ -243,10 +262,19 @@ def write_csv(name, header, rows):
         csv.writer(file).writerows([header, *rows])
 
 
+def write_files(wells):
+    if wells[0].marker:
+        write_csv("wells.csv", Well._fields, wells)
+        rows = [(marker, *line) for marker in sorted(MARKERS) for line in PARENTS[marker].items()]
+        write_csv("parents.csv", ["marker", "line", "genotype"], rows)
+    else:
+        write_csv("wells.csv", Well._fields[:-1], [well[:-1] for well in wells])
+        write_csv("parents.csv", ["line", "genotype"], LINES.items())
+
+
 def check_program(wells):
     """Runs the program on the wells, and returns the verdicts and outcomes that it agreed with."""
-    write_csv("wells.csv", Well._fields, wells)
-    write_csv("parents.csv", ["line", "genotype"], LINES.items())
+    write_files(wells)
     verdicts, outcomes = model(wells)
     check_report(verdicts, outcomes)
     check_every_sample(outcomes)
