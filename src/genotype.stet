@@ -14,6 +14,9 @@ pub fn Genotype.from_label(label: Str) -> Genotype? {
 // The recorded genotypes of a seed's parents. One that's none is unknown, and could be anything.
 pub data Parents { mother: Genotype?, father: Genotype? }
 
+// The parents that a seed would have if its mother were its father too.
+pub fn Parents.selfed(self) -> Parents { Parents { mother: @mother, father: @mother } }
+
 fn may_give_a(parent: Genotype?) -> Bool { parent != :bb }
 fn may_give_b(parent: Genotype?) -> Bool { parent != :aa }
 
