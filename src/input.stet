@@ -3,7 +3,7 @@ import csv
 import unicode
 import ./dyes { Reading }
 import ./genotype { Genotype, Parents }
-import ./plate { Blank, Control, Plate, Sample, sole_marker }
+import ./plate { Blank, Control, Cross, Plate, Sample, sole_marker }
 
 pub data ParentLines {
   has_markers: Bool = false,  // whether the file has that column
@@ -11,6 +11,13 @@ pub data ParentLines {
 
   // By marker, and then by line. A genotype is none where it hasn't been tested.
   genotypes: Map<Text, Map<Text, Genotype?>> = Map(),
+}
+
+// What the file of wells holds. Each list is in the order of first appearance.
+pub data Wells {
+  plates: List<Plate>,
+  markers: List<Text>,
+  seeds: Map<Text, Cross>,  // This is empty unless the file was read by seed.
 }
 
 pub data Invalid { line: Int, problem: Problem }
@@ -32,6 +39,7 @@ pub type Problem =
   | repeated_well(plate: Text, well: Text)
   | unknown_parent(Text)
   | unknown_marker(Text)
+  | other_cross(seed: Text)
 
 pub Invalid is Shown {
   fn text(self) -> Text {
@@ -54,6 +62,7 @@ pub Invalid is Shown {
       :repeated_well(plate, well) => "well {well} of plate {plate} is listed twice"
       :unknown_parent(name) => "the parent \"{name}\" isn't in the file of parent lines"
       :unknown_marker(marker) => "the marker \"{marker}\" isn't in the file of parent lines"
+      :other_cross(seed) => "the seed \"{seed}\" has a different mother or father in its first well"
     }
 
     "line {@line}: {message}"
@@ -88,24 +97,37 @@ pub fn read_parent_lines(text: Str) -> ParentLines {
   lines
 }
 
-// Returns a Plate for each marker on each plate, in the order in which they first appear. Their
-// rows needn't be together.
-pub fn read_plates(text: Str, lines: ParentLines) -> List<Plate> {
+// A plate's rows needn't be together. With by_seed, each sample has to name a seed, whose wells all
+// have the same parents.
+pub fn read_wells(text: Str, lines: ParentLines, by_seed: Bool = false) -> Wells {
   var sheet = Sheet.open(text, well_columns)
   if sheet.has_markers() and not lines.has_markers { fail sheet.invalid(:markers_only_in_wells) }
   if lines.has_markers and not sheet.has_markers() { fail sheet.invalid(:markers_only_in_parents) }
 
   var plates = Map<(Text, Text), Plate>(), seen = Set<(Text, Text)>()
+  var seeds = Map<Text, Cross>()
   sheet.each_row(row => {
     name = row.filled("plate")
     well = row.filled("well")
     if not seen.add((name, well)) { fail Problem.repeated_well(name, well) }
     marker = row.marker()
     edit plate = plates.get_or_insert((name, marker), Plate { name, marker })
+    if by_seed and row.cell("role") == "sample" { add_seed(edit seeds, row) }
     add_well(edit plate, well, row, lines)
   })
 
-  plates.values()
+  markers = Set.of(plates.map((_, plate) => plate.marker)).keys()
+  Wells {
+    plates: plates.values(),
+    markers: if lines.has_markers { markers } else { [sole_marker] },
+    seeds,
+  }
+}
+
+fn add_seed(edit seeds: Map<Text, Cross>, row: Row) {
+  name = row.filled("sample")
+  cross = Cross { mother: row.cell("mother"), father: row.cell("father") }
+  if seeds.get_or_insert(name, cross) != cross { fail Problem.other_cross(name) }
 }
 
 fn add_well(edit plate: Plate, well: Str, row: Row, lines: ParentLines) {

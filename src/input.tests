@@ -1,7 +1,7 @@
 const parents_file = "line,genotype\nAlba,AA\nBruna,BB\nF1,AB\nWild,\n"
 const header = "plate,well,role,sample,fam,hex,mother,father\n"
 
-fn plates_in(text: Str) -> List<Plate> { read_plates(text, read_parent_lines(parents_file)) }
+fn plates_in(text: Str) -> List<Plate> { read_wells(text, read_parent_lines(parents_file)).plates }
 
 fn complaint_about_wells(text: Str) -> Text {
   _ = plates_in(text) catch e { return "{e}" }
@@ -170,11 +170,11 @@ const marked_parents = "line,marker,genotype\nAlba,M1,AA\nAlba,M2,BB\nDora,M1,BB
 const marked_header = "plate,marker,well,role,sample,fam,hex,mother,father\n"
 
 fn marked_plates(rows: Str) -> List<Plate> {
-  read_plates(marked_header + rows, read_parent_lines(marked_parents))
+  read_wells(marked_header + rows, read_parent_lines(marked_parents)).plates
 }
 
 fn complaint_about_files(wells: Str, parents: Str) -> Text {
-  _ = read_plates(wells, read_parent_lines(parents)) catch e { return "{e}" }
+  _ = read_wells(wells, read_parent_lines(parents)) catch e { return "{e}" }
   "accepted"
 }
 
@@ -241,4 +241,34 @@ test "both files have one column of markers or neither has, even with no rows" {
 test "without markers, an empty file of parents lacks the parent and not the marker" {
   expect complaint_about_files(header + "P1,A1,sample,,1,2,Alba,", "line,genotype")
     == `line 2: the parent "Alba" isn't in the file of parent lines`
+}
+
+fn read_by_seed(rows: Str) -> Wells {
+  read_wells(marked_header + rows, read_parent_lines(marked_parents), by_seed: true)
+}
+
+test "seeds and markers are in the file's order, and only samples are seeds" {
+  wells = read_by_seed("""
+    P1,M2,A1,AA,s1,1,2,Dora,Dora
+    P2,M9,A1,blank,,1,2,,
+    P2,M1,A2,sample,s3,1,2,Alba,
+    P1,M2,A2,sample,s2,1,2,Dora,Alba
+    P2,M1,A3,sample,s1,1,2,Alba,Dora
+    P1,M2,A3,sample, s3 ,1,2,Alba ,
+    """)
+
+  expect wells.markers == ["M2", "M9", "M1"]
+  expect wells.seeds.map((name, cross) => "{name} {cross.mother}/{cross.father}")
+    == ["s3 Alba/", "s2 Dora/Alba", "s1 Alba/Dora"]
+}
+
+test "only when read by seed, a sample needs a name and its first well's parents" {
+  first = "P1,M1,A1,sample,s1,1,2,Alba,Dora\n"
+  unnamed = first + "P2,M2,A1,sample,,1,2,Alba,Dora"
+  other = first + "P2,M2,A1,sample,s1,1,2,{each("Dora,Alba", "Wild,Dora", "Alba,", ",Dora")}"
+  expect marked_plates(unnamed).size == 2 and marked_plates(other).size == 2
+
+  // The later mistake on line 4 isn't the one that's reported.
+  expect read_by_seed("{unnamed}\nP3") fails Invalid { line: 3, problem: :empty_cell("sample") }
+  expect read_by_seed("{other}\nP3") fails Invalid { line: 3, problem: :other_cross("s1") }
 }

@@ -42,11 +42,11 @@ fn run(options: Options) {
   }
 
   wells_text = read_file(options.wells)
-  plates = input.read_plates(wells_text, lines) catch e {
+  wells = input.read_wells(wells_text, lines) catch e {
     fail Failure { stage: :parsing, message: "{options.wells.text()}: {e}" }
   }
 
-  called = call_plates(plates, lines.has_markers)
+  called = call_plates(wells.plates, lines.has_markers)
   output = if options.as_csv {
     report.every_sample(called, lines.has_markers)
   } else {
@@ -75,8 +75,8 @@ fn call_plates(plates: [Plate], has_markers: Bool) -> List<CalledPlate> {
 }
 
 spec fn has_every_sample_read(called: [CalledPlate]) -> Bool {
-  any input.read_plates(_, _) returned plates {
-    has_same_samples(called, plates) and are_calls_of(called, plates)
+  any input.read_wells(_, _, _) returned wells {
+    has_same_samples(called, wells.plates) and are_calls_of(called, wells.plates)
   }
 }
 

@@ -2,7 +2,7 @@ import ./input
 
 fn called(rows: Str) -> CalledPlate {
   text = "plate,well,role,sample,fam,hex,mother,father\n{rows}"
-  call_plate(input.read_plates(text, input.ParentLines {})[0])
+  call_plate(input.read_wells(text, input.ParentLines {}).plates[0])
 }
 
 fn CalledPlate.calls(self) -> List<(Genotype?, Call)> {

@@ -10,6 +10,9 @@ pub data Control { genotype: Genotype, reading: Reading }
 
 pub data Sample { well: Text, name: Text, reading: Reading, parents: Parents }
 
+// A mother and a father, by name. A name is empty if it wasn't recorded.
+pub data Cross { mother: Text, father: Text }
+
 // The name of the one marker in files that have no column for it.
 pub const sole_marker = "marker"
 
