@@ -1,22 +1,28 @@
-// seedcalls [--csv] WELLS PARENTS
+// seedcalls [--seeds] [--csv] WELLS PARENTS
 //
 // Calls each seed by its plate's controls and by the old fixed cutoffs, and compares the two.
+// With --seeds, it judges each seed and each cross over all the markers.
 import cli
 import io
 import system
 import ./input
+import ./lot
 import ./methods { CalledPlate }
 import ./plate { Plate }
 import ./report
+import ./seed_report
 
 // Calls seed genotypes by each plate's controls, and compares them with the old fixed cutoffs.
 data Options {
   wells: cli.File,    // CSV of plate, well, role, sample, fam, hex, mother, father and maybe marker
   parents: cli.File,  // CSV of line, genotype and maybe marker
-  as_csv: Bool,       // print every sample's calls as CSV, in place of the report
+  by_seed: Bool,      // print each cross and each seed's verdict, in place of the report
+  as_csv: Bool,       // print every sample's calls as CSV, or with --seeds, every seed
 }
 
-Options is cli.Cli { wells as "WELLS", parents as "PARENTS", as_csv as "--csv" }
+Options is cli.Cli {
+  wells as "WELLS", parents as "PARENTS", by_seed as "--seeds", as_csv as "--csv"
+}
 
 table Stage | exit_code: u8 {
   parsing   | 1
@@ -42,12 +48,19 @@ fn run(options: Options) {
   }
 
   wells_text = read_file(options.wells)
-  wells = input.read_wells(wells_text, lines) catch e {
+  wells = input.read_wells(wells_text, lines, options.by_seed) catch e {
     fail Failure { stage: :parsing, message: "{options.wells.text()}: {e}" }
   }
 
   called = call_plates(wells.plates, lines.has_markers)
-  output = if options.as_csv {
+  output = if options.by_seed {
+    seeds = lot.judge(called, wells.seeds, wells.markers)
+    if options.as_csv {
+      seed_report.sheet(seeds, wells.markers)
+    } else {
+      seed_report.tables(seeds, wells.markers)
+    }
+  } else if options.as_csv {
     report.every_sample(called, lines.has_markers)
   } else {
     report.summary(called, lines.has_markers)

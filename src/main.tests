@@ -238,3 +238,74 @@ test "a bad answer from Python is reported with its marker" with scenarios {
       == failure(4, "plate P1, marker M2: the Python module didn't give one answer for each well")
   })
 }
+
+test "--seeds --csv has each seed's verdicts, and its result at every marker" with scenarios {
+  rows = """
+    P1,M2,E1,blank,,500,400,,
+    P1,M2,E2,AA,,4420,480,,
+    P1,M2,E3,AB,,2900,1000,,
+    P1,M2,E4,BB,,700,2200,,
+    P2,M1,A1,blank,,300,200,,
+    P2,M1,A2,AA,,4100,400,,
+    P2,M1,A3,AB,,2300,2200,,
+    P2,M1,A4,BB,,500,4000,,
+    P2,M1,B1,sample,t1,4000,380,Wild,Bruna
+    P1,M2,F1,sample,t2,2800,950,Alba,Wild
+    P2,M1,B2,sample,t3,520,3800,Dora,Bruna
+    P1,M2,F2,sample,t3,680,2100,Dora,Bruna
+    P1,M2,F3,sample,t4,4300,470,Alba,Bruna
+    P2,M1,B3,sample,t4,520,3800,Alba,Bruna
+    P3,M1,B1,sample,t4,2200,2250,Alba,Bruna
+    P3,M3,B2,blank,,300,200,,
+    P2,M1,B4,sample,t5,520,3800,Dora,Alba
+    P1,M2,F4,sample,t5,2800,950,Dora,Alba
+    """
+
+  expected = """
+    sample,mother,father,verdict,old_verdict,mismatches,M2,M1,M3
+    t1,Wild,Bruna,off-type,off-type,M1,untested,AA,untested
+    t2,Alba,Wild,hybrid,off-type,none,AB,untested,untested
+    t3,Dora,Bruna,off-type,off-type,M2,BB,BB,untested
+    t4,Alba,Bruna,off-type,retest,M2 M1,AA,BB,untested
+    t5,Dora,Alba,selfed,selfed,M1,AB,BB,untested
+    """
+
+  with_markers(rows, () => {
+    expect run_command("--seeds --csv wells.csv parents.csv") == printed(expected)
+  })
+}
+
+test "with --seeds, a seed's wells have to name the same parents" with scenarios {
+  rows = """
+    P1,M1,A1,blank,,300,200,,
+    P1,M1,A2,AA,,4100,400,,
+    P1,M1,A3,AB,,2300,2200,,
+    P1,M1,A4,BB,,500,4000,,
+    P2,M2,E1,blank,,500,400,,
+    P2,M2,E2,AA,,4420,480,,
+    P2,M2,E3,AB,,2900,1000,,
+    P2,M2,E4,BB,,700,2200,,
+    P1,M1,B1,sample,lot7-01,2200,2250,Alba,Bruna
+    P2,M2,F1,sample,lot7-01,2800,950,Bruna,Alba
+    """
+
+  message = `line 11: the seed "lot7-01" has a different mother or father in its first well`
+  with_markers(rows, () => {
+    expect run_command("--seeds wells.csv parents.csv") == failure(1, "wells.csv: {message}")
+  })
+}
+
+test "no seed's or marker's name runs as a formula, or controls the terminal" with scenarios {
+  expected = """
+    "sample","mother","father","verdict","old_verdict","mismatches","'=M"
+    "'=1+1","?","?","retest","unproven","none","uncalled"
+    """
+
+  with_markers("P1,=M,A1,sample,=1+1,2000,0,,", () => {
+    expect run_command("--seeds --csv wells.csv parents.csv") == printed(expected)
+
+    write_file("wells.csv", marked_header + "P1,\u{1b}[2J,A1,sample,\"s\n1\",2000,0,,")
+    output = run_command("--seeds wells.csv parents.csv").stdout
+    expect output.contains("s\u{fffd}1") and not output.contains("\u{1b}")
+  })
+}

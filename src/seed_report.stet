@@ -1,0 +1,57 @@
+// Writes what --seeds prints, as tables or as a spreadsheet.
+import csv
+import unicode
+import ./lot { Seed }
+import ./seed { Result }
+
+pub fn tables(seeds: [Seed], markers: [Text]) -> Text { titled("Seeds", seed_rows(seeds, markers)) }
+
+pub fn sheet(seeds: [Seed], markers: [Text]) -> Text {
+  var writer = csv.Writer.for_people(',', line_ending: :lf)
+  for row in seed_rows(seeds, markers) { writer.write_row(row) }
+  writer.take_text()
+}
+
+// The first row is the header, which is left out if it's the only one.
+fn titled(title: Str, rows: [List<Text>]) -> Text {
+  body = if rows.size == 1 { "" } else { unicode.format_table(rows, []) }
+  "{title}: {rows.size - 1}\n{body}"
+}
+
+fn seed_rows(seeds: [Seed], markers: [Text]) -> List<List<Text>> {
+  header: List<Text> = ["sample", "mother", "father", "verdict", "old_verdict", "mismatches"]
+  var rows: List<List<Text>> = [header + markers]
+  for judged in seeds { rows.push(seed_row(judged, markers)) }
+  rows
+}
+
+fn seed_row(judged: Seed, markers: [Text]) -> List<Text> {
+  var mismatches = List<Text>()
+  for at, finding in judged.findings {
+    if finding.is_mismatch { mismatches.push(markers[at]) }
+  }
+
+  cells: List<Text> = [
+    judged.name,
+    parent_label(judged.cross.mother),
+    parent_label(judged.cross.father),
+    judged.verdict.label,
+    judged.old_verdict.label,
+    if mismatches.is_empty() { "none" } else { mismatches.join(" ") },
+  ]
+
+  cells + judged.findings.map(finding => result_label(finding.result))
+}
+
+fn parent_label(name: Str) -> Text {
+  if name.is_empty() { "?" } else { name }
+}
+
+fn result_label(result: Result) -> Text {
+  match result {
+    :agreed(genotype) => genotype.label
+    :conflict => "conflict"
+    :uncalled => "uncalled"
+    :untested => "untested"
+  }
+}
