@@ -309,3 +309,99 @@ test "no seed's or marker's name runs as a formula, or controls the terminal" wi
     expect output.contains("s\u{fffd}1") and not output.contains("\u{1b}")
   })
 }
+
+test "--seeds counts each cross's seeds by verdict, and then lists them" with scenarios {
+  rows = """
+    P1,M1,A1,blank,,300,200,,
+    P1,M1,A2,AA,,4100,400,,
+    P1,M1,A3,AB,,2300,2200,,
+    P1,M1,A4,BB,,500,4000,,
+    P2,M2,E1,blank,,500,400,,
+    P2,M2,E2,AA,,4420,480,,
+    P2,M2,E3,AB,,2900,1000,,
+    P2,M2,E4,BB,,700,2200,,
+    P1,M1,B1,sample,s1,2200,2250,Alba,Bruna
+    P1,M1,B2,sample,s1,330,220,Alba,Bruna
+    P1,M1,B3,sample,s2,3900,420,Alba,Bruna
+    P1,M1,B4,sample,s3,2250,2100,Alba,Bruna
+    P1,M1,B5,sample,s4,2200,2250,Alba,Bruna
+    P1,M1,B6,sample,s4,4000,380,Alba,Bruna
+    P1,M1,B7,sample,s5,4000,380,Alba,Cora
+    P1,M1,B8,sample,s6,2300,2300,Alba,Bruna
+    P1,M1,B9,sample,s7,520,3800,Bruna,Alba
+    P2,M2,F1,sample,s1,2800,950,Alba,Bruna
+    P2,M2,F2,sample,s2,680,2100,Alba,Bruna
+    P2,M2,F3,sample,s3,700,2300,Alba,Bruna
+    P2,M2,F4,sample,s4,2850,980,Alba,Bruna
+    P2,M2,F5,sample,s5,530,420,Alba,Cora
+    P2,M2,F6,sample,s8,2900,1020,Alba,Cora
+    """
+
+  expected = """
+    Crosses: 3
+    mother  father  seeds  hybrid  selfed  off-type  unproven  retest  hybrid%
+    Alba    Bruna       5       2       1         1         0       1     50.0
+    Alba    Cora        2       1       0         0         1       0     50.0
+    Bruna   Alba        1       0       1         0         0       0      0.0
+
+    Seeds: 8
+    sample  mother  father  verdict   old_verdict  mismatches  M1        M2
+    s1      Alba    Bruna   hybrid    off-type     none        AB        AB
+    s2      Alba    Bruna   selfed    selfed       M1 M2       AA        BB
+    s3      Alba    Bruna   off-type  off-type     M2          AB        BB
+    s4      Alba    Bruna   retest    retest       none        conflict  AB
+    s5      Alba    Cora    unproven  unproven     none        AA        uncalled
+    s6      Alba    Bruna   hybrid    hybrid       none        AB        untested
+    s7      Bruna   Alba    selfed    selfed       M1          BB        untested
+    s8      Alba    Cora    hybrid    off-type     none        untested  AB
+    """
+
+  with_markers(rows, () => {
+    expect run_command("--seeds wells.csv parents.csv") == printed(expected)
+  })
+}
+
+test "--seeds works without the column of markers, and rounds hybrid% down" with scenarios {
+  rows = """
+    P1,A1,blank,,300,200,,
+    P1,A2,AA,,4100,400,,
+    P1,A3,AB,,2300,2200,,
+    P1,A4,BB,,500,4000,,
+    P1,B1,sample,u1,2200,2250,Alba,Bruna
+    P1,B2,sample,u2,2250,2100,Alba,Bruna
+    P1,B3,sample,u3,520,3800,Alba,Bruna
+    P1,B4,sample,u4,3100,1400,Alba,
+    P1,B5,sample,u5,2200,2250,F1,F1
+    """
+
+  expected = """
+    Crosses: 3
+    mother  father  seeds  hybrid  selfed  off-type  unproven  retest  hybrid%
+    Alba    Bruna       3       2       0         1         0       0     66.6
+    Alba    ?           1       0       0         0         0       1        -
+    F1      F1          1       0       0         0         1       0      0.0
+
+    Seeds: 5
+    sample  mother  father  verdict   old_verdict  mismatches  marker
+    u1      Alba    Bruna   hybrid    hybrid       none        AB
+    u2      Alba    Bruna   hybrid    hybrid       none        AB
+    u3      Alba    Bruna   off-type  off-type     marker      BB
+    u4      Alba    ?       retest    retest       none        uncalled
+    u5      F1      F1      unproven  unproven     none        AB
+    """
+
+  with_example(() => {
+    write_file("wells.csv", header + rows)
+    write_file("parents.csv", "line,genotype\nAlba,AA\nBruna,BB\nF1,AB\n")
+    expect run_command("--seeds wells.csv parents.csv") == printed(expected)
+  })
+}
+
+test "with no seeds, the tables are just titles and the CSV is just a header" with scenarios {
+  with_example(() => {
+    write_file("wells.csv", header + each("", "P1,A1,AA,Alba,1,2,,"))
+    expect run_command("--seeds wells.csv parents.csv") == printed("Crosses: 0\n\nSeeds: 0")
+    expect run_command("--seeds --csv wells.csv parents.csv")
+      == printed("sample,mother,father,verdict,old_verdict,mismatches,marker")
+  })
+}

@@ -1,10 +1,13 @@
 // Writes what --seeds prints, as tables or as a spreadsheet.
 import csv
-import unicode
-import ./lot { Seed }
-import ./seed { Result }
+import unicode { Align }
+import ./lot { Seed, Tally }
+import ./plate { Cross }
+import ./seed { Result, Verdict }
 
-pub fn tables(seeds: [Seed], markers: [Text]) -> Text { titled("Seeds", seed_rows(seeds, markers)) }
+pub fn tables(seeds: [Seed], markers: [Text]) -> Text {
+  cross_table(seeds) + "\n" + titled("Seeds", seed_rows(seeds, markers), [])
+}
 
 pub fn sheet(seeds: [Seed], markers: [Text]) -> Text {
   var writer = csv.Writer.for_people(',', line_ending: :lf)
@@ -13,9 +16,27 @@ pub fn sheet(seeds: [Seed], markers: [Text]) -> Text {
 }
 
 // The first row is the header, which is left out if it's the only one.
-fn titled(title: Str, rows: [List<Text>]) -> Text {
-  body = if rows.size == 1 { "" } else { unicode.format_table(rows, []) }
+fn titled(title: Str, rows: [List<Text>], alignments: [Align]) -> Text {
+  body = if rows.size == 1 { "" } else { unicode.format_table(rows, alignments) }
   "{title}: {rows.size - 1}\n{body}"
+}
+
+fn cross_table(seeds: [Seed]) -> Text {
+  var header: List<Text> = ["mother", "father", "seeds"]
+  for verdict in Verdict.all { header.push(verdict.label) }
+  header.push("hybrid%")
+
+  alignments = List.filled_by(header.size, at => if at < 2 { Align.left } else { Align.right })
+  var rows: List<List<Text>> = [header]
+  for cross, counts in lot.tally(seeds) { rows.push(cross_row(cross, counts)) }
+  titled("Crosses", rows, alignments)
+}
+
+fn cross_row(cross: Cross, counts: Tally) -> List<Text> {
+  var cells: List<Text> = [parent_label(cross.mother), parent_label(cross.father), "{counts.sum()}"]
+  for count in counts { cells.push("{count}") }
+  cells.push(if lot.hybrid_rate(counts) is some(rate) { "{rate / 10}.{rate % 10}" } else { "-" })
+  cells
 }
 
 fn seed_rows(seeds: [Seed], markers: [Text]) -> List<List<Text>> {
