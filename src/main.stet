@@ -52,13 +52,15 @@ fn run(options: Options) {
     fail Failure { stage: :parsing, message: "{options.wells.text()}: {e}" }
   }
 
-  called = call_plates(wells.plates, lines.has_markers)
+  // On their own, the plates are freed once they're called.
+  input.Wells { plates, markers, seeds: crosses } = take wells
+  called = call_plates(plates, lines.has_markers)
   output = if options.by_seed {
-    seeds = lot.judge(called, wells.seeds, wells.markers)
+    seeds = lot.judge(called, crosses, markers)
     if options.as_csv {
-      seed_report.sheet(seeds, wells.markers)
+      seed_report.sheet(seeds, markers)
     } else {
-      seed_report.tables(seeds, wells.markers)
+      seed_report.tables(seeds, markers)
     }
   } else if options.as_csv {
     report.every_sample(called, lines.has_markers)
