@@ -42,6 +42,16 @@ fn run(options: Options) {
   claim before report.summary(called, _) { has_every_sample_read(called) }
   claim before report.every_sample(called, _) { has_every_sample_read(called) }
 
+  // So are the seeds, and they're reported just as they were judged.
+  claim before lot.judge(called, crosses, markers) {
+    has_every_sample_read(called) and any input.read_wells(_, _, by_seed) returned file {
+      by_seed and identical(crosses, file.seeds) and markers == file.markers
+    }
+  }
+
+  claim before seed_report.tables(seeds, markers) { are_as_judged(seeds, markers) }
+  claim before seed_report.sheet(seeds, markers) { are_as_judged(seeds, markers) }
+
   parents_text = read_file(options.parents)
   lines = input.read_parent_lines(parents_text) catch e {
     fail Failure { stage: :parsing, message: "{options.parents.text()}: {e}" }
@@ -93,6 +103,10 @@ spec fn has_every_sample_read(called: [CalledPlate]) -> Bool {
   any input.read_wells(_, _, _) returned wells {
     has_same_samples(called, wells.plates) and are_calls_of(called, wells.plates)
   }
+}
+
+spec fn are_as_judged(seeds: [lot.Seed], markers: [Text]) -> Bool {
+  any lot.judge(_, _, given) returned judged { judged == seeds and given == markers }
 }
 
 // Each plate was called just as it was read, and its calls haven't been changed since.

@@ -6,6 +6,10 @@ import ./plate { Cross }
 import ./seed { Result, Verdict }
 
 pub fn tables(seeds: [Seed], markers: [Text]) -> Text {
+  // The table of crosses counts just the seeds that are listed.
+  claim lot.tally.calls.size == 1
+  claim before lot.tally(counted) { counted == seeds }
+
   cross_table(seeds) + "\n" + titled("Seeds", seed_rows(seeds, markers), [])
 }
 
