@@ -100,6 +100,11 @@ pub fn read_parent_lines(text: Str) -> ParentLines {
 // A plate's rows needn't be together. With by_seed, each sample has to name a seed, whose wells all
 // have the same parents.
 pub fn read_wells(text: Str, lines: ParentLines, by_seed: Bool = false) -> Wells {
+  // No sample is left out of the seeds.
+  claim if succeeds and by_seed {
+    every plate in result.plates { are_seeds(plate.samples, result.seeds) }
+  }
+
   var sheet = Sheet.open(text, well_columns)
   if sheet.has_markers() and not lines.has_markers { fail sheet.invalid(:markers_only_in_wells) }
   if lines.has_markers and not sheet.has_markers() { fail sheet.invalid(:markers_only_in_parents) }
@@ -107,13 +112,15 @@ pub fn read_wells(text: Str, lines: ParentLines, by_seed: Bool = false) -> Wells
   var plates = Map<(Text, Text), Plate>(), seen = Set<(Text, Text)>()
   var seeds = Map<Text, Cross>()
   sheet.each_row(row => {
+    invariant if by_seed {
+      every _, plate in plates { are_seeds(plate.samples, seeds) }
+    }
+
     name = row.filled("plate")
     well = row.filled("well")
     if not seen.add((name, well)) { fail Problem.repeated_well(name, well) }
-    marker = row.marker()
-    edit plate = plates.get_or_insert((name, marker), Plate { name, marker })
     if by_seed and row.cell("role") == "sample" { add_seed(edit seeds, row) }
-    add_well(edit plate, well, row, lines)
+    add_to_plate(edit plates, row, lines)
   })
 
   markers = Set.of(plates.map((_, plate) => plate.marker)).keys()
@@ -128,6 +135,20 @@ fn add_seed(edit seeds: Map<Text, Cross>, row: Row) {
   name = row.filled("sample")
   cross = Cross { mother: row.cell("mother"), father: row.cell("father") }
   if seeds.get_or_insert(name, cross) != cross { fail Problem.other_cross(name) }
+}
+
+fn add_to_plate(edit plates: Map<(Text, Text), Plate>, row: Row, lines: ParentLines) {
+  // A row never changes a plate of another marker.
+  claim if row.headings.has("marker") {
+    every key: (Text, Text) {
+      key.1 == row.cell("marker") or plates.get(key) == (old plates).get(key)
+    }
+  }
+
+  name = row.cell("plate")
+  marker = row.marker()
+  edit plate = plates.get_or_insert((name, marker), Plate { name, marker })
+  add_well(edit plate, row.cell("well"), row, lines)
 }
 
 fn add_well(edit plate: Plate, well: Str, row: Row, lines: ParentLines) {
@@ -148,6 +169,10 @@ fn add_well(edit plate: Plate, well: Str, row: Row, lines: ParentLines) {
       plate.controls.push(Control { genotype, reading })
     }
   }
+}
+
+spec fn are_seeds(samples: [Sample], seeds: Map<Text, Cross>) -> Bool {
+  every sample in samples { seeds.has(sample.name) }
 }
 
 // A parent or a marker that's listed nowhere is refused, since a misspelling would hide
