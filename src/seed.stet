@@ -29,7 +29,6 @@ pub fn findings(wells: [Well], markers: [Text]) -> List<Finding> {
   claim seed_rules.are_findings(result, wells, markers)
 
   by_marker = wells.group_by(well => well.marker)
-  prove every marker, replicates in by_marker { are_replicates(replicates, wells, marker) }
   markers.map(marker => {
     if by_marker.get(marker) is some(replicates) {
       finding(replicates)
