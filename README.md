@@ -1,5 +1,5 @@
 # seedcalls
-Calls seed genotypes from two-dye plates, with boundaries drawn from each plate's own controls, and compares the calls with those of the lab's older fixed cutoffs. It tabulates the changes, and counts the calls under each method that the recorded parents rule out.
+Calls seed genotypes from two-dye plates, with boundaries drawn from each plate's own controls, and compares the calls with those of the lab's older fixed cutoffs. It tabulates the changes, and counts the calls under each method that the recorded parents rule out. It can also judge each seed, and each cross, over several markers.
 
 The older method is a Python module, legacy/fixed_cutoffs.py. The command runs it in a sandbox, for the background correction and for the old calls.
 
@@ -9,8 +9,9 @@ Building needs Python 3.11 or later and a C compiler. Keep the folder main.forei
     stet build
     tmp/main example/wells.csv example/parents.csv
     tmp/main --csv example/wells.csv example/parents.csv
+    tmp/main --seeds example/wells.csv example/parents.csv
 
-The first run prints [example/report.txt](example/report.txt): each plate's regions or why it was refused, this table, the contradictions and a list of the changed calls. With `--csv` it prints every sample's calls and corrected signals instead.
+The first run prints [example/report.txt](example/report.txt): each plate's regions or why it was refused, this table, the contradictions and a list of the changed calls. With `--csv` it prints every sample's calls and corrected signals instead, and with `--seeds`, the tables under [Seeds and crosses](#seeds-and-crosses).
 
     Old calls (rows) against new calls (columns)
               AA  AB  BB  faint  between  bad plate  total
@@ -22,22 +23,29 @@ The first run prints [example/report.txt](example/report.txt): each plate's regi
 
 In CSV, names are written as they are, apart from formulas. So Excel may read 007 as 7 or 1-2 as a date, and garble accents.
 
-It exits with 0 if it printed the comparison, even if plates were refused, 1 for a mistake in a file, 2 for a wrong command line or a file that can't be read, 3 if output was lost, and 4 if the Python module failed.
+It exits with 0 if it printed what was asked for, even if plates were refused, 1 for a mistake in a file, 2 for a wrong command line or a file that can't be read, 3 if output was lost, and 4 if the Python module failed.
 
 ## Input
-Both files are CSV in UTF-8, with a header, and cover one marker. The file of wells has these columns:
+Both files are CSV in UTF-8, with a header. The file of wells has these columns:
 
 | Column | Holds |
 |-|-|
 | plate, well | Names. A well is listed once on its plate. |
+| marker | The marker's name. This column may be left out. |
 | role | `sample`, `blank`, or a control's genotype: `AA`, `AB` or `BB`. |
-| sample | The sample's name, which may be empty. |
+| sample | The sample's name, which may be empty except with `--seeds`. |
 | fam, hex | The raw dye signals, from -1e9 to 1e9. FAM reports variant A, and HEX reports B. |
 | mother, father | A sample's parent lines, or empty where unknown. |
 
 The file of parents has the columns line and genotype. A genotype is `AA`, `AB`, `BB`, or empty if it's unknown.
 
 The recorded parents are taken to be the seed's own. So an F2 seed has to name its F1 plant, since an AA and a BB parent can only give AB.
+
+### Markers
+Either both files have the column marker, with no empty cells, or neither has. Without it there's one marker.
+- A plate may hold several markers. Both methods treat each marker's wells as a plate of their own, and that's what "plate" means from here on. A well is still listed once on its whole plate.
+- The file of parents lists a line at most once per marker. A line that's listed only at other markers is unknown at this one. It's a mistake for a sample to name a parent at a marker that's nowhere in that file.
+- The list of plates, the changed calls and `--csv` have the marker after the plate. The comparison table and the counts cover all markers together.
 
 ## The two methods
 Both subtract the plate's median blank from each dye, stopping at zero. A well's *brightness* is then the sum of its dyes, and its *share* is HEX's part of that sum.
@@ -65,6 +73,34 @@ No well shows the true background for certain, so the dark level stands in for i
 - **Controls that all failed** are taken for dim ones if their noise is in the right order and reaches a tenth of the blank. Empty wells are then called, and real samples may be called wrongly. It's rare, and its sign is a very low faint limit in the report.
 - **A wrong control that's the only one of its genotype** is believed if it's five points from its neighbors. An AB control that's really AA can then make AA samples AB.
 
+## Seeds and crosses
+`--seeds` prints these two tables in place of the report. With `--csv` too, it prints just the seeds, as CSV.
+
+    Crosses: 2
+    mother  father  seeds  hybrid  selfed  off-type  unproven  retest  hybrid%
+    Alba    Bruna       3       1       1         0         0       1     50.0
+    Alba    Cora        1       0       0         0         1       0      0.0
+
+    Seeds: 4
+    sample  mother  father  verdict   old_verdict  mismatches  M1        M2
+    s1      Alba    Bruna   hybrid    off-type     none        AB        AB
+    s2      Alba    Bruna   selfed    selfed       M1 M2       AA        BB
+    s4      Alba    Bruna   retest    retest       none        conflict  AB
+    s5      Alba    Cora    unproven  unproven     none        AA        uncalled
+
+A *seed* is all the sample wells with one name, on any plates, and they have to name the same mother and father. A *cross* is a mother and a father, in that order, with `?` for an empty one. Without the column of markers, the one marker is named `marker`.
+
+A seed's result at a marker is the genotype on which its wells' new calls agree, ignoring uncalled wells. Otherwise it's `conflict` if they disagree, `uncalled` if none was called, or `untested` if it has no well there. A *mismatch* is a marker where that genotype contradicts the parents. Its verdict is the first that applies:
+1. `retest`: it has a conflict, or no genotype at all.
+2. `selfed`: it has a mismatch at which the mother's genotype is known, and would have no mismatch if she were its father too.
+3. `off-type`: it has a mismatch.
+4. `hybrid`: it would have a mismatch if its mother were its father too.
+5. `unproven`.
+
+`old_verdict` is the same, from the old calls. `hybrid%` is the hybrids' part of the cross's seeds that aren't `retest`, rounded down to a tenth, or `-` if there are none.
+
+One called well can make a seed `hybrid`, even if its other markers are uncalled or untested. If its father is unknown at the markers that were called, `hybrid` only says that it wasn't selfed.
+
 ## What's proved, and what's tested
 Proved, for every input, whatever signals and old calls Python returns:
 - **Accepting a plate.** A plate is accepted exactly when its own blanks and controls pass the checks above. Its faint limit is exactly the one above, and its regions are drawn from just its own bright controls. A refused plate's reason is true of it. src/rules.stet states these rules without calling the code that they judge.
@@ -74,14 +110,19 @@ Proved, for every input, whatever signals and old calls Python returns:
 - **Python's answers.** A plate's controls and samples are sent to Python with that plate's blanks, and each gets the answer in its own position. Both a sample's old call and the signal for its new one come from that answer. Calling a plate fails only if Python does, or if its answers fail the checks below.
 - **The table.** Each sample that was read gets one pair of calls, from its own plate. Each pair is counted in just the cell for those calls, and the cells add up to the number of samples.
 - **The counts.** A call is counted as a contradiction exactly when no copy from the mother and copy from the father could make it. The functions that count a method's calls, pick the samples that both call and say whether a call has changed do just that.
+- **Markers.** Reading a well never changes another marker's plates, and each plate is called from its own wells as above.
+- **A seed's verdict.** Its results, mismatches and both verdicts are the ones above, from all the sample wells with its name and no others. src/seed_rules.stet states these rules.
+- **Hybrids.** A seed whose `verdict` is `hybrid` has no well whose new call contradicts its parents, and has one whose new call has a variant that its mother is known to lack.
+- **Listing and counting seeds.** With `--seeds`, each sample's name is listed as a seed, just once. Each seed is counted under its own verdict of its own cross, and the counts add up to the number of seeds. The function for `hybrid%` gives that part of a cross's counts, rounded down.
 
-The proofs start from the plates as they were read, and stop before anything is turned into text. They're about runs that finish, and don't rule out a crash. They don't say that the thresholds suit the assay, and no real plates were available.
+Apart from two facts about reading, on markers and on samples' names, the proofs start from the plates as they were read, and stop before anything is turned into text. They're about runs that finish, and don't rule out a crash. They don't say that the thresholds suit the assay, and no real plates were available.
 
 Only tested:
-- Reading the files, gathering wells into plates, looking up parents, and rounding readings and signals to a thousandth.
-- The Python module and src/legacy.py, including that they answer in the order that they were asked.
+- Reading the files, gathering wells into plates, looking up parents at a marker, and rounding readings and signals to a thousandth.
+- The Python module and src/legacy.py, including that they answer in the order that they were asked, and keep nothing from one plate to the next.
+- Reading each seed's cross and the list of markers, refusing a seed with no name or two crosses, and the order of seeds, crosses and markers.
 - Which samples the report passes to the counts of calls and contradictions, its list of changed calls, the column "contradicts", its totals, and all printing.
 
-Two scripts compare every cell of the built program's report and CSV with a separate model's. test/model_test.py uses 1,500 generated plates, of which 500 have decimal readings. test/boundary_test.py uses 1,620 that are built on a boundary of the checks or a step to either side, with samples placed likewise at the faint limit, the edges of the regions and the old cutoffs.
+Three scripts compare every cell of the built program's report and CSV with a separate model's. test/model_test.py uses 1,500 generated plates, of which 500 have decimal readings. test/boundary_test.py uses 1,620 that are built on a boundary of the checks or a step to either side, with samples placed likewise at the faint limit, the edges of the regions and the old cutoffs. test/marker_test.py uses 120 plates of up to four markers, and also checks that each marker's rows are the same when it's run alone. test/seed_test.py compares every cell of `--seeds` with a model's, on up to 10,000 generated seeds, with and without markers.
 
 Checked on every run: Python gives one answer for each well, with signals that are in range.
