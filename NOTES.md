@@ -1,10 +1,11 @@
 # Notes
 
 ## Open questions
-None.
+1. **Should an unread blank or control be skipped even when it shows that its plate is bad?** The ticket skips them all, but SPEC.md and rules 1 and 2 refuse a plate whose blanks glow or whose controls overlap, and a blank that reads `OVER` glows. The rules were kept, on just the plates where the two clash (see "Unread wells" below). To have such a plate called, empty both of that well's dyes.
+2. **What's the highest level that the reader can measure?** Without it, an `OVER` control is only known to be as bright in that dye as the brightest read well on its plate. So if it's the one control that worked, and no sample is bright either, rule 1 can't see it.
 
 ## Rules that must always hold
-Where a plate holds several markers, each marker's wells count as a plate of their own.
+Where a plate holds several markers, each marker's wells count as a plate of their own. An unread blank or control counts in rules 1 and 2 for just what its row still shows.
 
 1. A sample that's too faint, or falls between regions, is left uncalled. It's never called if any control on its plate is over sixteen times as bright.
 2. A plate whose controls overlap or whose blanks glow gets no new calls. Glow is measured from the lowest FAM and HEX among the plate's blanks and bright controls, since nothing else shows its background. So if all its blanks glow alike, glow can go unnoticed up to the faint limit plus what the controls have above the background in the dye that they lack, and no further.
@@ -15,6 +16,17 @@ Where a plate holds several markers, each marker's wells count as a plate of the
 7. A well's calls never depend on another marker's wells.
 8. A seed is never `hybrid` if any of its wells has a new call that contradicts its parents, or if its mother alone could have given all of its new calls.
 9. Every seed is listed once, and counted under exactly one verdict of one cross.
+10. An unread sample is never given a genotype, by either method.
+11. An unread sample never changes another well's calls. They're the same as if its row were deleted.
+
+## Unread wells
+- A well is unread if `fam` or `hex` is empty or `OVER`, in any case. Other text or a number out of range is a mistake, even beside a missing dye.
+- An unread sample is `uncalled` by the old method and `unread` by the new one, even on a refused plate, so its call hasn't changed.
+- An unread blank or control has no part in the background, the faint limit, the dark level or the regions. But a plate that its other wells would pass is refused, for the first of these:
+  - An unread blank glows: it has an `OVER`, or its one measured dye is a faint limit above the dark level in that dye.
+  - An unread control is bright enough and overlaps another genotype's read controls, whatever its missing dye was.
+  - An unread control is over sixteen times as bright as a sample that would be called, whatever its missing dyes were. The reason given is that most controls failed.
+- For those checks on controls, an empty dye could be anything, and an `OVER` is at least that dye's highest level among the plate's read wells.
 
 ## Other rules
 - A call has changed if its genotype differs, or if just one method makes it. A sample that neither calls hasn't changed.
@@ -22,7 +34,7 @@ Where a plate holds several markers, each marker's wells count as a plate of the
 - Contradictions are also counted among the samples that both methods call, since a method could avoid them by calling less.
 - In the comparison, each sample well counts as one sample. Only `--seeds` merges wells with the same name, and never a blank or a control.
 - On a plate with no blanks, the old method subtracts nothing and still makes its calls.
-- A refused plate is given one reason, the first of: no blanks, no controls, a glowing blank, a genotype with no bright control, overlap, most controls failed.
+- A refused plate is given one reason, the first of: no blanks, no controls, a glowing blank, a genotype with no bright control, overlap, most controls failed, and then what its unread wells show.
 - The first mistake in a file stops the run, with its line, and nothing is printed. A parent that's nowhere in the file of parents, or is in it twice at one marker, is a mistake.
 - It's a mistake for just one file to have the column `marker`, even if it has no rows, and for a cell in that column to be empty.
 - A sample that names a parent at a marker that's nowhere in the file of parents is a mistake. The message names the marker, even if the parent is missing too.
