@@ -16,7 +16,7 @@ pub type Refusal =
   | controls_overlap(Overlap)
   | most_controls_failed
 
-pub type Call = called(Genotype) | too_faint | between_regions | plate_refused
+pub type Call = called(Genotype) | too_faint | between_regions | plate_refused | unread
 
 pub fn Call.genotype(self) -> Genotype? {
   if self is :called(genotype) { genotype } else { none }
@@ -74,7 +74,7 @@ pub fn calibrate(blanks: [Blank], controls: [Control]) -> Calibration {
 
 pub fn Calibration.call(self, signal: Signal) -> Call {
   claim (result == :too_faint) == (signal.fam + signal.hex < @faint_limit)
-  claim result != :plate_refused
+  claim result != :plate_refused and result != :unread
   claim result == :too_faint or every genotype: Genotype {
     (result == :called(genotype)) == @regions.of(genotype).has(signal.hex_share())
   }

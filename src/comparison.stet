@@ -6,31 +6,32 @@ import ./methods { Outcome }
 // The comparison table has a row for each old call, and a column for each new one.
 pub const old_calls: [Genotype?; 4] = [:aa, :ab, :bb, none]
 
-pub const new_calls: [Call; 6] = [
+pub const new_calls: [Call; 7] = [
   :called(:aa),
   :called(:ab),
   :called(:bb),
   :too_faint,
   :between_regions,
   :plate_refused,
+  :unread,
 ]
 
 // Whatever a sample's calls are, just one row and one column are theirs.
 claim every call: Genotype? { old_calls.count(row => row == call) == 1 }
 claim every call: Call { new_calls.count(column => column == call) == 1 }
 
-pub type Table = [[Int; 6]; 4]
+pub type Table = [[Int; 7]; 4]
 
 pub fn tabulate(outcomes: [Outcome]) -> Table {
   claim every row in 0..4 {
-    every column in 0..6 {
+    every column in 0..7 {
       result[row][column] == outcomes.count(outcome => belongs(outcome, row, column))
     }
   }
 
   claim result.sum(row => row.sum()) == outcomes.size
 
-  var cells: Table = [[0; 6]; 4]
+  var cells: Table = [[0; 7]; 4]
   for outcome in outcomes {
     row = old_calls.find(outcome.old_call) else panic("every old call has a row")
     column = new_calls.find(outcome.new_call) else panic("every new call has a column")

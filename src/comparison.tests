@@ -23,12 +23,13 @@ fn seeds() -> List<Outcome> {
     seed(:bb, :between_regions),
     seed(none, :called(:bb)),
     seed(none, :too_faint),
+    seed(none, :unread),
   ]
 }
 
 test "old calls are rows, and new calls are columns" {
   expect tabulate(seeds())
-    == [[2, 0, 0, 0, 0, 0], [0, 0, 0, 0, 0, 0], [0, 1, 0, 0, 1, 1], [0, 0, 1, 1, 0, 0]]
+    == [[2, 0, 0, 0, 0, 0, 0], [0, 0, 0, 0, 0, 0, 0], [0, 1, 0, 0, 1, 1, 0], [0, 0, 1, 1, 0, 0, 1]]
 }
 
 test "each method is scored on its own calls" {

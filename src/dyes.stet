@@ -10,12 +10,29 @@ pub type Level = Rfu where 0 <= it <= 2_000_000_000
 // What the plate reader measured.
 pub data Reading { fam: RawLevel, hex: RawLevel }
 
+// What the reader wrote for one dye. It leaves a cell empty if it couldn't read it, and writes OVER
+// if it was too bright to measure.
+pub type Dye = measured(RawLevel) | empty | over
+
+pub fn Dye.of(level: F64) -> Dye? { :measured(try RawLevel.of(try rounded(level))) }
+
+// A well's two cells.
+pub data Cells { fam: Dye, hex: Dye }
+
+// Returns none if the well is unread.
+pub fn Cells.reading(self) -> Reading? {
+  claim (result is none) == (@fam is :empty | :over or @hex is :empty | :over)
+  claim if result is some(read_as) {
+    @fam == :measured(read_as.fam) and @hex == :measured(read_as.hex)
+  }
+
+  :measured(fam) = @fam else return none
+  :measured(hex) = @hex else return none
+  Reading { fam, hex }
+}
+
 // What's left of a reading once the background is removed.
 pub data Signal { fam: Level, hex: Level }
-
-pub fn Reading.of(fam: F64, hex: F64) -> Reading? {
-  Reading { fam: try RawLevel.of(try rounded(fam)), hex: try RawLevel.of(try rounded(hex)) }
-}
 
 pub fn Signal.of(fam: F64, hex: F64) -> Signal? {
   Signal { fam: try Level.of(try rounded(fam)), hex: try Level.of(try rounded(hex)) }
@@ -40,7 +57,7 @@ pub fn Signal.hex_share(self) -> Share {
 
 fn rounded(level: F64) -> Rfu? { Rfu.from_float(level, :half_even) }
 
-expect Reading.of(-1.5, 2.00049) == Reading { fam: -1.5, hex: 2 }
-expect Reading.of(0.0, 1.1e9) is none
+expect Dye.of(-1.5) == :measured(-1.5) and Dye.of(2.00049) == :measured(2)
+expect Dye.of(1.1e9) is none
 expect Signal.of(-0.001, 0.0) is none
 expect Signal { fam: 1, hex: 2 }.hex_share() == 6666

@@ -1,7 +1,7 @@
 // Reads the file of parent lines and the file of wells.
 import csv
 import unicode
-import ./dyes { Reading }
+import ./dyes { Cells, Dye }
 import ./genotype { Genotype, Parents }
 import ./plate { Blank, Control, Cross, Plate, Sample, sole_marker }
 
@@ -152,10 +152,10 @@ fn add_to_plate(edit plates: Map<(Text, Text), Plate>, row: Row, lines: ParentLi
 }
 
 fn add_well(edit plate: Plate, well: Str, row: Row, lines: ParentLines) {
-  reading = Reading.of(row.number("fam"), row.number("hex")) else fail Problem.out_of_range
+  reading = row.dyes().reading()
   role = row.cell("role")
   match role {
-    "blank" => plate.blanks.push(Blank { well, reading })
+    "blank" => if reading is some(levels) { plate.blanks.push(Blank { well, reading: levels }) }
     "sample" => {
       parents = Parents {
         mother: lines.find(row.cell("mother"), plate.marker),
@@ -166,7 +166,7 @@ fn add_well(edit plate: Plate, well: Str, row: Row, lines: ParentLines) {
     }
     else => {
       genotype = Genotype.from_label(role) else fail Problem.bad_role(role)
-      plate.controls.push(Control { genotype, reading })
+      if reading is some(levels) { plate.controls.push(Control { genotype, reading: levels }) }
     }
   }
 }
@@ -201,8 +201,18 @@ fn Row.marker(self) -> Str {
   if @headings.has("marker") { @filled("marker") } else { sole_marker }
 }
 
-fn Row.number(self, column: Str) -> F64 {
-  @filled(column).to_float() else fail Problem.not_a_number(column)
+// Text in either cell is reported before a number that's out of range.
+fn Row.dyes(self) -> Cells {
+  (some(fam), some(hex)) = (@dye("fam"), @dye("hex")) else fail Problem.out_of_range
+  Cells { fam, hex }
+}
+
+// Returns none for a number that's out of range.
+fn Row.dye(self, column: Str) -> Dye? {
+  cell = @cell(column)
+  if cell.is_empty() { return :empty }
+  if cell.equals_no_case_ascii("OVER") { return :over }
+  Dye.of(cell.to_float() else fail Problem.not_a_number(column))
 }
 
 // A file whose header has been read. csv.named_reader won't do here, since it also judges the rows

@@ -1,3 +1,5 @@
+import ./dyes { Reading }
+
 const parents_file = "line,genotype\nAlba,AA\nBruna,BB\nF1,AB\nWild,\n"
 const header = "plate,well,role,sample,fam,hex,mother,father\n"
 
@@ -77,16 +79,16 @@ test "any kind of space around a name is trimmed" {
     == "line 3: well A1 of plate P1 is listed twice"
 }
 
-table BadWell | row: Str                  | message: Str {
-  no_plate    | ",A2,blank,,1,2,,"        | `the column "plate" is empty`
-  no_well     | "P1,,blank,,1,2,,"        | `the column "well" is empty`
-  repeated    | "P1,A1,sample,,1,2,,"     | "well A1 of plate P1 is listed twice"
-  role        | "P1,A2,ntc,,1,2,,"        | `the role "ntc" isn't sample, blank, AA, AB or BB`
-  huge        | "P1,A2,blank,,1,2e9,,"    | "fam and hex must be numbers between -1e9 and 1e9"
-  word        | "P1,A2,blank,,OVER,2,,"   | `the column "fam" must be a number`
-  no_level    | "P1,A2,blank,,1,,,"       | `the column "hex" is empty`
-  short       | "P1,A2,blank,,1,2,"       | "the row has a different number of cells than the header"
-  parent      | "P1,A2,sample,,1,2,,alba" | `the parent "alba" isn't in the file of parent lines`
+table BadWell | row: Str                   | message: Str {
+  no_plate    | ",A2,blank,,1,2,,"         | `the column "plate" is empty`
+  no_well     | "P1,,blank,,1,2,,"         | `the column "well" is empty`
+  repeated    | "P1,A1,sample,,1,2,,"      | "well A1 of plate P1 is listed twice"
+  role        | "P1,A2,ntc,,1,2,,"         | `the role "ntc" isn't sample, blank, AA, AB or BB`
+  huge        | "P1,A2,blank,,1,2e9,,"     | "fam and hex must be numbers between -1e9 and 1e9"
+  word        | "P1,A2,blank,,OVERFLW,2,," | `the column "fam" must be a number`
+  huge_word   | "P1,A2,blank,,2e9,n/a,,"   | `the column "hex" must be a number`
+  short       | "P1,A2,blank,,1,2,"        | "the row has a different number of cells than the header"
+  parent      | "P1,A2,sample,,1,2,,alba"  | `the parent "alba" isn't in the file of parent lines`
 }
 
 test "a bad well is refused with its line" {
@@ -94,9 +96,42 @@ test "a bad well is refused with its line" {
   expect complaint_about_wells("{header}P1,A1,blank,,1,2,,\n{bad.row}") == "line 3: {bad.message}"
 }
 
-test "a level that isn't a number is refused" {
-  level = each("", "OVER", "NaN", "inf", "1,5")
-  expect complaint_about_wells("{header}P1,A1,blank,,{level},2,,").contains("line 2")
+test "a level that isn't a number is refused, even if the other dye is missing" {
+  level = each("NaN", "inf", "1,5", "n/a", "-", "OVE", "OVER 9")
+  other = each("2", "", "OVER")
+  levels = each("{level},{other}", "{other},{level}")
+  expect complaint_about_wells("{header}P1,A1,blank,,{levels},,").contains("line 2")
+}
+
+test "a well is unread if either dye is empty or OVER, in any case and with any spaces" {
+  missing = each("", " ", "OVER", "over", "\u{a0}oVeR ")
+  levels = each("{missing},2", "1,{missing}", "{missing},{missing}")
+  rows = "P1,A1,blank,,{levels},,\nP1,A2,AB,,{levels},,\nP1,A3,sample,s1,{levels},Alba,"
+  [plate] = plates_in(header + rows) else panic("there's one plate")
+  expect plate.blanks.is_empty() and plate.controls.is_empty()
+  expect plate.samples == [
+    Sample {
+      well: "A3",
+      name: "s1",
+      reading: none,
+      parents: Parents { mother: :aa, father: none },
+    },
+  ]
+}
+
+table BadUnread | row: Str                   | message: Str {
+  word          | "P1,A2,sample,,,n/a,,"     | `the column "hex" must be a number`
+  huge          | "P1,A2,sample,,OVER,2e9,," | "fam and hex must be numbers between -1e9 and 1e9"
+  negative      | "P1,A2,AA,,-2e9,,,"        | "fam and hex must be numbers between -1e9 and 1e9"
+  no_well       | "P1,,blank,,,,,"           | `the column "well" is empty`
+  repeated      | "P1,A1,sample,,1,2,,"      | "well A1 of plate P1 is listed twice"
+  role          | "P1,A2,ntc,,,,,"           | `the role "ntc" isn't sample, blank, AA, AB or BB`
+  parent        | "P1,A2,sample,,,,Al,"      | `the parent "Al" isn't in the file of parent lines`
+}
+
+test "the rest of an unread well's row is checked as any other's" {
+  bad = each(BadUnread.all)
+  expect complaint_about_wells("{header}P1,A1,blank,,,,,\n{bad.row}") == "line 3: {bad.message}"
 }
 
 test "a file needs its columns, even if it has no rows" {
@@ -271,4 +306,17 @@ test "only when read by seed, a sample needs a name and its first well's parents
   // The later mistake on line 4 isn't the one that's reported.
   expect read_by_seed("{unnamed}\nP3") fails Invalid { line: 3, problem: :empty_cell("sample") }
   expect read_by_seed("{other}\nP3") fails Invalid { line: 3, problem: :other_cross("s1") }
+}
+
+test "an unread sample needs a name and its first well's parents too" {
+  first = "P1,M1,A1,sample,s1,,,Alba,Dora\n"
+  expect read_by_seed("{first}P1,M1,A2,sample,,,,Alba,Dora") fails Invalid {
+    line: 3,
+    problem: :empty_cell("sample"),
+  }
+
+  expect read_by_seed("{first}P1,M1,A2,sample,s1,OVER,2,Dora,Alba") fails Invalid {
+    line: 3,
+    problem: :other_cross("s1"),
+  }
 }

@@ -405,3 +405,62 @@ test "with no seeds, the tables are just titles and the CSV is just a header" wi
       == printed("sample,mother,father,verdict,old_verdict,mismatches,marker")
   })
 }
+
+test "an unread sample has no calls or signals, even on a refused plate" with scenarios {
+  rows = """
+    P1,A1,blank,,300,200,,
+    P1,A2,AA,,4100,400,,
+    P1,A3,AB,,2300,2200,,
+    P1,A4,BB,,500,4000,,
+    P1,B1,sample,s1,520, over ,Bruna,Bruna
+    P1,B2,sample,s2,2200,2250,Alba,Bruna
+    P2,B1,sample,s3,Over,OVER,Alba,Bruna
+    P1,B3,sample,s4, ,4000,Alba,Bruna
+    P1,B4,sample,s5,0,0,Alba,Bruna
+    """
+
+  expected = """
+    plate,well,sample,old,new,parents,contradicts,corrected_fam,corrected_hex
+    P1,B1,s1,uncalled,unread,BB x BB,neither,,
+    P1,B2,s2,AB,AB,AA x BB,neither,1900,2050
+    P1,B3,s4,uncalled,unread,AA x BB,neither,,
+    P1,B4,s5,uncalled,faint,AA x BB,neither,0,0
+    P2,B1,s3,uncalled,unread,AA x BB,neither,,
+    """
+
+  with_example(() => {
+    write_file("wells.csv", header + rows)
+    expect run_command("--csv wells.csv parents.csv") == printed(expected)
+  })
+}
+
+test "for --seeds, an unread sample is an uncalled well, with its place in the order"
+    with scenarios {
+  rows = """
+    P2,M2,B1,sample,s3,,,Alba,Bruna
+    P1,M1,A1,blank,,300,200,,
+    P1,M1,A2,AA,,4100,400,,
+    P1,M1,A3,AB,,2300,2200,,
+    P1,M1,A4,BB,,500,4000,,
+    P1,M1,B1,sample,s1,2200,2250,Alba,Bruna
+    P1,M1,B2,sample,s1,,2250,Alba,Bruna
+    P1,M1,B3,sample,s2,3900,420,Alba,Bruna
+    P2,M2,B2,sample,s2,500,OVER,Alba,Bruna
+    """
+
+  expected = """
+    Crosses: 1
+    mother  father  seeds  hybrid  selfed  off-type  unproven  retest  hybrid%
+    Alba    Bruna       3       1       1         0         0       1     50.0
+
+    Seeds: 3
+    sample  mother  father  verdict  old_verdict  mismatches  M2        M1
+    s3      Alba    Bruna   retest   retest       none        uncalled  untested
+    s1      Alba    Bruna   hybrid   hybrid       none        untested  AB
+    s2      Alba    Bruna   selfed   selfed       M1          uncalled  AA
+    """
+
+  with_markers(rows, () => {
+    expect run_command("--seeds wells.csv parents.csv") == printed(expected)
+  })
+}

@@ -6,7 +6,8 @@ import ./legacy { Corrected }
 import ./plate { Blank, Plate, Sample }
 import ./rules
 
-pub data Outcome { sample: Sample, signal: Signal, old_call: Genotype?, new_call: Call }
+// An unread sample has no signal.
+pub data Outcome { sample: Sample, signal: Signal?, old_call: Genotype?, new_call: Call }
 
 // A sample that neither method calls hasn't changed, whatever the reasons.
 pub fn Outcome.is_changed(self) -> Bool {
@@ -35,15 +36,13 @@ pub fn call_plate(plate: Plate) -> CalledPlate {
     }
   }
 
-  // A sample's signal and old call come from its own reading and this plate's blanks.
+  // A read sample's signal and old call come from its own reading and this plate's blanks. Python
+  // is told nothing of the unread ones.
   claim if succeeds {
     any legacy.correct(readings, blanks) returned corrected {
-      readings == plate.samples.map(sample => sample.reading)
+      readings == plate.samples.filter_map(sample => sample.reading)
         and blanks == plate.blanks.map(blank => blank.reading)
-        and result.outcomes.size == corrected.size
-        and every at, outcome in result.outcomes {
-          outcome.signal == corrected[at].signal and outcome.old_call == corrected[at].old_call
-        }
+        and answers_in(result.outcomes) == corrected
     }
   }
 
@@ -54,26 +53,41 @@ pub fn call_plate(plate: Plate) -> CalledPlate {
   }
 
   claim if succeeds {
+    every outcome in result.outcomes { is_called_by(result.verdict, outcome) }
+  }
+
+  // An unread sample is never given a genotype, by either method.
+  claim if succeeds {
     every outcome in result.outcomes {
-      match result.verdict {
-        :accepted(accepted) => outcome.new_call == accepted.call(outcome.signal)
-        :refused(_) => outcome.new_call == :plate_refused
+      if outcome.sample.reading is none {
+        outcome.old_call is none and outcome.new_call is not :called(_)
       }
     }
   }
 
   blanks = plate.blanks.map(blank => blank.reading)
   controls = legacy.correct(plate.controls.map(control => control.reading), blanks)
-  samples = legacy.correct(plate.samples.map(sample => sample.reading), blanks)
+  samples = legacy.correct(plate.samples.filter_map(sample => sample.reading), blanks)
   verdict = judge(plate, controls)
-  outcomes = List.filled_by(plate.samples.size, at => Outcome {
-    sample: plate.samples[at],
-    signal: samples[at].signal,
-    old_call: samples[at].old_call,
-    new_call: verdict.call(samples[at].signal),
-  })
-
+  outcomes = call_samples(plate.samples, samples, verdict)
   CalledPlate { name: plate.name, marker: plate.marker, verdict, outcomes }
+}
+
+// There's an answer for each sample that has a reading, in the same order.
+fn call_samples(samples: [Sample], answers: [Corrected], verdict: Verdict) -> List<Outcome> {
+  var outcomes = List<Outcome>(), next = 0
+  outcomes.reserve(samples.size)
+  for sample in samples {
+    if sample.reading is none {
+      outcomes.push(Outcome { sample, signal: none, old_call: none, new_call: :unread })
+    } else {
+      Corrected { signal, old_call } = answers[next]
+      outcomes.push(Outcome { sample, signal, old_call, new_call: verdict.call(signal) })
+      next += 1
+    }
+  }
+
+  outcomes
 }
 
 fn judge(plate: Plate, corrected: [Corrected]) -> Verdict {
@@ -96,6 +110,24 @@ fn Verdict.call(self, signal: Signal) -> Call {
   match self {
     :accepted(accepted) => accepted.call(signal)
     :refused(_) => :plate_refused
+  }
+}
+
+spec fn answers_in(outcomes: [Outcome]) -> [Corrected] {
+  outcomes.filter_map(outcome => Corrected {
+    signal: try outcome.signal,
+    old_call: outcome.old_call,
+  })
+}
+
+spec fn is_called_by(verdict: Verdict, outcome: Outcome) -> Bool {
+  if outcome.sample.reading is none {
+    return outcome.signal is none and outcome.old_call is none and outcome.new_call == :unread
+  }
+
+  outcome.signal is some(signal) and match verdict {
+    :accepted(accepted) => outcome.new_call == accepted.call(signal)
+    :refused(_) => outcome.new_call == :plate_refused
   }
 }
 

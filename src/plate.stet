@@ -8,7 +8,8 @@ pub data Blank { well: Text, reading: Reading }
 // A well with DNA of a known genotype.
 pub data Control { genotype: Genotype, reading: Reading }
 
-pub data Sample { well: Text, name: Text, reading: Reading, parents: Parents }
+// An unread sample has no reading.
+pub data Sample { well: Text, name: Text, reading: Reading?, parents: Parents }
 
 // A mother and a father, by name. A name is empty if it wasn't recorded.
 pub data Cross { mother: Text, father: Text }

@@ -3,7 +3,7 @@ import csv
 import unicode { Align }
 import ./calibration { Call, Refusal }
 import ./comparison { Method, new_calls, old_calls }
-import ./dyes { Rfu, Share }
+import ./dyes { Rfu, Share, Signal }
 import ./genotype { Genotype }
 import ./methods { CalledPlate, Outcome, Verdict }
 
@@ -26,12 +26,15 @@ pub fn every_sample(plates: [CalledPlate], has_markers: Bool) -> Text {
   sheet.write_row(sample_header(has_markers) + ["corrected_fam", "corrected_hex"])
   for plate in plates {
     for outcome in plate.outcomes {
-      levels = [outcome.signal.fam, outcome.signal.hex].map(level => rfu(level))
-      sheet.write_row(sample_row(plate, outcome, has_markers) + levels)
+      sheet.write_row(sample_row(plate, outcome, has_markers) + levels(outcome.signal))
     }
   }
 
   sheet.take_text()
+}
+
+fn levels(signal: Signal?) -> List<Text> {
+  if signal is some(known) { [rfu(known.fam), rfu(known.hex)] } else { ["", ""] }
 }
 
 fn plate_list(plates: [CalledPlate], has_markers: Bool) -> Text {
@@ -70,9 +73,17 @@ fn reason(refusal: Refusal) -> Text {
 
 fn comparison_table(outcomes: [Outcome]) -> Text {
   cells = comparison.tabulate(outcomes)
-  var rows: List<List<Text>> = [row_of("", new_calls.map(call => new_label(call)) + ["total"])]
-  for at, call in old_calls { rows.push(counts_with_total(old_label(call), cells[at])) }
-  totals = List.filled_by(new_calls.size, column => cells.sum(row => row[column]))
+
+  // The last column is for unread samples, and is left out if there are none.
+  has_unread = outcomes.any(outcome => outcome.new_call is :unread)
+  width = if has_unread { new_calls.size } else { new_calls.size - 1 }
+  headings = new_calls[..width].map(call => new_label(call))
+  var rows: List<List<Text>> = [row_of("", headings + ["total"])]
+  for at, call in old_calls {
+    rows.push(counts_with_total(old_label(call), cells[at][..width]))
+  }
+
+  totals = List.filled_by(width, column => cells.sum(row => row[column]))
   rows.push(counts_with_total("total", totals))
   "Old calls (rows) against new calls (columns)\n" + number_table(rows)
 }
@@ -151,6 +162,7 @@ fn new_label(call: Call) -> Text {
     :too_faint => "faint"
     :between_regions => "between"
     :plate_refused => "bad plate"
+    :unread => "unread"
   }
 }
 
