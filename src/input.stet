@@ -153,6 +153,7 @@ fn add_to_plate(edit plates: Map<(Text, Text), Plate>, row: Row, lines: ParentLi
 
 fn add_well(edit plate: Plate, well: Str, row: Row, lines: ParentLines) {
   reading = row.dyes().reading()
+  if reading is none { plate.unread.push(well) }
   role = row.cell("role")
   match role {
     "blank" => if reading is some(levels) { plate.blanks.push(Blank { well, reading: levels }) }

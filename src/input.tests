@@ -108,6 +108,7 @@ test "a well is unread if either dye is empty or OVER, in any case and with any 
   levels = each("{missing},2", "1,{missing}", "{missing},{missing}")
   rows = "P1,A1,blank,,{levels},,\nP1,A2,AB,,{levels},,\nP1,A3,sample,s1,{levels},Alba,"
   [plate] = plates_in(header + rows) else panic("there's one plate")
+  expect plate.unread == ["A1", "A2", "A3"]
   expect plate.blanks.is_empty() and plate.controls.is_empty()
   expect plate.samples == [
     Sample {

@@ -464,3 +464,140 @@ test "for --seeds, an unread sample is an uncalled well, with its place in the o
     expect run_command("--seeds wells.csv parents.csv") == printed(expected)
   })
 }
+
+test "the report names each plate's unread wells, and counts the samples" with scenarios {
+  rows = """
+    P1,A1,blank,,300,200,,
+    P1,A2,AA,,4100,400,,
+    P1,A3,AB,,2300,2200,,
+    P1,A4,BB,,500,4000,,
+    P1,B1,sample,s1,2200,2250,Alba,Bruna
+    P1,B3,sample,s3,OVER,420,Alba,Bruna
+    P1,A5,AB,,,,,
+    P1,B2,sample,s2,3900,,Alba,Bruna
+    P1,B4,sample,s4,3900,420,Alba,Bruna
+    P2,A1,blank,,300,200,,
+    P2,A2,AA,,4100,400,,
+    P2,A3,AB,,,,,
+    P2,A4,BB,,500,4000,,
+    P2,B1,sample,s5,2200,2250,Alba,Bruna
+    P2,B2,sample,s6,,,Alba,Bruna
+    """
+
+  expected = """
+    Plates, with each region as HEX's share of the brightness
+    P1  AA 0.00-20.00%, AB 35.00-65.00%, BB 80.00-100.00%, too faint below 1000; unread: B3 A5 B2
+    P2  no new calls: it has no AB control that's bright enough; unread: A3 B2
+
+    Old calls (rows) against new calls (columns)
+              AA  AB  BB  faint  between  bad plate  unread  total
+    AA         1   0   0      0        0          0       0      1
+    AB         0   1   0      0        0          1       0      2
+    BB         0   0   0      0        0          0       0      0
+    uncalled   0   0   0      0        0          0       3      3
+    total      1   1   0      0        0          1       3      6
+
+    Calls against the recorded parents
+                                  old  new
+    called                          3    2
+      and contradict the parents    1    1
+    called by both methods          2    2
+      and contradict the parents    1    1
+
+    Changed calls: 1
+    plate  well  sample  old  new        parents  contradicts
+    P2     B1    s5      AB   bad plate  AA x BB  neither
+    """
+
+  with_example(() => {
+    write_file("wells.csv", header + rows)
+    expect run_command("wells.csv parents.csv") == printed(expected)
+  })
+}
+
+test "both methods work from a plate's other wells, even if there are none" with scenarios {
+  rows = """
+    P1,A1,blank,,,,,
+    P1,A2,blank,,1300,1200,,
+    P1,A3,AA,,5100,1400,,
+    P1,A4,AB,,3300,3200,,
+    P1,A5,BB,,1500,5000,,
+    P1,B1,sample,s1,1700,1600,Alba,Bruna
+    P1,B2,sample,s2,3200,3250,Alba,Bruna
+    P2,A1,blank,,,,,
+    P2,A2,AA,,4100,400,,
+    P2,A3,AB,,2300,2200,,
+    P2,A4,BB,,500,4000,,
+    P2,B1,sample,s3,600,600,Alba,Bruna
+    P3,A1,AA,,,,,
+    """
+
+  expected = """
+    Plates, with each region as HEX's share of the brightness
+    P1  AA 0.00-20.00%, AB 35.00-65.00%, BB 80.00-100.00%, too faint below 1000; unread: A1
+    P2  no new calls: it has no blanks; unread: A1
+    P3  no new calls: it has no blanks; unread: A1
+
+    Old calls (rows) against new calls (columns)
+              AA  AB  BB  faint  between  bad plate  total
+    AA         0   0   0      0        0          0      0
+    AB         0   1   0      0        0          1      2
+    BB         0   0   0      0        0          0      0
+    uncalled   0   0   0      1        0          0      1
+    total      0   1   0      1        0          1      3
+
+    Calls against the recorded parents
+                                  old  new
+    called                          2    1
+      and contradict the parents    0    0
+    called by both methods          1    1
+      and contradict the parents    0    0
+
+    Changed calls: 1
+    plate  well  sample  old  new        parents  contradicts
+    P2     B1    s3      AB   bad plate  AA x BB  neither
+    """
+
+  with_example(() => {
+    write_file("wells.csv", header + rows)
+    expect run_command("wells.csv parents.csv") == printed(expected)
+  })
+}
+
+test "a marker whose wells are all unread keeps its place in the list of plates" with scenarios {
+  rows = """
+    P1,M2,E1,sample,s1,OVER,OVER,Alba,Bruna
+    P1,M1,A1,blank,,300,200,,
+    P1,M1,A2,AA,,4100,400,,
+    P1,M1,A3,AB,,2300,2200,,
+    P1,M1,A4,BB,,500,4000,,
+    P1,M1,B1,sample,s1,2200,2250,Alba,Bruna
+    """
+
+  expected = """
+    Plates, with each region as HEX's share of the brightness
+    P1  M2  no new calls: it has no blanks; unread: E1
+    P1  M1  AA 0.00-20.00%, AB 35.00-65.00%, BB 80.00-100.00%, too faint below 1000
+
+    Old calls (rows) against new calls (columns)
+              AA  AB  BB  faint  between  bad plate  unread  total
+    AA         0   0   0      0        0          0       0      0
+    AB         0   1   0      0        0          0       0      1
+    BB         0   0   0      0        0          0       0      0
+    uncalled   0   0   0      0        0          0       1      1
+    total      0   1   0      0        0          0       1      2
+
+    Calls against the recorded parents
+                                  old  new
+    called                          1    1
+      and contradict the parents    0    0
+    called by both methods          1    1
+      and contradict the parents    0    0
+
+    Changed calls: 0
+    """
+
+  with_markers(rows, () => {
+    expect run_command("wells.csv parents.csv") == printed(expected)
+  })
+}

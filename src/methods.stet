@@ -21,11 +21,19 @@ pub fn Outcome.is_changed(self) -> Bool {
 
 pub type Verdict = accepted(Calibration) | refused(Refusal)
 
-pub data CalledPlate { name: Text, marker: Text, verdict: Verdict, outcomes: List<Outcome> }
+pub data CalledPlate {
+  name: Text,
+  marker: Text,
+  verdict: Verdict,
+  outcomes: List<Outcome>,
+  unread: List<Text>,
+}
 
 pub fn call_plate(plate: Plate) -> CalledPlate {
   claim if fails { legacy.correct failed _ }
-  claim if succeeds { result.name == plate.name and result.marker == plate.marker }
+  claim if succeeds {
+    result.name == plate.name and result.marker == plate.marker and result.unread == plate.unread
+  }
 
   // The verdict is the one that this plate's own blanks and controls call for.
   claim if succeeds {
@@ -70,7 +78,7 @@ pub fn call_plate(plate: Plate) -> CalledPlate {
   samples = legacy.correct(plate.samples.filter_map(sample => sample.reading), blanks)
   verdict = judge(plate, controls)
   outcomes = call_samples(plate.samples, samples, verdict)
-  CalledPlate { name: plate.name, marker: plate.marker, verdict, outcomes }
+  CalledPlate { name: plate.name, marker: plate.marker, verdict, outcomes, unread: plate.unread }
 }
 
 // There's an answer for each sample that has a reading, in the same order.

@@ -24,4 +24,5 @@ pub data Plate {
   blanks: List<Blank> = [],
   controls: List<Control> = [],
   samples: List<Sample> = [],
+  unread: List<Text> = [],  // the names of its unread wells, whatever their roles
 }

@@ -39,7 +39,8 @@ fn levels(signal: Signal?) -> List<Text> {
 
 fn plate_list(plates: [CalledPlate], has_markers: Bool) -> Text {
   rows = plates.map(plate => {
-    with_marker([plate.name, describe(plate.verdict)], plate.marker, has_markers)
+    unread = if plate.unread.is_empty() { "" } else { "; unread: {plate.unread.join(" ")}" }
+    with_marker([plate.name, describe(plate.verdict) + unread], plate.marker, has_markers)
   })
 
   "Plates, with each region as HEX's share of the brightness\n" + unicode.format_table(rows, [])
