@@ -25,7 +25,11 @@ pub fn Call.genotype(self) -> Genotype? {
 pub type FaintLimit = Rfu where it > 0
 
 // Only a plate that passed its checks has one of these.
-pub type Calibration { pub readonly faint_limit: FaintLimit, pub readonly regions: Regions }
+pub type Calibration {
+  pub readonly faint_limit: FaintLimit,
+  pub readonly dark: Reading,
+  pub readonly regions: Regions,
+}
 
 pub fn calibrate(blanks: [Blank], controls: [Control]) -> Calibration {
   claim succeeds == rules.is_sound(blanks, controls)
@@ -69,7 +73,7 @@ pub fn calibrate(blanks: [Blank], controls: [Control]) -> Calibration {
 
   prove rules.are_apart(bright)
   if have_most_failed(controls) { fail Refusal.most_controls_failed }
-  Calibration { faint_limit: limit, regions }
+  Calibration { faint_limit: limit, dark, regions }
 }
 
 pub fn Calibration.call(self, signal: Signal) -> Call {

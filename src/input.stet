@@ -3,7 +3,7 @@ import csv
 import unicode
 import ./dyes { Cells, Dye }
 import ./genotype { Genotype, Parents }
-import ./plate { Blank, Control, Cross, Plate, Sample, sole_marker }
+import ./plate { Blank, Control, Cross, Plate, Sample, UnreadBlank, sole_marker }
 
 pub data ParentLines {
   has_markers: Bool = false,  // whether the file has that column
@@ -152,11 +152,16 @@ fn add_to_plate(edit plates: Map<(Text, Text), Plate>, row: Row, lines: ParentLi
 }
 
 fn add_well(edit plate: Plate, well: Str, row: Row, lines: ParentLines) {
-  reading = row.dyes().reading()
+  cells = row.dyes()
+  reading = cells.reading()
   if reading is none { plate.unread.push(well) }
   role = row.cell("role")
   match role {
-    "blank" => if reading is some(levels) { plate.blanks.push(Blank { well, reading: levels }) }
+    "blank" => if reading is some(levels) {
+      plate.blanks.push(Blank { well, reading: levels })
+    } else {
+      plate.unread_blanks.push(UnreadBlank { well, cells })
+    }
     "sample" => {
       parents = Parents {
         mother: lines.find(row.cell("mother"), plate.marker),

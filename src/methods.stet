@@ -5,6 +5,7 @@ import ./genotype { Genotype }
 import ./legacy { Corrected }
 import ./plate { Blank, Plate, Sample }
 import ./rules
+import ./unread
 
 // An unread sample has no signal.
 pub data Outcome { sample: Sample, signal: Signal?, old_call: Genotype?, new_call: Call }
@@ -76,7 +77,11 @@ pub fn call_plate(plate: Plate) -> CalledPlate {
   blanks = plate.blanks.map(blank => blank.reading)
   controls = legacy.correct(plate.controls.map(control => control.reading), blanks)
   samples = legacy.correct(plate.samples.filter_map(sample => sample.reading), blanks)
-  verdict = judge(plate, controls)
+  var verdict = judge(plate, controls)
+  if verdict is :accepted(accepted) and unread.objection(plate, accepted) is some(refusal) {
+    verdict = :refused(refusal)
+  }
+
   outcomes = call_samples(plate.samples, samples, verdict)
   CalledPlate { name: plate.name, marker: plate.marker, verdict, outcomes, unread: plate.unread }
 }

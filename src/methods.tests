@@ -141,3 +141,24 @@ test "a plate with nothing but samples keeps its old calls" {
   expect plate.verdict == :refused(:no_blanks)
   expect plate.calls() == [(:aa, :plate_refused)]
 }
+
+// The dark level is 300/200, and the faint limit is 1000.
+const sound_plate =
+  "P,A1,blank,,300,200,,\nP,A2,AA,,4100,400,,\nP,A3,AB,,2300,2200,,\nP,A4,BB,,500,4000,,"
+
+test "an unread blank that shows glow still costs its plate" {
+  levels = each("OVER,OVER", "OVER,", ",OVER", "OVER,200", "300,OVER", "1300,", ",1200")
+  plate = called("{sound_plate}\nP,H1,blank,,{levels},,\nP,B1,sample,,2200,2250,,")
+  expect plate.verdict == :refused(:blank_glows("H1"))
+  expect plate.calls() == [(:ab, :plate_refused)]
+}
+
+test "any other unread blank is skipped, however dark it is" {
+  levels = each(",", "1299.999,", ",1199.999", "-5000,", ",0")
+  rows = "{sound_plate}\nP,B1,sample,,2200,2250,,"
+  expect called("P,H1,blank,,{levels},,\n{rows}") == CalledPlate { ..called(rows), unread: ["H1"] }
+}
+
+test "a plate that its other wells refuse keeps their reason" {
+  expect called("P,H1,blank,,OVER,OVER,,\n{leaky_controls}").verdict == :refused(:no_blanks)
+}

@@ -1,5 +1,5 @@
 // The wells of a plate, as the lab recorded them.
-import ./dyes { Reading }
+import ./dyes { Cells, Reading }
 import ./genotype { Genotype, Parents }
 
 // A well with no DNA.
@@ -7,6 +7,9 @@ pub data Blank { well: Text, reading: Reading }
 
 // A well with DNA of a known genotype.
 pub data Control { genotype: Genotype, reading: Reading }
+
+// A blank that lacks a dye.
+pub data UnreadBlank { well: Text, cells: Cells }
 
 // An unread sample has no reading.
 pub data Sample { well: Text, name: Text, reading: Reading?, parents: Parents }
@@ -24,5 +27,6 @@ pub data Plate {
   blanks: List<Blank> = [],
   controls: List<Control> = [],
   samples: List<Sample> = [],
+  unread_blanks: List<UnreadBlank> = [],
   unread: List<Text> = [],  // the names of its unread wells, whatever their roles
 }
