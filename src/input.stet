@@ -3,7 +3,7 @@ import csv
 import unicode
 import ./dyes { Cells, Dye }
 import ./genotype { Genotype, Parents }
-import ./plate { Blank, Control, Cross, Plate, Sample, UnreadBlank, sole_marker }
+import ./plate { Blank, Control, Cross, Plate, Sample, UnreadBlank, UnreadControl, sole_marker }
 
 pub data ParentLines {
   has_markers: Bool = false,  // whether the file has that column
@@ -172,7 +172,11 @@ fn add_well(edit plate: Plate, well: Str, row: Row, lines: ParentLines) {
     }
     else => {
       genotype = Genotype.from_label(role) else fail Problem.bad_role(role)
-      if reading is some(levels) { plate.controls.push(Control { genotype, reading: levels }) }
+      if reading is some(levels) {
+        plate.controls.push(Control { genotype, reading: levels })
+      } else {
+        plate.unread_controls.push(UnreadControl { genotype, cells })
+      }
     }
   }
 }

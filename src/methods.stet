@@ -78,7 +78,8 @@ pub fn call_plate(plate: Plate) -> CalledPlate {
   controls = legacy.correct(plate.controls.map(control => control.reading), blanks)
   samples = legacy.correct(plate.samples.filter_map(sample => sample.reading), blanks)
   var verdict = judge(plate, controls)
-  if verdict is :accepted(accepted) and unread.objection(plate, accepted) is some(refusal) {
+  if verdict is :accepted(accepted)
+      and unread.objection(plate, accepted, samples) is some(refusal) {
     verdict = :refused(refusal)
   }
 

@@ -1,4 +1,5 @@
 import ./input
+import ./regions { Overlap }
 
 fn called(rows: Str) -> CalledPlate {
   text = "plate,well,role,sample,fam,hex,mother,father\n{rows}"
@@ -161,4 +162,55 @@ test "any other unread blank is skipped, however dark it is" {
 
 test "a plate that its other wells refuse keeps their reason" {
   expect called("P,H1,blank,,OVER,OVER,,\n{leaky_controls}").verdict == :refused(:no_blanks)
+}
+
+test "an unread control that could be sound is skipped" {
+  control = each(
+    "AA,,OVER,400",
+    "AB,,OVER,2200",
+    "AB,,2300,OVER",
+    "BB,,500,OVER",
+    "AA,,OVER,OVER",
+    "AA,,,4000",
+    "BB,,4100,",
+    "AB,,,",
+  )
+  rows = "{sound_plate}\nP,B1,sample,,2200,2250,,\nP,B2,sample,,310,200,,"
+  expect called("P,H1,{control},,\n{rows}") == CalledPlate { ..called(rows), unread: ["H1"] }
+}
+
+fn verdict_with_control(cells: Str) -> Verdict { called("{sound_plate}\nP,H1,{cells},,").verdict }
+
+// The read controls' shares are 5%, 50% and 95%, and an OVER is at least 3800 once it's corrected.
+test "an unread control that overlaps whatever it read still costs its plate" {
+  lower = Verdict.refused(:controls_overlap(Overlap { lower: :aa, upper: :ab }))
+  upper = Verdict.refused(:controls_overlap(Overlap { lower: :ab, upper: :bb }))
+  expect verdict_with_control("AA,,400,OVER") == lower
+  expect verdict_with_control("AB,,OVER,400") == lower
+  expect verdict_with_control("AB,,500,OVER") == upper
+  expect verdict_with_control("BB,,OVER,4844") == upper
+  expect verdict_with_control("BB,,OVER,4845") is :accepted(_)
+}
+
+// As in the test where just one of three controls worked, but there's a second AA that failed.
+test "an empty well isn't called because the one control that worked is unread" {
+  plate = called("""
+    P,A1,blank,,300,200,,
+    P,A2,AA,,{each("OVER,400", "4100,", "OVER,OVER", "OVER,")},,
+    P,A3,AA,,360,200,,
+    P,A4,AB,,345,215,,
+    P,A5,BB,,325,235,,
+    P,B1,sample,empty,310,255,,
+    P,B2,sample,hybrid,2200,2250,,
+    """)
+
+  expect plate.calls() == [(none, :plate_refused), (:ab, :plate_refused)]
+  expect plate.verdict == :refused(:most_controls_failed)
+}
+
+test "a bright unread control costs its plate only if it outshines a call sixteen times" {
+  rows = "{sound_plate}\nP,B1,sample,,1300,1200,,\nP,B2,sample,,310,200,,\nP,B3,sample,,1100,500,,"
+  expect called("{rows}\nP,H1,AA,,32300,,,").calls()
+    == [(:ab, :called(:ab)), (none, :too_faint), (none, :between_regions)]
+  expect called("{rows}\nP,H1,AA,,32300.001,,,").verdict == :refused(:most_controls_failed)
 }

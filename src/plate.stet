@@ -8,8 +8,9 @@ pub data Blank { well: Text, reading: Reading }
 // A well with DNA of a known genotype.
 pub data Control { genotype: Genotype, reading: Reading }
 
-// A blank that lacks a dye.
+// These lack a dye, and are kept only for the checks in unread.stet.
 pub data UnreadBlank { well: Text, cells: Cells }
+pub data UnreadControl { genotype: Genotype, cells: Cells }
 
 // An unread sample has no reading.
 pub data Sample { well: Text, name: Text, reading: Reading?, parents: Parents }
@@ -28,5 +29,6 @@ pub data Plate {
   controls: List<Control> = [],
   samples: List<Sample> = [],
   unread_blanks: List<UnreadBlank> = [],
+  unread_controls: List<UnreadControl> = [],
   unread: List<Text> = [],  // the names of its unread wells, whatever their roles
 }

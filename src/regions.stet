@@ -29,7 +29,7 @@ pub fn Spans.of(self, genotype: Genotype) -> Span {
 
 // Controls that are closer than five percentage points count as overlapping. A plate may have just
 // one control of each genotype, and noise alone would keep those from being equal.
-const min_gap = 500
+pub const min_gap = 500
 
 // The controls that should have less HEX don't lie clearly below those that should have more.
 pub data Overlap { lower: Genotype, upper: Genotype }

@@ -1,13 +1,29 @@
 // An unread blank or control is skipped, but what's left of its row can still show that its plate
 // is bad. These are the checks for that, on a plate whose other wells were accepted.
 import ./calibration { Calibration, Refusal }
-import ./dyes { Cells }
-import ./plate { Plate }
+import ./dyes { Cells, Dye, RawLevel, Reading, Signal }
+import ./legacy { Corrected }
+import ./plate { Plate, UnreadControl }
+import ./regions { Overlap, min_gap }
 
 // Returns why the plate can't be called after all, if there's a reason.
-pub fn objection(plate: Plate, accepted: Calibration) -> Refusal? {
-  blank = try plate.unread_blanks.first_where(blank => glows(blank.cells, accepted))
-  :blank_glows(blank.well)
+pub fn objection(plate: Plate, accepted: Calibration, samples: [Corrected]) -> Refusal? {
+  if plate.unread_blanks.first_where(blank => glows(blank.cells, accepted)) is some(blank) {
+    return :blank_glows(blank.well)
+  }
+
+  if plate.unread_controls.is_empty() { return none }
+  least = legacy.correct(least_readings(plate), plate.blanks.map(blank => blank.reading))
+  for at, control in plate.unread_controls {
+    if overlap(control, least[at].signal, accepted) is some(pair) { return :controls_overlap(pair) }
+  }
+
+  brightest = try least.map(control => control.signal.brightness()).max()
+  is_outshone = samples.any(sample => {
+    accepted.call(sample.signal) is :called(_) and brightest > sample.signal.brightness() * 16
+  })
+
+  if is_outshone { :most_controls_failed } else { none }
 }
 
 // An empty dye is never below the dark level, since that's the lowest among all the blanks. So it
@@ -19,4 +35,44 @@ fn glows(blank: Cells, accepted: Calibration) -> Bool {
     (_, :measured(hex)) => hex - accepted.dark.hex >= accepted.faint_limit
     (:empty, :empty) => false
   }
+}
+
+// Returns the least that each unread control can have read.
+fn least_readings(plate: Plate) -> List<Reading> {
+  readings = plate.blanks.map(blank => blank.reading)
+    + plate.controls.map(control => control.reading)
+    + plate.samples.filter_map(sample => sample.reading)
+
+  top_fam = readings.map(reading => reading.fam).max() else panic("an accepted plate has wells")
+  top_hex = readings.map(reading => reading.hex).max() else panic("an accepted plate has wells")
+  plate.unread_controls.map(control => Reading {
+    fam: least_level(control.cells.fam, top_fam),
+    hex: least_level(control.cells.hex, top_hex),
+  })
+}
+
+// A dye that was too bright to measure is no dimmer than the brightest that was measured.
+fn least_level(dye: Dye, top: RawLevel) -> RawLevel {
+  match dye {
+    :measured(level) => level
+    :over => top
+    :empty => -1_000_000_000
+  }
+}
+
+const neighbors = [Overlap { lower: :aa, upper: :ab }, Overlap { lower: :ab, upper: :bb }]
+
+// If a control's FAM is known, its true share can only be higher than that of its least signal. If
+// its HEX is known, it can only be lower.
+fn overlap(control: UnreadControl, least: Signal, accepted: Calibration) -> Overlap? {
+  if least.brightness() < accepted.faint_limit { return none }
+  share = least.hex_share()
+  spans = accepted.regions.controls
+  neighbors.first_where(pair => match (control.cells.fam, control.cells.hex) {
+    (:measured(_), _) =>
+      control.genotype == pair.lower and spans.of(pair.upper).low - share < min_gap
+    (_, :measured(_)) =>
+      control.genotype == pair.upper and share - spans.of(pair.lower).high < min_gap
+    else => false
+  })
 }
