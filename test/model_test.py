@@ -14,6 +14,7 @@ import sys
 from collections import Counter, namedtuple
 from decimal import Decimal
 from fractions import Fraction
+from itertools import product
 from math import ceil
 from statistics import median, median_high
 
@@ -63,6 +64,18 @@ def raw(well):
     return thousandths(well.fam), thousandths(well.hex)
 
 
+def is_missing(cell):
+    return str(cell).strip().upper() in ("", "OVER")
+
+
+def is_over(cell):
+    return str(cell).strip().upper() == "OVER"
+
+
+def is_unread(well):
+    return is_missing(well.fam) or is_missing(well.hex)
+
+
 def corrected(wells, number):
     """Returns each well's signal in whole units, as a float or a Fraction."""
     readings = [[number(level) / 1000 for level in raw(well)] for well in wells]
@@ -107,6 +120,12 @@ def faint_limit(wells, signals):
     return ceil(max(Fraction(typical, 4), Fraction(background, 10), 1))
 
 
+def dark_level(wells, signals, limit):
+    blanks = [well for well in wells if well.role == "blank"]
+    bright = [well for well in wells if well.role in GENOTYPES and sum(signals[well]) >= limit]
+    return [min(raw(well)[dye] for well in blanks + bright) for dye in (0, 1)]
+
+
 def calibrate(wells, signals):
     """Returns the faint limit and each genotype's control shares, or why the plate is refused."""
     blanks = [well for well in wells if well.role == "blank"]
@@ -118,7 +137,7 @@ def calibrate(wells, signals):
 
     limit = faint_limit(wells, signals)
     bright = [well for well in controls if sum(signals[well]) >= limit]
-    dark = sum(min(raw(well)[dye] for well in blanks + bright) for dye in (0, 1))
+    dark = sum(dark_level(wells, signals, limit))
     for blank in blanks:
         if sum(raw(blank)) - dark >= limit:
             return f"the blank in {blank.well} glows"
@@ -160,6 +179,44 @@ def new_call(signal, calibration):
     return "BB"
 
 
+def possible_signals(control, read):
+    """Returns an unread control's signal with each missing dye at either end of its range."""
+    ends = []
+    for dye, cell in enumerate((control.fam, control.hex)):
+        top = level_text(max(raw(well)[dye] for well in read))
+        ends.append([top if is_over(cell) else "-1e9", "1e12"] if is_missing(cell) else [cell])
+    tries = [control._replace(fam=fam, hex=hex_) for fam, hex_ in product(*ends)]
+    blanks = [well for well in read if well.role == "blank"]
+    signals = corrected(tries + blanks, float)[: len(tries)]
+    return [[thousandths(repr(level)) for level in signal] for signal in signals]
+
+
+def objection(unread, read, signals, calibration):
+    """Returns what an accepted plate's unread wells show against it, whatever they really read."""
+    limit, shares = calibration
+    dark = dark_level(read, signals, limit)
+    for blank in (well for well in unread if well.role == "blank"):
+        for cell, level in zip((blank.fam, blank.hex), dark):
+            if is_over(cell) or not is_missing(cell) and thousandths(cell) - level >= limit:
+                return f"the blank in {blank.well} glows"
+
+    controls = [(w.role, possible_signals(w, read)) for w in unread if w.role in GENOTYPES]
+    for (role, possible), lower in product(controls, (0, 1)):
+        if all(sum(signal) >= limit for signal in possible):
+            own = [hex_share(signal) for signal in possible]
+            is_too_high = role == GENOTYPES[lower] and min(shares[lower + 1]) - min(own) < 500
+            is_too_low = role == GENOTYPES[lower + 1] and max(own) - max(shares[lower]) < 500
+            if is_too_high or is_too_low:
+                pair = " and ".join(GENOTYPES[lower : lower + 2])
+                return f"the {pair} controls overlap or are out of order"
+
+    for (_, possible), well in product(controls, read):
+        if well.role == "sample" and new_call(signals[well], calibration) in GENOTYPES:
+            if all(sum(signal) > 16 * sum(signals[well]) for signal in possible):
+                return "most of its controls failed"
+    return None
+
+
 def contradicts(well, call):
     mother, father = (PARENTS[well.marker].get(name) or "AB" for name in (well.mother, well.father))
     return call in GENOTYPES and call not in {"".join(sorted(m + f)) for m in mother for f in father}
@@ -178,10 +235,16 @@ def model(wells):
 
     verdicts, outcomes = {}, []
     for name, plate in plates.items():
-        signals, old_calls = old_method(plate)
-        verdicts[name] = calibrate(plate, signals)
+        read = [well for well in plate if not is_unread(well)]
+        signals, old_calls = old_method(read)
+        verdict = calibrate(read, signals)
+        if isinstance(verdict, Calibration):
+            verdict = objection(list(filter(is_unread, plate)), read, signals, verdict) or verdict
+        verdicts[name] = verdict
         outcomes += [
-            Outcome(well, signals[well], old_calls[well], new_call(signals[well], verdicts[name]))
+            Outcome(well, [None, None], "uncalled", "unread")
+            if is_unread(well)
+            else Outcome(well, signals[well], old_calls[well], new_call(signals[well], verdict))
             for well in plate
             if well.role == "sample"
         ]
@@ -189,7 +252,7 @@ def model(wells):
 
 
 def level_text(level):
-    return f"{Decimal(level) / 1000:f}"
+    return "" if level is None else f"{Decimal(level) / 1000:f}"
 
 
 def verdict_text(verdict):
@@ -226,16 +289,25 @@ def check_rows(printed, expected):
         assert row == [str(cell) for cell in expected_row], (row, expected_row)
 
 
-def check_report(verdicts, outcomes):
+def plate_rows(wells, verdicts):
+    rows = {at: [*at, verdict_text(verdict)] for at, verdict in verdicts.items()}
+    for well in filter(is_unread, wells):
+        row = rows[place(well)]
+        row[-1] += f" {well.well}" if "; unread:" in row[-1] else f"; unread: {well.well}"
+    return rows.values()
+
+
+def check_report(wells, verdicts, outcomes):
     plates, table, scores, changes = run().split("\n\n")
-    check_rows(cells(plates), [[*at, verdict_text(verdict)] for at, verdict in verdicts.items()])
+    check_rows(cells(plates), plate_rows(wells, verdicts))
 
     counts = Counter((outcome.old, outcome.new) for outcome in outcomes)
-    rows = {old: [counts[old, new] for new in NEW_CALLS] for old in GENOTYPES + ["uncalled"]}
+    columns = NEW_CALLS + ["unread"] if any(is_unread(o.well) for o in outcomes) else NEW_CALLS
+    rows = {old: [counts[old, new] for new in columns] for old in GENOTYPES + ["uncalled"]}
     rows["total"] = [sum(column) for column in zip(*rows.values())]
     assert all(rows["total"]), "the generated plates should give every kind of new call"
     expected = [[label, *row, sum(row)] for label, row in rows.items()]
-    check_rows(cells(table), [NEW_CALLS + ["total"], *expected])
+    check_rows(cells(table), [columns + ["total"], *expected])
 
     expected = [["old", "new"]]
     both = [outcome for outcome in outcomes if {outcome.old, outcome.new} <= set(GENOTYPES)]
@@ -276,7 +348,7 @@ def check_program(wells):
     """Runs the program on the wells, and returns the verdicts and outcomes that it agreed with."""
     write_files(wells)
     verdicts, outcomes = model(wells)
-    check_report(verdicts, outcomes)
+    check_report(wells, verdicts, outcomes)
     check_every_sample(outcomes)
     return verdicts, outcomes
 
