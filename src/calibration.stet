@@ -34,6 +34,7 @@ pub type Calibration {
 pub fn calibrate(blanks: [Blank], controls: [Control]) -> Calibration {
   claim succeeds == rules.is_sound(blanks, controls)
   claim if succeeds { rules.is_drawn_from(result, blanks, controls) }
+  claim if succeeds { rules.is_dark_level(result.dark, blanks, controls) }
   claim if fails refusal { rules.is_reason(refusal, blanks, controls) }
 
   // Each control that's bright enough would itself be called as what it is.

@@ -36,12 +36,24 @@ pub fn call_plate(plate: Plate) -> CalledPlate {
     result.name == plate.name and result.marker == plate.marker and result.unread == plate.unread
   }
 
-  // The verdict is the one that this plate's own blanks and controls call for.
+  // The verdict is the one that this plate's own blanks and controls call for. If they pass,
+  // it's refused just when its unread ones give a reason.
   claim if succeeds {
     any legacy.correct(readings, blanks) returned corrected {
       readings == plate.controls.map(control => control.reading)
         and blanks == plate.blanks.map(blank => blank.reading)
-        and is_verdict_on(result.verdict, plate, corrected)
+        and ((result.verdict is :refused(_) and is_verdict_on(result.verdict, plate, corrected))
+          or any unread.objection(given, accepted, answers) returned reason {
+            given == plate
+              and answers == answers_in(result.outcomes)
+              and is_verdict_on(:accepted(accepted), plate, corrected)
+              and result.verdict
+                == if reason is some(refusal) {
+                  Verdict.refused(refusal)
+                } else {
+                  Verdict.accepted(accepted)
+                }
+          })
     }
   }
 
@@ -53,6 +65,11 @@ pub fn call_plate(plate: Plate) -> CalledPlate {
         and blanks == plate.blanks.map(blank => blank.reading)
         and answers_in(result.outcomes) == corrected
     }
+  }
+
+  // No plate is called if one of its blanks was too bright to measure.
+  claim if succeeds and result.verdict is :accepted(_) {
+    every blank in plate.unread_blanks { blank.cells.fam != :over and blank.cells.hex != :over }
   }
 
   // No sample is dropped or repeated, even on a plate that's refused.
@@ -89,9 +106,19 @@ pub fn call_plate(plate: Plate) -> CalledPlate {
 
 // There's an answer for each sample that has a reading, in the same order.
 fn call_samples(samples: [Sample], answers: [Corrected], verdict: Verdict) -> List<Outcome> {
+  proved require answers.size == samples.filter_map(sample => sample.reading).size
+  claim result.size == samples.size and every at, outcome in result {
+    outcome.sample == samples[at] and is_called_by(verdict, outcome)
+  }
+
+  claim answers_in(result) == answers
+
   var outcomes = List<Outcome>(), next = 0
   outcomes.reserve(samples.size)
-  for sample in samples {
+  for at, sample in samples {
+    invariant next == samples[..at].filter_map(each => each.reading).size
+    invariant answers_in(outcomes) == answers[..next]
+
     if sample.reading is none {
       outcomes.push(Outcome { sample, signal: none, old_call: none, new_call: :unread })
     } else {
@@ -151,6 +178,7 @@ spec fn is_verdict_on(verdict: Verdict, plate: Plate, corrected: [Corrected]) ->
   match verdict {
     :accepted(accepted) => rules.is_sound(plate.blanks, controls)
       and rules.is_drawn_from(accepted, plate.blanks, controls)
+      and rules.is_dark_level(accepted.dark, plate.blanks, controls)
     :refused(refusal) => not rules.is_sound(plate.blanks, controls)
       and rules.is_reason(refusal, plate.blanks, controls)
   }

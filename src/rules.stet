@@ -34,6 +34,13 @@ pub spec fn references(blanks: [Blank], bright: [Control]) -> [Reading] {
   blanks.map(blank => blank.reading) + bright.map(control => control.reading)
 }
 
+pub spec fn is_dark_level(dark: Reading, blanks: [Blank], controls: [Control]) -> Bool {
+  wells = references(blanks, bright_controls(blanks, controls))
+  (every well in wells { dark.fam <= well.fam and dark.hex <= well.hex })
+    and (any well in wells { well.fam == dark.fam })
+    and any well in wells { well.hex == dark.hex }
+}
+
 // A blank glows if what it has above one well's FAM and another's HEX would be enough to call.
 pub spec fn glows(blank: Blank, blanks: [Blank], controls: [Control]) -> Bool {
   wells = references(blanks, bright_controls(blanks, controls))

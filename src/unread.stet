@@ -5,9 +5,24 @@ import ./dyes { Cells, Dye, RawLevel, Reading, Signal }
 import ./legacy { Corrected }
 import ./plate { Plate, UnreadControl }
 import ./regions { Overlap, min_gap }
+import ./unread_rules
 
 // Returns why the plate can't be called after all, if there's a reason.
 pub fn objection(plate: Plate, accepted: Calibration, samples: [Corrected]) -> Refusal? {
+  claim if fails { legacy.correct failed _ }
+  claim if succeeds {
+    if plate.unread_controls.is_empty() or unread_rules.has_glow(plate, accepted) {
+      unread_rules.is_objection(result, plate, accepted, samples, [])
+    } else {
+      any legacy.correct(readings, blanks) returned least {
+        unread_rules.are_least(readings, plate)
+          and blanks == plate.blanks.map(blank => blank.reading)
+          and least.size == plate.unread_controls.size
+          and unread_rules.is_objection(result, plate, accepted, samples, least)
+      }
+    }
+  }
+
   if plate.unread_blanks.first_where(blank => glows(blank.cells, accepted)) is some(blank) {
     return :blank_glows(blank.well)
   }
@@ -39,6 +54,8 @@ fn glows(blank: Cells, accepted: Calibration) -> Bool {
 
 // Returns the least that each unread control can have read.
 fn least_readings(plate: Plate) -> List<Reading> {
+  claim unread_rules.are_least(result, plate)
+
   readings = plate.blanks.map(blank => blank.reading)
     + plate.controls.map(control => control.reading)
     + plate.samples.filter_map(sample => sample.reading)
@@ -65,6 +82,12 @@ const neighbors = [Overlap { lower: :aa, upper: :ab }, Overlap { lower: :ab, upp
 // If a control's FAM is known, its true share can only be higher than that of its least signal. If
 // its HEX is known, it can only be lower.
 fn overlap(control: UnreadControl, least: Signal, accepted: Calibration) -> Overlap? {
+  claim if result is some(pair) {
+    unread_rules.overlaps(pair, control, least, accepted)
+  } else {
+    every pair: Overlap { not unread_rules.overlaps(pair, control, least, accepted) }
+  }
+
   if least.brightness() < accepted.faint_limit { return none }
   share = least.hex_share()
   spans = accepted.regions.controls
