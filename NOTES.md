@@ -1,7 +1,7 @@
 # Notes
 
 ## Open questions
-1. **Should an unread blank or control be skipped even when it shows that its plate is bad?** The ticket skips them all, but SPEC.md and rules 1 and 2 refuse a plate whose blanks glow or whose controls overlap, and a blank that reads `OVER` glows. The rules were kept, on just the plates where the two clash (see "Unread wells" below). To have such a plate called, empty both of that well's dyes.
+1. **Should an unread blank or control be skipped even when it shows that its plate is bad?** The ticket skips them all, but SPEC.md and rules 1 and 2 refuse a plate whose blanks glow or whose controls overlap, and a blank that reads `OVER` glows. The rules were kept, on just the plates where the two clash (see "Unread wells" in README.md). To have such a plate called, empty both of that well's dyes.
 2. **What's the highest level that the reader can measure?** Without it, an `OVER` control is only known to be as bright in that dye as the brightest read well on its plate. So if it's the one control that worked, and no sample is bright either, rule 1 can't see it.
 
 ## Rules that must always hold
@@ -19,17 +19,8 @@ Where a plate holds several markers, each marker's wells count as a plate of the
 10. An unread sample is never given a genotype, by either method.
 11. An unread sample never changes another well's calls. They're the same as if its row were deleted.
 
-## Unread wells
-- A well is unread if `fam` or `hex` is empty or `OVER`, in any case. Other text or a number out of range is a mistake, even beside a missing dye.
-- An unread sample is `uncalled` by the old method and `unread` by the new one, even on a refused plate, so its call hasn't changed.
-- An unread blank or control has no part in the background, the faint limit, the dark level or the regions. But a plate that its other wells would pass is refused, for the first of these:
-  - An unread blank glows: it has an `OVER`, or its one measured dye is a faint limit above the dark level in that dye.
-  - An unread control is bright enough and overlaps another genotype's read controls, whatever its missing dye was.
-  - An unread control is over sixteen times as bright as a sample that would be called, whatever its missing dyes were. The reason given is that most controls failed.
-- For those checks on controls, an empty dye could be anything, and an `OVER` is at least that dye's highest level among the plate's read wells.
-
 ## Other rules
-- A call has changed if its genotype differs, or if just one method makes it. A sample that neither calls hasn't changed.
+- A call has changed if its genotype differs, or if just one method makes it. A sample that neither calls, such as an unread one, hasn't changed.
 - An unknown parent could be any genotype. An uncalled sample contradicts nothing.
 - Contradictions are also counted among the samples that both methods call, since a method could avoid them by calling less.
 - In the comparison, each sample well counts as one sample. Only `--seeds` merges wells with the same name, and never a blank or a control.

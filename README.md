@@ -34,7 +34,7 @@ Both files are CSV in UTF-8, with a header. The file of wells has these columns:
 | marker | The marker's name. This column may be left out. |
 | role | `sample`, `blank`, or a control's genotype: `AA`, `AB` or `BB`. |
 | sample | The sample's name, which may be empty except with `--seeds`. |
-| fam, hex | The raw dye signals, from -1e9 to 1e9. FAM reports variant A, and HEX reports B. |
+| fam, hex | The raw dye signals, from -1e9 to 1e9, or empty or `OVER` in an [unread well](#unread-wells). FAM reports variant A, and HEX reports B. |
 | mother, father | A sample's parent lines, or empty where unknown. |
 
 The file of parents has the columns line and genotype. A genotype is `AA`, `AB`, `BB`, or empty if it's unknown.
@@ -73,6 +73,19 @@ No well shows the true background for certain, so the dark level stands in for i
 - **Controls that all failed** are taken for dim ones if their noise is in the right order and reaches a tenth of the blank. Empty wells are then called, and real samples may be called wrongly. It's rare, and its sign is a very low faint limit in the report.
 - **A wrong control that's the only one of its genotype** is believed if it's five points from its neighbors. An AB control that's really AA can then make AA samples AB.
 
+## Unread wells
+A well is *unread* if its fam or its hex is empty or `OVER`, in any case. Other text, or a number that's out of range, is a mistake even if the other dye is missing, and the rest of the row is checked as any other is.
+- An unread sample's old call is `uncalled`, and its new call is `unread`, even on a refused plate. With `--csv` its corrected signals are empty, and for `--seeds` it's an uncalled well. The comparison table has a column `unread` if there are any.
+- An unread blank or control is skipped, and both methods work from the plate's other wells. So in the section above, "blank" and "control" mean those that were read.
+- In the list of plates, a plate's line ends with its unread wells, as in `; unread: B3 A5`. They have their place in the order of plates, markers, seeds and crosses.
+
+**Skipping a well doesn't excuse a bad plate.** A plate that its other wells would pass gets no new calls if what's left of an unread row shows one of these, whatever the missing dye was. The first is given as the reason.
+1. *A blank glows:* it has an `OVER`, or its one measured dye is a faint limit or more above the dark level in that dye.
+2. *Controls overlap:* one is bright enough, and its share is out of order with a neighboring genotype's read controls, or under five points from them. An AA control with little FAM and an `OVER` in HEX is one.
+3. *Most controls failed:* one is over sixteen times as bright as a sample that would be called.
+
+For a control, an empty dye could be anything, and an `OVER` is at least that dye's highest level among the plate's read wells, samples included. So a control that only saturates costs nothing, and nor does a well with both dyes empty. If the one control that worked is unread and nothing shows how bright it was, the plate is like one whose controls all failed.
+
 ## Seeds and crosses
 `--seeds` prints these two tables in place of the report. With `--csv` too, it prints just the seeds, as CSV.
 
@@ -103,26 +116,27 @@ One called well can make a seed `hybrid`, even if its other markers are uncalled
 
 ## What's proved, and what's tested
 Proved, for every input, whatever signals and old calls Python returns:
-- **Accepting a plate.** A plate is accepted exactly when its own blanks and controls pass the checks above. Its faint limit is exactly the one above, and its regions are drawn from just its own bright controls. A refused plate's reason is true of it. src/rules.stet states these rules without calling the code that they judge.
-- **Glow.** On an accepted plate, no blank is a faint limit above another. Whatever the true background is, each blank is less far above it than the faint limit, plus any bright control's FAM above it, plus any bright control's HEX above it. A blank that's said to glow is at least a faint limit above the background, unless a blank or a bright control reads below that.
-- **Leaving a sample uncalled.** On a refused plate, no sample gets a new call. On an accepted one, a sample is uncalled exactly when it's below the faint limit, or lies between two genotypes' controls and isn't at least twice as near to one of them. It's never called if any control on its plate is over sixteen times as bright.
+- **Accepting a plate.** A plate is accepted exactly when its own read blanks and controls pass the checks above, and its unread ones show none of the three faults. Its faint limit is exactly the one above, and its regions are drawn from just its own bright controls. A refused plate's reason is true of it. src/rules.stet and src/unread_rules.stet state these rules apart from the code that they judge.
+- **Glow.** On an accepted plate, no blank has an `OVER`, and no read blank is a faint limit above another. Whatever the true background is, each read blank is less far above it than the faint limit, plus any bright control's FAM above it, plus any bright control's HEX above it. A read blank that's said to glow is at least a faint limit above the background, unless a blank or a bright control reads below that.
+- **Leaving a sample uncalled.** On a refused plate, no sample gets a new call. On an accepted one, a read sample is uncalled exactly when it's below the faint limit, or lies between two genotypes' controls and isn't at least twice as near to one of them. It's never called if any read control on its plate is over sixteen times as bright, or the least that an unread one can have been is.
+- **Unread samples.** A sample with no reading is `uncalled` and `unread`, and has no signal, so neither method gives it a genotype. It has no part in what's sent to Python, in its plate's verdict or in another sample's calls.
 - **Calling it.** A new call is the genotype of the bright control on its plate whose share is nearest, and each bright control would be called as what it is.
-- **Python's answers.** A plate's controls and samples are sent to Python with that plate's blanks, and each gets the answer in its own position. Both a sample's old call and the signal for its new one come from that answer. Calling a plate fails only if Python does, or if its answers fail the checks below.
-- **The table.** Each sample that was read gets one pair of calls, from its own plate. Each pair is counted in just the cell for those calls, and the cells add up to the number of samples.
+- **Python's answers.** A plate's read controls and samples are sent to Python with that plate's read blanks, and each gets the answer in its own position. Both a sample's old call and the signal for its new one come from that answer. Calling a plate fails only if Python does, or if its answers fail the checks below.
+- **The table.** Each sample, read or unread, gets one pair of calls, from its own plate. Each pair is counted in just the cell for those calls, and the cells add up to the number of samples.
 - **The counts.** A call is counted as a contradiction exactly when no copy from the mother and copy from the father could make it. The functions that count a method's calls, pick the samples that both call and say whether a call has changed do just that.
 - **Markers.** Reading a well never changes another marker's plates, and each plate is called from its own wells as above.
 - **A seed's verdict.** Its results, mismatches and both verdicts are the ones above, from all the sample wells with its name and no others. src/seed_rules.stet states these rules.
 - **Hybrids.** A seed whose `verdict` is `hybrid` has no well whose new call contradicts its parents, and has one whose new call has a variant that its mother is known to lack.
 - **Listing and counting seeds.** With `--seeds`, each sample's name is listed as a seed, just once. Each seed is counted under its own verdict of its own cross, and the counts add up to the number of seeds. The function for `hybrid%` gives that part of a cross's counts, rounded down.
 
-Apart from two facts about reading, on markers and on samples' names, the proofs start from the plates as they were read, and stop before anything is turned into text. They're about runs that finish, and don't rule out a crash. They don't say that the thresholds suit the assay, and no real plates were available.
+Apart from two facts about reading, on markers and on samples' names, the proofs start from the plates as they came from the file, and stop before anything is turned into text. They're about runs that finish, and don't rule out a crash. They don't say that the thresholds suit the assay, and no real plates were available.
 
 Only tested:
-- Reading the files, gathering wells into plates, looking up parents at a marker, and rounding readings and signals to a thousandth.
+- Reading the files, including which cells are empty or `OVER`, gathering wells into plates and listing the unread ones, looking up parents at a marker, and rounding readings and signals to a thousandth.
 - The Python module and src/legacy.py, including that they answer in the order that they were asked, and keep nothing from one plate to the next.
 - Reading each seed's cross and the list of markers, refusing a seed with no name or two crosses, and the order of seeds, crosses and markers.
-- Which samples the report passes to the counts of calls and contradictions, its list of changed calls, the column "contradicts", its totals, and all printing.
+- Which samples the report passes to the counts of calls and contradictions, its list of changed calls, the column "contradicts", its totals, whether it shows the column "unread", and all printing.
 
-Three scripts compare every cell of the built program's report and CSV with a separate model's. test/model_test.py uses 1,500 generated plates, of which 500 have decimal readings. test/boundary_test.py uses 1,620 that are built on a boundary of the checks or a step to either side, with samples placed likewise at the faint limit, the edges of the regions and the old cutoffs. test/marker_test.py uses 120 plates of up to four markers, and also checks that each marker's rows are the same when it's run alone. test/seed_test.py compares every cell of `--seeds` with a model's, on up to 10,000 generated seeds, with and without markers.
+Three scripts compare every cell of the built program's report and CSV with a separate model's. test/model_test.py uses 1,500 generated plates, of which 500 have decimal readings. test/boundary_test.py uses 1,620 that are built on a boundary of the checks or a step to either side, with samples placed likewise at the faint limit, the edges of the regions and the old cutoffs. test/marker_test.py uses 120 plates of up to four markers, and also checks that each marker's rows are the same when it's run alone. test/seed_test.py compares every cell of `--seeds` with a model's, on up to 10,000 generated seeds, with and without markers. test/unread_test.py makes both comparisons with a tenth of the wells unread, and checks that deleting the unread samples changes no other sample's row.
 
 Checked on every run: Python gives one answer for each well, with signals that are in range.
