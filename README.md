@@ -84,7 +84,7 @@ A well is *unread* if its fam or its hex is empty or `OVER`, in any case. Other 
 2. *Controls overlap:* one is bright enough, and its share is out of order with a neighboring genotype's read controls, or under five points from them. An AA control with little FAM and an `OVER` in HEX is one.
 3. *Most controls failed:* one is over sixteen times as bright as a sample that would be called.
 
-For a control, an empty dye could be anything, and an `OVER` is at least that dye's highest level among the plate's read wells, samples included. So a control that only saturates costs nothing, and nor does a well with both dyes empty. If the one control that worked is unread and nothing shows how bright it was, the plate is like one whose controls all failed.
+For a control, an empty dye could be anything, and an `OVER` is at least that dye's highest level among the plate's read wells, samples included. So a control that only saturates costs nothing, unless some read well is itself over sixteen times as bright as a called sample. A well with both dyes empty is always just skipped. If the one control that worked is unread and nothing shows how bright it was, the plate is like one whose controls all failed.
 
 ## Seeds and crosses
 `--seeds` prints these two tables in place of the report. With `--csv` too, it prints just the seeds, as CSV.
