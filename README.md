@@ -115,21 +115,29 @@ A seed's result at a marker is the genotype on which its wells' new calls agree,
 One called well can make a seed `hybrid`, even if its other markers are uncalled or untested. If its father is unknown at the markers that were called, `hybrid` only says that it wasn't selfed.
 
 ## What's proved, and what's tested
-Proved, for every input, whatever signals and old calls Python returns:
-- **Accepting a plate.** A plate is accepted exactly when its own read blanks and controls pass the checks above, and its unread ones show none of the three faults. Its faint limit is exactly the one above, and its regions are drawn from just its own bright controls. A refused plate's reason is true of it. src/rules.stet and src/unread_rules.stet state these rules apart from the code that they judge.
-- **Glow.** On an accepted plate, no blank has an `OVER`, and no read blank is a faint limit above another. Whatever the true background is, each read blank is less far above it than the faint limit, plus any bright control's FAM above it, plus any bright control's HEX above it. A read blank that's said to glow is at least a faint limit above the background, unless a blank or a bright control reads below that.
-- **Leaving a sample uncalled.** On a refused plate, no sample gets a new call. On an accepted one, a read sample is uncalled exactly when it's below the faint limit, or lies between two genotypes' controls and isn't at least twice as near to one of them. It's never called if any read control on its plate is over sixteen times as bright, or the least that an unread one can have been is.
-- **Unread samples.** A sample with no reading is `uncalled` and `unread`, and has no signal, so neither method gives it a genotype. It has no part in what's sent to Python, in its plate's verdict or in another sample's calls.
-- **Calling it.** A new call is the genotype of the bright control on its plate whose share is nearest, and each bright control would be called as what it is.
-- **Python's answers.** A plate's read controls and samples are sent to Python with that plate's read blanks, and each gets the answer in its own position. Both a sample's old call and the signal for its new one come from that answer. Calling a plate fails only if Python does, or if its answers fail the checks below.
-- **The table.** Each sample, read or unread, gets one pair of calls, from its own plate. Each pair is counted in just the cell for those calls, and the cells add up to the number of samples.
-- **The counts.** A call is counted as a contradiction exactly when no copy from the mother and copy from the father could make it. The functions that count a method's calls, pick the samples that both call and say whether a call has changed do just that.
-- **Markers.** Reading a well never changes another marker's plates, and each plate is called from its own wells as above.
-- **A seed's verdict.** Its results, mismatches and both verdicts are the ones above, from all the sample wells with its name and no others. src/seed_rules.stet states these rules.
-- **Hybrids.** A seed whose `verdict` is `hybrid` has no well whose new call contradicts its parents, and has one whose new call has a variant that its mother is known to lack.
-- **Listing and counting seeds.** With `--seeds`, each sample's name is listed as a seed, just once. Each seed is counted under its own verdict of its own cross, and the counts add up to the number of seeds. The function for `hybrid%` gives that part of a cross's counts, rounded down.
+The proofs cover the work between reading the files and printing. They hold for every input, whatever signals and old calls Python returns.
 
-Apart from two facts about reading, on markers and on samples' names, the proofs start from the plates as they came from the file, and stop before anything is turned into text. They're about runs that finish, and don't rule out a crash. They don't say that the thresholds suit the assay, and no real plates were available.
+Proved:
+- **Accepting a plate.** A plate is accepted exactly when its own read blanks and controls pass the checks above, and its unread wells show none of the three faults listed for them. Its faint limit and regions are the ones above, from its own wells.
+- **Refusing it.** The reason given is a check that the plate really fails. "Most of its controls failed" is only that check's name: one very bright control, read or unread, can be enough.
+- **Glow.** On an accepted plate, no blank has an `OVER`, and no read blank is a faint limit or more above another. Glow can still go unnoticed in a read blank, but it's less than the faint limit plus what the bright controls read above the true background in the dye that they lack. A read blank that's said to glow really is a faint limit or more above that background, unless a read blank or a bright control is below it.
+- **Leaving a sample uncalled.** On a refused plate, no sample gets a new call. On an accepted one, a read sample is uncalled exactly when it's too faint, or in the middle third between two genotypes' controls. It's never called if a read control on its plate is over sixteen times as bright, or an unread one is even at its least.
+- **Calling it.** A new call is the genotype of the bright control on its plate whose share is nearest. Each bright control would be called as what it is.
+- **Unread samples.** Neither method gives one a genotype: its calls are `uncalled` and `unread`. It isn't sent to Python, and has no part in whether its plate is accepted or in another sample's calls.
+- **Python's answers.** A plate's read controls and samples are sent to Python with that plate's read blanks, and the answers are matched to them in order. A sample's old call and the signal for its new one come from the same answer. This step fails only if Python does, or its answers fail the check at the end of this page.
+- **The table.** Each sample, read or unread, gets one pair of calls, from its own plate. It's counted in just the cell for that pair, and the cells add up to the number of samples.
+- **The counts.** A call counts as a contradiction exactly when no copy from the mother and copy from the father could make it. Counting a method's calls, picking the samples that both methods call and deciding whether a call has changed are proved too.
+- **Markers.** Reading a well never changes another marker's plates, and each plate is called from its own wells.
+- **A seed's verdict.** Its results, mismatches and both verdicts are the ones above, from all the sample wells with its name and no others.
+- **Hybrids.** If a seed's `verdict` is `hybrid`, none of its new calls contradicts its parents, and at least one has a variant that its mother is known to lack.
+- **Listing and counting seeds.** With `--seeds`, each sample's name is listed as a seed, just once. Each seed is counted under its own verdict of its own cross, and the counts add up to the number of seeds. The arithmetic of `hybrid%` is proved too.
+
+What the proofs don't say:
+- **That skipping a blank or control is harmless.** An unread control's missing dye is taken at its least, as under [Unread wells](#unread-wells), so it may really be over sixteen times as bright as a called sample. An unread blank's measured dye has no part in the dark level, so it can't show that another blank glows.
+- **That the thresholds suit the assay.** No real plates were available.
+- **That a run can't crash.** They're about runs that finish.
+
+The rules are stated for the prover in src/rules.stet, src/unread_rules.stet and src/seed_rules.stet, apart from the code that they judge.
 
 Only tested:
 - Reading the files, including which cells are empty or `OVER`, gathering wells into plates and listing the unread ones, looking up parents at a marker, and rounding readings and signals to a thousandth.
