@@ -601,3 +601,66 @@ test "a marker whose wells are all unread keeps its place in the list of plates"
     expect run_command("wells.csv parents.csv") == printed(expected)
   })
 }
+
+fn warned(lines: Str, warnings: [Str]) -> CommandResult {
+  CommandResult {
+    stdout: "{lines}\n",
+    stderr: warnings.map(warning => "seedcalls: {warning}\n").join(""),
+  }
+}
+
+// The seed is AB at M1 and AA at M2, so it's off-type.
+const off_type_seed = """
+  P1,M1,A1,blank,,300,200,,
+  P1,M1,A2,AA,,4100,400,,
+  P1,M1,A3,AB,,2300,2200,,
+  P1,M1,A4,BB,,500,4000,,
+  P2,M2,A1,blank,,300,200,,
+  P2,M2,A2,AA,,4100,400,,
+  P2,M2,A3,AB,,2300,2200,,
+  P2,M2,A4,BB,,500,4000,,
+  P1,M1,B1,sample,s1,2200,2250,Alba,Bruna
+  P2,M2,B1,sample,s1,3900,420,Alba,Bruna
+  """
+
+const pure_parents = "line,marker,genotype\nAlba,M1,AA\nAlba,M2,AA\nBruna,M1,BB\nBruna,M2,BB\n"
+
+test "--seeds names a refused plate on standard error" with scenarios {
+  expected = """
+    Crosses: 1
+    mother  father  seeds  hybrid  selfed  off-type  unproven  retest  hybrid%
+    Alba    Bruna       1       1       0         0         0       0    100.0
+
+    Seeds: 1
+    sample  mother  father  verdict  old_verdict  mismatches  M1  M2
+    s1      Alba    Bruna   hybrid   off-type     none        AB  uncalled
+    """
+
+  with_markers("{off_type_seed}\nP2,M2,A5,blank,,1500,200,,", () => {
+    write_file("parents.csv", pure_parents)
+    expect run_command("--seeds wells.csv parents.csv")
+      == warned(expected, ["plate P2, marker M2: no new calls: the blank in A5 glows"])
+  })
+}
+
+test "--csv names a refused plate on standard error, even if it has no samples" with scenarios {
+  rows = """
+    P1,A1,blank,,300,200,,
+    P1,A2,AA,,4100,400,,
+    P1,A3,AB,,2300,2200,,
+    P1,A4,BB,,500,4000,,
+    p1,A5,blank,,2300,2200,,
+    P1,B1,sample,s1,2200,2250,Alba,Bruna
+    """
+
+  expected = """
+    plate,well,sample,old,new,parents,contradicts,corrected_fam,corrected_hex
+    P1,B1,s1,AB,AB,AA x BB,neither,1900,2050
+    """
+
+  with_example(() => {
+    write_file("wells.csv", header + rows)
+    expect run_command("--csv wells.csv parents.csv")
+      == warned(expected, ["plate p1: no new calls: it has no controls"])
+  })
+}
