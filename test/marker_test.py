@@ -28,7 +28,7 @@ def generate_wells(plate_count, rng):
 
 def printed_samples(wells):
     model.write_files(wells)
-    return list(csv.DictReader(model.run("--csv").splitlines()))
+    return list(csv.DictReader(model.run("--csv").stdout.splitlines()))
 
 
 def check_markers_are_independent(wells):

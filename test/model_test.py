@@ -14,7 +14,7 @@ import sys
 from collections import Counter, namedtuple
 from decimal import Decimal
 from fractions import Fraction
-from itertools import product
+from itertools import product, zip_longest
 from math import ceil
 from statistics import median, median_high
 
@@ -274,9 +274,27 @@ def sample_header(outcomes):
     return (["plate", "marker"] if outcomes[0].well.marker else ["plate"]) + SAMPLE_HEADER
 
 
+def refusal_warnings(verdicts):
+    return [
+        f"plate {', marker '.join(at)}: no new calls: {verdict}"
+        for at, verdict in verdicts.items()
+        if isinstance(verdict, str)
+    ]
+
+
 def run(*options):
     command = [os.environ["PROGRAM"], *options, "wells.csv", "parents.csv"]
-    return subprocess.run(command, check=True, stdout=subprocess.PIPE, text=True).stdout
+    result = subprocess.run(command, capture_output=True, text=True)
+    assert result.returncode == 0, (result.returncode, result.stderr)
+    return result
+
+
+def output_with(warnings, *options):
+    """Returns what the program prints, once standard error is known to have just these lines."""
+    result = run(*options)
+    for line, warning in zip_longest(result.stderr.splitlines(), warnings):
+        assert line == f"seedcalls: {warning}", (options, line, warning)
+    return result.stdout
 
 
 def cells(section):
@@ -298,7 +316,7 @@ def plate_rows(wells, verdicts):
 
 
 def check_report(wells, verdicts, outcomes):
-    plates, table, scores, changes = run().split("\n\n")
+    plates, table, scores, changes = output_with([]).split("\n\n")
     check_rows(cells(plates), plate_rows(wells, verdicts))
 
     counts = Counter((outcome.old, outcome.new) for outcome in outcomes)
@@ -323,10 +341,11 @@ def check_report(wells, verdicts, outcomes):
     check_rows(cells(changes), [sample_header(outcomes), *map(sample_row, changed)])
 
 
-def check_every_sample(outcomes):
+def check_every_sample(verdicts, outcomes):
     header = sample_header(outcomes) + ["corrected_fam", "corrected_hex"]
     rows = [[*sample_row(outcome), *map(level_text, outcome.signal)] for outcome in outcomes]
-    check_rows(csv.reader(run("--csv").splitlines()), [header, *rows])
+    sheet = output_with(refusal_warnings(verdicts), "--csv")
+    check_rows(csv.reader(sheet.splitlines()), [header, *rows])
 
 
 def write_csv(name, header, rows):
@@ -349,7 +368,7 @@ def check_program(wells):
     write_files(wells)
     verdicts, outcomes = model(wells)
     check_report(wells, verdicts, outcomes)
-    check_every_sample(outcomes)
+    check_every_sample(verdicts, outcomes)
     return verdicts, outcomes
 
 

@@ -72,10 +72,10 @@ def verdict(seed, results):
     return "hybrid" if if_selfed else "unproven"
 
 
-def seed_table(wells):
+def seed_table(wells, outcomes):
     markers = list(dict.fromkeys(well.marker for well in wells))
     old_calls, new_calls, seeds = defaultdict(list), defaultdict(list), {}
-    for well, _, old, new in model.model(wells)[1]:
+    for well, _, old, new in outcomes:
         old_calls[well.sample, well.marker].append(old)
         new_calls[well.sample, well.marker].append(new)
     for well in wells:
@@ -108,12 +108,15 @@ def cross_table(seeds):
 
 def check_program(wells):
     model.write_files(wells)
-    seeds = seed_table(wells)
+    verdicts, outcomes = model.model(wells)
+    seeds, warnings = seed_table(wells, outcomes), model.refusal_warnings(verdicts)
     assert {row[3] for row in seeds[1:]} == set(VERDICTS), "the seeds should get every verdict"
-    model.check_rows(csv.reader(model.run("--seeds", "--csv").splitlines()), seeds)
+    sheet = model.output_with(warnings, "--seeds", "--csv")
+    model.check_rows(csv.reader(sheet.splitlines()), seeds)
 
     tables = {"Crosses": cross_table(seeds), "Seeds": seeds}
-    for printed, title in zip(model.run("--seeds").split("\n\n"), tables, strict=True):
+    sections = model.output_with(warnings, "--seeds").split("\n\n")
+    for printed, title in zip(sections, tables, strict=True):
         assert printed.startswith(f"{title}: {len(tables[title]) - 1}\n"), printed.splitlines()[0]
         model.check_rows(model.cells(printed), tables[title])
 
