@@ -18,6 +18,7 @@ Where a plate holds several markers, each marker's wells count as a plate of the
 9. Every seed is listed once, and counted under exactly one verdict of one cross.
 10. An unread sample is never given a genotype, by either method.
 11. An unread sample never changes another well's calls. They're the same as if its row were deleted.
+12. Every output names each refused plate, there or on standard error.
 
 ## Other rules
 - A call has changed if its genotype differs, or if just one method makes it. A sample that neither calls, such as an unread one, hasn't changed.
@@ -26,6 +27,7 @@ Where a plate holds several markers, each marker's wells count as a plate of the
 - In the comparison, each sample well counts as one sample. Only `--seeds` merges wells with the same name, and never a blank or a control.
 - On a plate with no blanks, the old method subtracts nothing and still makes its calls.
 - A refused plate is given one reason, the first of: no blanks, no controls, a glowing blank, a genotype with no bright control, overlap, most controls failed, and then what its unread wells show.
+- Warnings are written once every plate has been called, and before the output. So a mistake in a file or a failure of Python is reported alone. A warning is one line, with any control characters in its names escaped, and changes neither the output nor the exit code.
 - The first mistake in a file stops the run, with its line, and nothing is printed. A parent that's nowhere in the file of parents, or is in it twice at one marker, is a mistake.
 - It's a mistake for just one file to have the column `marker`, even if it has no rows, and for a cell in that column to be empty.
 - A sample that names a parent at a marker that's nowhere in the file of parents is a mistake. The message names the marker, even if the parent is missing too.

@@ -21,6 +21,10 @@ The first run prints [example/report.txt](example/report.txt): each plate's regi
     uncalled   0   0   1      1        0          0      2
     total      3   3   2      1        1          2     12
 
+`--csv` and `--seeds` have no list of plates, so they write a line to standard error for each refused one, even if it has no samples. The lines are in the report's order, and have the marker if the files do.
+
+    seedcalls: plate P2, marker M2: no new calls: the blank in A5 glows
+
 In CSV, names are written as they are, apart from formulas. So Excel may read 007 as 7 or 1-2 as a date, and garble accents.
 
 It exits with 0 if it printed what was asked for, even if plates were refused, 1 for a mistake in a file, 2 for a wrong command line or a file that can't be read, 3 if output was lost, and 4 if the Python module failed.
@@ -120,6 +124,7 @@ The proofs cover the work between reading the files and printing. They hold for 
 Proved:
 - **Accepting a plate.** A plate is accepted exactly when its own read blanks and controls pass the checks above, and its unread wells show none of the three faults listed for them. Its faint limit and regions are the ones above, from its own wells.
 - **Refusing it.** The reason given is a check that the plate really fails. "Most of its controls failed" is only that check's name: one very bright control, read or unread, can be enough.
+- **Naming it.** `--csv` and `--seeds` print nothing until a warning has been asked for with each refused plate's name, marker and reason. Wording and writing it are only tested.
 - **Glow.** On an accepted plate, no blank has an `OVER`, and no read blank is a faint limit or more above another. Glow can still go unnoticed in a read blank, but it's less than the faint limit plus what the bright controls read above the true background in the dye that they lack. A read blank that's said to glow really is a faint limit or more above that background, unless a read blank or a bright control is below it.
 - **Leaving a sample uncalled.** On a refused plate, no sample gets a new call. On an accepted one, a read sample is uncalled exactly when it's too faint, or in the middle third between two genotypes' controls. It's never called if a read control on its plate is over sixteen times as bright, or an unread one is even at its least.
 - **Calling it.** A new call is the genotype of the bright control on its plate whose share is nearest. Each bright control would be called as what it is.

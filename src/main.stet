@@ -5,6 +5,7 @@
 import cli
 import io
 import system
+import ./calibration { Refusal }
 import ./input
 import ./lot
 import ./methods { CalledPlate }
@@ -52,6 +53,11 @@ fn run(options: Options) {
   claim before seed_report.tables(seeds, markers) { are_as_judged(seeds, markers) }
   claim before seed_report.sheet(seeds, markers) { are_as_judged(seeds, markers) }
 
+  // An output that doesn't list the plates is never printed until each refused one has been named.
+  claim before io.write_stdout(_) {
+    report.summary called or any call_plates(_, _) returned called { were_refusals_named(called) }
+  }
+
   parents_text = read_file(options.parents)
   lines = input.read_parent_lines(parents_text) catch e {
     fail Failure { stage: :parsing, message: "{options.parents.text()}: {e}" }
@@ -65,6 +71,10 @@ fn run(options: Options) {
   // On their own, the plates are freed once they're called.
   input.Wells { plates, markers, seeds: crosses } = take wells
   called = call_plates(plates, lines.has_markers)
+
+  // Warnings come before the output, so that they're given even if its reader stops early.
+  if options.by_seed or options.as_csv { warn_of_refusals(called, lines.has_markers) }
+
   output = if options.by_seed {
     seeds = lot.judge(called, crosses, markers)
     if options.as_csv {
@@ -91,12 +101,40 @@ fn call_plates(plates: [Plate], has_markers: Bool) -> List<CalledPlate> {
   var called = List<CalledPlate>()
   for plate in plates {
     called.push(methods.call_plate(plate) catch e {
-      place = if has_markers { "{plate.name}, marker {plate.marker}" } else { plate.name }
-      fail Failure { stage: :python, message: "plate {place}: {e}" }
+      place = plate_label(plate.name, plate.marker, has_markers)
+      fail Failure { stage: :python, message: "{place}: {e}" }
     })
   }
 
   called
+}
+
+fn warn_of_refusals(plates: [CalledPlate], has_markers: Bool) {
+  claim were_refusals_named(plates)
+
+  for plate in plates {
+    if plate.verdict is :refused(refusal) {
+      warn_of_refusal(plate.name, plate.marker, refusal, has_markers)
+    }
+  }
+}
+
+fn warn_of_refusal(name: Str, marker: Str, refusal: Refusal, has_markers: Bool) {
+  warn("{plate_label(name, marker, has_markers)}: {report.describe_refusal(refusal)}")
+}
+
+fn plate_label(name: Str, marker: Str, has_markers: Bool) -> Text {
+  if has_markers { "plate {name}, marker {marker}" } else { "plate {name}" }
+}
+
+fn warn(message: Str) { Log.line("seedcalls: {system.unquoted_line(message)}") }
+
+spec fn were_refusals_named(plates: [CalledPlate]) -> Bool {
+  every plate in plates {
+    if plate.verdict is :refused(refusal) {
+      warn_of_refusal(plate.name, plate.marker, refusal, _) called
+    }
+  }
 }
 
 spec fn has_every_sample_read(called: [CalledPlate]) -> Bool {

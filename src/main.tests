@@ -120,6 +120,13 @@ fn with_markers(rows: Str, scene: fn()) {
 
 fn printed(lines: Str) -> CommandResult { CommandResult { stdout: "{lines}\n" } }
 
+fn warned(lines: Str, warnings: [Str]) -> CommandResult {
+  CommandResult {
+    stdout: "{lines}\n",
+    stderr: warnings.map(warning => "seedcalls: {warning}\n").join(""),
+  }
+}
+
 test "each marker on a plate has its own regions, and the counts cover them all" with scenarios {
   rows = """
     P1,M1,A1,blank,,300,200,,
@@ -200,7 +207,10 @@ test "each marker on a plate has its own blanks, refusal and place in the order"
     """
 
   with_markers(rows, () => {
-    expect run_command("--csv wells.csv parents.csv") == printed(expected)
+    expect run_command("--csv wells.csv parents.csv") == warned(expected, [
+      "plate P1, marker M2: no new calls: the blank in E5 glows",
+      "plate P2, marker M2: no new calls: it has no blanks",
+    ])
   })
 }
 
@@ -271,7 +281,10 @@ test "--seeds --csv has each seed's verdicts, and its result at every marker" wi
     """
 
   with_markers(rows, () => {
-    expect run_command("--seeds --csv wells.csv parents.csv") == printed(expected)
+    expect run_command("--seeds --csv wells.csv parents.csv") == warned(expected, [
+      "plate P3, marker M1: no new calls: it has no blanks",
+      "plate P3, marker M3: no new calls: it has no controls",
+    ])
   })
 }
 
@@ -302,7 +315,8 @@ test "no seed's or marker's name runs as a formula, or controls the terminal" wi
     """
 
   with_markers("P1,=M,A1,sample,=1+1,2000,0,,", () => {
-    expect run_command("--seeds --csv wells.csv parents.csv") == printed(expected)
+    expect run_command("--seeds --csv wells.csv parents.csv")
+      == warned(expected, ["plate P1, marker =M: no new calls: it has no blanks"])
 
     write_file("wells.csv", marked_header + "P1,\u{1b}[2J,A1,sample,\"s\n1\",2000,0,,")
     output = run_command("--seeds wells.csv parents.csv").stdout
@@ -399,10 +413,13 @@ test "--seeds works without the column of markers, and rounds hybrid% down" with
 
 test "with no seeds, the tables are just titles and the CSV is just a header" with scenarios {
   with_example(() => {
-    write_file("wells.csv", header + each("", "P1,A1,AA,Alba,1,2,,"))
-    expect run_command("--seeds wells.csv parents.csv") == printed("Crosses: 0\n\nSeeds: 0")
+    rows = each("", "P1,A1,AA,Alba,1,2,,")
+    warnings: List<Str> = if rows == "" { [] } else { ["plate P1: no new calls: it has no blanks"] }
+    write_file("wells.csv", header + rows)
+    expect run_command("--seeds wells.csv parents.csv")
+      == warned("Crosses: 0\n\nSeeds: 0", warnings)
     expect run_command("--seeds --csv wells.csv parents.csv")
-      == printed("sample,mother,father,verdict,old_verdict,mismatches,marker")
+      == warned("sample,mother,father,verdict,old_verdict,mismatches,marker", warnings)
   })
 }
 
@@ -430,7 +447,8 @@ test "an unread sample has no calls or signals, even on a refused plate" with sc
 
   with_example(() => {
     write_file("wells.csv", header + rows)
-    expect run_command("--csv wells.csv parents.csv") == printed(expected)
+    expect run_command("--csv wells.csv parents.csv")
+      == warned(expected, ["plate P2: no new calls: it has no blanks"])
   })
 }
 
@@ -461,7 +479,8 @@ test "for --seeds, an unread sample is an uncalled well, with its place in the o
     """
 
   with_markers(rows, () => {
-    expect run_command("--seeds wells.csv parents.csv") == printed(expected)
+    expect run_command("--seeds wells.csv parents.csv")
+      == warned(expected, ["plate P2, marker M2: no new calls: it has no blanks"])
   })
 }
 
@@ -602,13 +621,6 @@ test "a marker whose wells are all unread keeps its place in the list of plates"
   })
 }
 
-fn warned(lines: Str, warnings: [Str]) -> CommandResult {
-  CommandResult {
-    stdout: "{lines}\n",
-    stderr: warnings.map(warning => "seedcalls: {warning}\n").join(""),
-  }
-}
-
 // The seed is AB at M1 and AA at M2, so it's off-type.
 const off_type_seed = """
   P1,M1,A1,blank,,300,200,,
@@ -662,5 +674,22 @@ test "--csv names a refused plate on standard error, even if it has no samples" 
     write_file("wells.csv", header + rows)
     expect run_command("--csv wells.csv parents.csv")
       == warned(expected, ["plate p1: no new calls: it has no controls"])
+  })
+}
+
+test "a warning is one whole line, whatever the names in it" with scenarios {
+  long = "x".repeat(5000)
+  with_markers("\"P\n1\",\u{1b}[2J{long},A1,blank,,1,2,,", () => {
+    expect run_command("--csv wells.csv parents.csv").stderr
+      == "seedcalls: plate P\\x0a1, marker \\x1b[2J{long}: no new calls: it has no controls\n"
+  })
+}
+
+test "a refused plate is named even if the output's reader has gone" with scenarios {
+  with_markers("P1,M1,A1,blank,,1,2,,", () => {
+    process = start_command("--csv wells.csv parents.csv")
+    process.close_output()
+    expect process.wait_for_exit(1m) == 3
+    expect process.stderr().starts_with("seedcalls: plate P1, marker M1: no new calls")
   })
 }

@@ -48,7 +48,7 @@ fn plate_list(plates: [CalledPlate], has_markers: Bool) -> Text {
 
 fn describe(verdict: Verdict) -> Text {
   match verdict {
-    :refused(refusal) => "no new calls: {reason(refusal)}"
+    :refused(refusal) => describe_refusal(refusal)
     :accepted(accepted) => {
       regions = Genotype.all.map(genotype => {
         span = accepted.regions.of(genotype)
@@ -59,6 +59,8 @@ fn describe(verdict: Verdict) -> Text {
     }
   }
 }
+
+pub fn describe_refusal(refusal: Refusal) -> Text { "no new calls: {reason(refusal)}" }
 
 fn reason(refusal: Refusal) -> Text {
   match refusal {
