@@ -693,3 +693,16 @@ test "a refused plate is named even if the output's reader has gone" with scenar
     expect process.stderr().starts_with("seedcalls: plate P1, marker M1: no new calls")
   })
 }
+
+test "a typo in the file of parents is named on standard error" with scenarios {
+  expected = """
+    sample,mother,father,verdict,old_verdict,mismatches,M1,M2
+    s1,Alba,Bruna,hybrid,hybrid,none,AB,AA
+    """
+
+  with_markers(off_type_seed, () => {
+    write_file("parents.csv", pure_parents.replace("Bruna,M2", each("Bruna,m2", "bruna,M2")))
+    expect run_command("--seeds --csv wells.csv parents.csv")
+      == warned(expected, ["Bruna isn't listed at marker M2, so is unknown there"])
+  })
+}
