@@ -282,6 +282,16 @@ def refusal_warnings(verdicts):
     ]
 
 
+def parent_warnings(wells, parents=PARENTS):
+    samples = [well for well in wells if well.role == "sample"]
+    named = dict.fromkeys((name, w.marker) for w in samples for name in (w.mother, w.father) if name)
+    return [
+        f"{name} isn't listed at marker {marker}, so is unknown there"
+        for name, marker in named
+        if name not in parents[marker]
+    ]
+
+
 def run(*options):
     command = [os.environ["PROGRAM"], *options, "wells.csv", "parents.csv"]
     result = subprocess.run(command, capture_output=True, text=True)
@@ -316,7 +326,7 @@ def plate_rows(wells, verdicts):
 
 
 def check_report(wells, verdicts, outcomes):
-    plates, table, scores, changes = output_with([]).split("\n\n")
+    plates, table, scores, changes = output_with(parent_warnings(wells)).split("\n\n")
     check_rows(cells(plates), plate_rows(wells, verdicts))
 
     counts = Counter((outcome.old, outcome.new) for outcome in outcomes)
@@ -341,10 +351,10 @@ def check_report(wells, verdicts, outcomes):
     check_rows(cells(changes), [sample_header(outcomes), *map(sample_row, changed)])
 
 
-def check_every_sample(verdicts, outcomes):
+def check_every_sample(wells, verdicts, outcomes):
     header = sample_header(outcomes) + ["corrected_fam", "corrected_hex"]
     rows = [[*sample_row(outcome), *map(level_text, outcome.signal)] for outcome in outcomes]
-    sheet = output_with(refusal_warnings(verdicts), "--csv")
+    sheet = output_with(refusal_warnings(verdicts) + parent_warnings(wells), "--csv")
     check_rows(csv.reader(sheet.splitlines()), [header, *rows])
 
 
@@ -368,7 +378,7 @@ def check_program(wells):
     write_files(wells)
     verdicts, outcomes = model(wells)
     check_report(wells, verdicts, outcomes)
-    check_every_sample(verdicts, outcomes)
+    check_every_sample(wells, verdicts, outcomes)
     return verdicts, outcomes
 
 

@@ -109,7 +109,8 @@ def cross_table(seeds):
 def check_program(wells):
     model.write_files(wells)
     verdicts, outcomes = model.model(wells)
-    seeds, warnings = seed_table(wells, outcomes), model.refusal_warnings(verdicts)
+    seeds = seed_table(wells, outcomes)
+    warnings = model.refusal_warnings(verdicts) + model.parent_warnings(wells)
     assert {row[3] for row in seeds[1:]} == set(VERDICTS), "the seeds should get every verdict"
     sheet = model.output_with(warnings, "--seeds", "--csv")
     model.check_rows(csv.reader(sheet.splitlines()), seeds)
