@@ -30,6 +30,7 @@ Where a plate holds several markers, each marker's wells count as a plate of the
 - Warnings are written once every plate has been called, and before the output. So a mistake in a file or a failure of Python is reported alone. A warning is one line, with any control characters in its names escaped, and changes neither the output nor the exit code.
 - The first mistake in a file stops the run, with its line, and nothing is printed. A parent that's nowhere in the file of parents, or is in it twice at one marker, is a mistake.
 - It's a mistake for just one file to have the column `marker`, even if it has no rows, and for a cell in that column to be empty.
+- An unread sample, or one on a refused plate, gets the warning about an unlisted parent as any other does.
 - A sample that names a parent at a marker that's nowhere in the file of parents is a mistake. The message names the marker, even if the parent is missing too.
 - With `--seeds`, a sample with no name is a mistake, and so is one whose mother or father differs by name from its seed's first well's. An empty parent differs from a named one.
 - Names are trimmed of any kind of space, and then compared exactly, so A1 and A01 are different wells. Columns may be in any order and case. Other columns and empty rows are ignored, as are the parents of blanks and controls.

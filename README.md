@@ -25,6 +25,10 @@ The first run prints [example/report.txt](example/report.txt): each plate's regi
 
     seedcalls: plate P2, marker M2: no new calls: the blank in A5 glows
 
+Then, for every output, there's a line for each parent and marker that a sample names but the file of parents has no row for, since that may be a typo. Each pair is given once, in the order of the file of wells, mother first. To say that a parent really is unknown, give it a row with an empty genotype.
+
+    seedcalls: Bruna isn't listed at marker M2, so is unknown there
+
 In CSV, names are written as they are, apart from formulas. So Excel may read 007 as 7 or 1-2 as a date, and garble accents.
 
 It exits with 0 if it printed what was asked for, even if plates were refused, 1 for a mistake in a file, 2 for a wrong command line or a file that can't be read, 3 if output was lost, and 4 if the Python module failed.
@@ -48,7 +52,7 @@ The recorded parents are taken to be the seed's own. So an F2 seed has to name i
 ### Markers
 Either both files have the column marker, with no empty cells, or neither has. Without it there's one marker.
 - A plate may hold several markers. Both methods treat each marker's wells as a plate of their own, and that's what "plate" means from here on. A well is still listed once on its whole plate.
-- The file of parents lists a line at most once per marker. A line that's listed only at other markers is unknown at this one. It's a mistake for a sample to name a parent at a marker that's nowhere in that file.
+- The file of parents lists a line at most once per marker. A line that's listed only at other markers is unknown at this one, and [gets a warning](#running-it) if a sample names it here. It's a mistake for a sample to name a parent at a marker that's nowhere in that file.
 - The list of plates, the changed calls and `--csv` have the marker after the plate. The comparison table and the counts cover all markers together.
 
 ## The two methods
@@ -145,11 +149,11 @@ What the proofs don't say:
 The rules are stated for the prover in src/rules.stet, src/unread_rules.stet and src/seed_rules.stet, apart from the code that they judge.
 
 Only tested:
-- Reading the files, including which cells are empty or `OVER`, gathering wells into plates and listing the unread ones, looking up parents at a marker, and rounding readings and signals to a thousandth.
+- Reading the files, including which cells are empty or `OVER`, gathering wells into plates and listing the unread ones, looking up parents at a marker and warning of the unlisted ones, and rounding readings and signals to a thousandth.
 - The Python module and src/legacy.py, including that they answer in the order that they were asked, and keep nothing from one plate to the next.
 - Reading each seed's cross and the list of markers, refusing a seed with no name or two crosses, and the order of seeds, crosses and markers.
 - Which samples the report passes to the counts of calls and contradictions, its list of changed calls, the column "contradicts", its totals, whether it shows the column "unread", and all printing.
 
-Three scripts compare every cell of the built program's report and CSV with a separate model's. test/model_test.py uses 1,500 generated plates, of which 500 have decimal readings. test/boundary_test.py uses 1,620 that are built on a boundary of the checks or a step to either side, with samples placed likewise at the faint limit, the edges of the regions and the old cutoffs. test/marker_test.py uses 120 plates of up to four markers, and also checks that each marker's rows are the same when it's run alone. test/seed_test.py compares every cell of `--seeds` with a model's, on up to 10,000 generated seeds, with and without markers. test/unread_test.py makes both comparisons with a tenth of the wells unread, and checks that deleting the unread samples changes no other sample's row.
+Three scripts compare every cell of the built program's report and CSV with a separate model's. test/model_test.py uses 1,500 generated plates, of which 500 have decimal readings. test/boundary_test.py uses 1,620 that are built on a boundary of the checks or a step to either side, with samples placed likewise at the faint limit, the edges of the regions and the old cutoffs. test/marker_test.py uses 120 plates of up to four markers, and also checks that each marker's rows are the same when it's run alone. test/seed_test.py compares every cell of `--seeds` with a model's, on up to 10,000 generated seeds, with and without markers. test/unread_test.py makes both comparisons with a tenth of the wells unread, and checks that deleting the unread samples changes no other sample's row. Each comparison covers standard error too, and test/parents_test.py checks it in all four outputs with half of the parents' rows missing or misspelled.
 
 Checked on every run: Python gives one answer for each well, with signals that are in range.

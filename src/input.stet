@@ -18,7 +18,11 @@ pub data Wells {
   plates: List<Plate>,
   markers: List<Text>,
   seeds: Map<Text, Cross>,  // This is empty unless the file was read by seed.
+  unlisted: Set<Unlisted>,
 }
+
+// A parent that a sample names, at a marker where the file of parent lines has no row for it.
+pub data Unlisted { parent: Text, marker: Text }
 
 pub data Invalid { line: Int, problem: Problem }
 
@@ -110,7 +114,7 @@ pub fn read_wells(text: Str, lines: ParentLines, by_seed: Bool = false) -> Wells
   if lines.has_markers and not sheet.has_markers() { fail sheet.invalid(:markers_only_in_parents) }
 
   var plates = Map<(Text, Text), Plate>(), seen = Set<(Text, Text)>()
-  var seeds = Map<Text, Cross>()
+  var seeds = Map<Text, Cross>(), unlisted = Set<Unlisted>()
   sheet.each_row(row => {
     invariant if by_seed {
       every _, plate in plates { are_seeds(plate.samples, seeds) }
@@ -120,7 +124,7 @@ pub fn read_wells(text: Str, lines: ParentLines, by_seed: Bool = false) -> Wells
     well = row.filled("well")
     if not seen.add((name, well)) { fail Problem.repeated_well(name, well) }
     if by_seed and row.cell("role") == "sample" { add_seed(edit seeds, row) }
-    add_to_plate(edit plates, row, lines)
+    add_to_plate(edit plates, edit unlisted, row, lines)
   })
 
   markers = Set.of(plates.map((_, plate) => plate.marker)).keys()
@@ -128,6 +132,7 @@ pub fn read_wells(text: Str, lines: ParentLines, by_seed: Bool = false) -> Wells
     plates: plates.values(),
     markers: if lines.has_markers { markers } else { [sole_marker] },
     seeds,
+    unlisted,
   }
 }
 
@@ -137,7 +142,12 @@ fn add_seed(edit seeds: Map<Text, Cross>, row: Row) {
   if seeds.get_or_insert(name, cross) != cross { fail Problem.other_cross(name) }
 }
 
-fn add_to_plate(edit plates: Map<(Text, Text), Plate>, row: Row, lines: ParentLines) {
+fn add_to_plate(
+  edit plates: Map<(Text, Text), Plate>,
+  edit unlisted: Set<Unlisted>,
+  row: Row,
+  lines: ParentLines,
+) {
   // A row never changes a plate of another marker.
   claim if row.headings.has("marker") {
     every key: (Text, Text) {
@@ -148,10 +158,16 @@ fn add_to_plate(edit plates: Map<(Text, Text), Plate>, row: Row, lines: ParentLi
   name = row.cell("plate")
   marker = row.marker()
   edit plate = plates.get_or_insert((name, marker), Plate { name, marker })
-  add_well(edit plate, row.cell("well"), row, lines)
+  add_well(edit plate, edit unlisted, row.cell("well"), row, lines)
 }
 
-fn add_well(edit plate: Plate, well: Str, row: Row, lines: ParentLines) {
+fn add_well(
+  edit plate: Plate,
+  edit unlisted: Set<Unlisted>,
+  well: Str,
+  row: Row,
+  lines: ParentLines,
+) {
   cells = row.dyes()
   reading = cells.reading()
   if reading is none { plate.unread.push(well) }
@@ -164,8 +180,8 @@ fn add_well(edit plate: Plate, well: Str, row: Row, lines: ParentLines) {
     }
     "sample" => {
       parents = Parents {
-        mother: lines.find(row.cell("mother"), plate.marker),
-        father: lines.find(row.cell("father"), plate.marker),
+        mother: lines.find(row.cell("mother"), plate.marker, edit unlisted),
+        father: lines.find(row.cell("father"), plate.marker, edit unlisted),
       }
 
       plate.samples.push(Sample { well, name: row.cell("sample"), reading, parents })
@@ -186,12 +202,18 @@ spec fn are_seeds(samples: [Sample], seeds: Map<Text, Cross>) -> Bool {
 }
 
 // A parent or a marker that's listed nowhere is refused, since a misspelling would hide
-// contradictions. A parent that's only listed at other markers is unknown at this one.
-fn ParentLines.find(self, name: Str, marker: Str) -> Genotype? {
+// contradictions. A parent that's only listed at other markers is unknown at this one. That may
+// be a misspelling too, so it's added to `unlisted`.
+fn ParentLines.find(self, name: Str, marker: Str, edit unlisted: Set<Unlisted>) -> Genotype? {
   if name.is_empty() { return none }
   if @has_markers and not @genotypes.has(marker) { fail Problem.unknown_marker(marker) }
   if not @names.has(name) { fail Problem.unknown_parent(name) }
-  try (try @genotypes.get(marker)).get(name)
+  if @genotypes.get(marker) is some(listed) and listed.get(name) is some(genotype) {
+    return genotype
+  }
+
+  unlisted.add(Unlisted { parent: name, marker })
+  none
 }
 
 // A row that has a cell for each heading.

@@ -69,11 +69,14 @@ fn run(options: Options) {
   }
 
   // On their own, the plates are freed once they're called.
-  input.Wells { plates, markers, seeds: crosses } = take wells
+  input.Wells { plates, markers, seeds: crosses, unlisted } = take wells
   called = call_plates(plates, lines.has_markers)
 
   // Warnings come before the output, so that they're given even if its reader stops early.
   if options.by_seed or options.as_csv { warn_of_refusals(called, lines.has_markers) }
+  for pair in unlisted {
+    warn("{pair.parent} isn't listed at marker {pair.marker}, so is unknown there")
+  }
 
   output = if options.by_seed {
     seeds = lot.judge(called, crosses, markers)

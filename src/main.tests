@@ -170,7 +170,8 @@ test "each marker on a plate has its own regions, and the counts cover them all"
     """
 
   with_markers(rows, () => {
-    expect run_command("wells.csv parents.csv") == printed(expected)
+    expect run_command("wells.csv parents.csv")
+      == warned(expected, ["Dora isn't listed at marker M2, so is unknown there"])
   })
 }
 
@@ -210,6 +211,7 @@ test "each marker on a plate has its own blanks, refusal and place in the order"
     expect run_command("--csv wells.csv parents.csv") == warned(expected, [
       "plate P1, marker M2: no new calls: the blank in E5 glows",
       "plate P2, marker M2: no new calls: it has no blanks",
+      "Dora isn't listed at marker M2, so is unknown there",
     ])
   })
 }
@@ -284,6 +286,8 @@ test "--seeds --csv has each seed's verdicts, and its result at every marker" wi
     expect run_command("--seeds --csv wells.csv parents.csv") == warned(expected, [
       "plate P3, marker M1: no new calls: it has no blanks",
       "plate P3, marker M3: no new calls: it has no controls",
+      "Wild isn't listed at marker M2, so is unknown there",
+      "Dora isn't listed at marker M2, so is unknown there",
     ])
   })
 }
@@ -704,5 +708,12 @@ test "a typo in the file of parents is named on standard error" with scenarios {
     write_file("parents.csv", pure_parents.replace("Bruna,M2", each("Bruna,m2", "bruna,M2")))
     expect run_command("--seeds --csv wells.csv parents.csv")
       == warned(expected, ["Bruna isn't listed at marker M2, so is unknown there"])
+  })
+}
+
+test "a mistake in a file is reported without the warnings for the rows above it" with scenarios {
+  with_markers("P1,M2,A1,sample,s1,1,2,Dora,Wild\nP1,M2,A2,sample,s2,1,2,Alba,Brunna", () => {
+    expect run_command("{each("", "--csv ", "--seeds ")}wells.csv parents.csv")
+      == failure(1, `wells.csv: line 3: the parent "Brunna" isn't in the file of parent lines`)
   })
 }
