@@ -214,3 +214,31 @@ test "a bright unread control costs its plate only if it outshines a call sixtee
     == [(:ab, :called(:ab)), (none, :too_faint), (none, :between_regions)]
   expect called("{rows}\nP,H1,AA,,32300.001,,,").verdict == :refused(:most_controls_failed)
 }
+
+const sound_controls = "P,A2,AA,,4100,400,,\nP,A3,AB,,2300,2200,,\nP,A4,BB,,500,4000,,"
+
+fn called_with_blanks(first: Str, second: Str, sample: Str) -> CalledPlate {
+  called("P,A1,blank,,{first},,\n{sound_controls}\nP,A5,blank,,{second},,\nP,B1,sample,,{sample},,")
+}
+
+test "a half-read blank shows another's glow" {
+  (clean, glowing) = each(("300,", "1200,200"), (",200", "300,1100"))
+  plate = called_with_blanks(clean, glowing, sample: "1100,1000")
+  expect plate.verdict == :refused(:blank_glows("A5"))
+  expect plate.calls() == [(none, :plate_refused)]
+}
+
+test "a half-read blank has no part in the background or the faint limit" {
+  expect called_with_blanks("425,", "1200,200", sample: "2300,2200").verdict
+    == :refused(:blank_glows("A5"))
+
+  plate = called_with_blanks("426,", "1200,200", sample: "2300,2200")
+  expect plate.verdict is :accepted(accepted) and accepted.faint_limit == 775
+  expect plate.outcomes[0].signal == Signal { fam: 1100, hex: 2000 }
+  expect plate.calls() == [(:ab, :called(:ab))]
+}
+
+test "one half-read blank shows the glow in another" {
+  plate = called("{sound_plate}\nP,H1,blank,,{each("299,", "-5000,")},,\nP,H2,blank,,1299,,,")
+  expect plate.verdict is :refused(:blank_glows(_))
+}
