@@ -6,6 +6,7 @@ import ./legacy { Corrected }
 import ./plate { Blank, Plate, Sample }
 import ./rules
 import ./unread
+import ./unread_rules
 
 // An unread sample has no signal.
 pub data Outcome { sample: Sample, signal: Signal?, old_call: Genotype?, new_call: Call }
@@ -70,6 +71,11 @@ pub fn call_plate(plate: Plate) -> CalledPlate {
   // No plate is called if one of its blanks was too bright to measure.
   claim if succeeds and result.verdict is :accepted(_) {
     every blank in plate.unread_blanks { blank.cells.fam != :over and blank.cells.hex != :over }
+  }
+
+  // Nor if one blank is a faint limit or more above another, in a dye that was measured in both.
+  claim if succeeds and result.verdict is :accepted(accepted) {
+    unread_rules.are_blanks_within(accepted.faint_limit.units, plate)
   }
 
   // No sample is dropped or repeated, even on a plate that's refused.

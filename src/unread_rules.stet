@@ -3,7 +3,7 @@
 //
 // Of the code that they judge, they call only Calibration.call, which has its own claims.
 import ./calibration { Calibration, Refusal }
-import ./dyes { Dye, RawLevel, Reading, Signal }
+import ./dyes { Cells, Dye, RawLevel, Reading, Signal }
 import ./legacy { Corrected }
 import ./plate { Plate, UnreadBlank, UnreadControl }
 import ./regions { Overlap }
@@ -53,6 +53,27 @@ spec fn glows(blank: UnreadBlank, accepted: Calibration) -> Bool {
     or (fam is :empty
       and hex is :measured(other)
       and other.units >= accepted.dark.hex.units + limit)
+}
+
+// Whether every two blanks, read or unread, are less than this far apart in each dye that both
+// have.
+pub spec fn are_blanks_within(limit: Int, plate: Plate) -> Bool {
+  blanks = plate.unread_blanks.map(blank => blank.cells) + plate.blanks.map(blank => Cells {
+    fam: :measured(blank.reading.fam),
+    hex: :measured(blank.reading.hex),
+  })
+
+  every one in blanks {
+    every other in blanks {
+      is_within(limit, one.fam, other.fam) and is_within(limit, one.hex, other.hex)
+    }
+  }
+}
+
+spec fn is_within(limit: Int, one: Dye, other: Dye) -> Bool {
+  :measured(high) = one else return true
+  :measured(low) = other else return true
+  high.units - low.units < limit
 }
 
 pub spec fn overlaps(
