@@ -19,6 +19,7 @@ Where a plate holds several markers, each marker's wells count as a plate of the
 10. An unread sample is never given a genotype, by either method.
 11. An unread sample never changes another well's calls. They're the same as if its row were deleted.
 12. Every output names each refused plate, there or on standard error.
+13. No sample gets a new call where one blank is a faint limit or more above another in a dye measured in both.
 
 ## Other rules
 - A call has changed if its genotype differs, or if just one method makes it. A sample that neither calls, such as an unread one, hasn't changed.

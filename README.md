@@ -85,6 +85,7 @@ No well shows the true background for certain, so the dark level stands in for i
 A well is *unread* if its fam or its hex is empty or `OVER`, in any case. Other text, or a number that's out of range, is a mistake even if the other dye is missing, and the rest of the row is checked as any other is.
 - An unread sample's old call is `uncalled`, and its new call is `unread`, even on a refused plate. With `--csv` its corrected signals are empty, and for `--seeds` it's an uncalled well. The comparison table has a column `unread` if there are any.
 - An unread blank or control is skipped, and both methods work from the plate's other wells. So in the section above, "blank" and "control" mean those that were read.
+- The exception is that an unread blank's measured dye counts toward the dark level in that dye, so it can show that another blank glows. It has no part in the subtracted background or the faint limit.
 - In the list of plates, a plate's line ends with its unread wells, as in `; unread: B3 A5`. They have their place in the order of plates, markers, seeds and crosses.
 
 **Skipping a well doesn't excuse a bad plate.** A plate that its other wells would pass gets no new calls if what's left of an unread row shows one of these, whatever the missing dye was. The first is given as the reason.
@@ -126,10 +127,10 @@ One called well can make a seed `hybrid`, even if its other markers are uncalled
 The proofs cover the work between reading the files and printing. They hold for every input, whatever signals and old calls Python returns.
 
 Proved:
-- **Accepting a plate.** A plate is accepted exactly when its own read blanks and controls pass the checks above, and its unread wells show none of the three faults listed for them. Its faint limit and regions are the ones above, from its own wells.
+- **Accepting a plate.** A plate is accepted exactly when its own read blanks and controls pass the checks above, with its unread blanks counted in the dark level, and its unread wells show none of the three faults listed for them. Its faint limit and regions are the ones above, from its own wells.
 - **Refusing it.** The reason given is a check that the plate really fails. "Most of its controls failed" is only that check's name: one very bright control, read or unread, can be enough.
 - **Naming it.** `--csv` and `--seeds` print nothing until a warning has been asked for with each refused plate's name, marker and reason. Wording and writing it are only tested.
-- **Glow.** On an accepted plate, no blank has an `OVER`, and no read blank is a faint limit or more above another. Glow can still go unnoticed in a read blank, but it's less than the faint limit plus what the bright controls read above the true background in the dye that they lack. A read blank that's said to glow really is a faint limit or more above that background, unless a read blank or a bright control is below it.
+- **Glow.** On an accepted plate, no blank has an `OVER`, and none is a faint limit or more above another in a dye that was measured in both, or in its raw sum if both were read. Glow can still go unnoticed in a read blank, but it's less than the faint limit plus what the bright controls read above the true background in the dye that they lack. A read blank that's said to glow really is a faint limit or more above that background, unless a blank's measured dye or a bright control is below it.
 - **Leaving a sample uncalled.** On a refused plate, no sample gets a new call. On an accepted one, a read sample is uncalled exactly when it's too faint, or in the middle third between two genotypes' controls. It's never called if a read control on its plate is over sixteen times as bright, or an unread one is even at its least.
 - **Calling it.** A new call is the genotype of the bright control on its plate whose share is nearest. Each bright control would be called as what it is.
 - **Unread samples.** Neither method gives one a genotype: its calls are `uncalled` and `unread`. It isn't sent to Python, and has no part in whether its plate is accepted or in another sample's calls.
@@ -142,7 +143,7 @@ Proved:
 - **Listing and counting seeds.** With `--seeds`, each sample's name is listed as a seed, just once. Each seed is counted under its own verdict of its own cross, and the counts add up to the number of seeds. The arithmetic of `hybrid%` is proved too.
 
 What the proofs don't say:
-- **That skipping a blank or control is harmless.** An unread control's missing dye is taken at its least, as under [Unread wells](#unread-wells), so it may really be over sixteen times as bright as a called sample. An unread blank's measured dye has no part in the dark level, so it can't show that another blank glows.
+- **That skipping a blank or control is harmless.** An unread control's missing dye is taken at its least, as under [Unread wells](#unread-wells), so it may really be over sixteen times as bright as a called sample. An unread blank's empty dye may hide glow.
 - **That the thresholds suit the assay.** No real plates were available.
 - **That a run can't crash.** They're about runs that finish.
 
@@ -154,6 +155,6 @@ Only tested:
 - Reading each seed's cross and the list of markers, refusing a seed with no name or two crosses, and the order of seeds, crosses and markers.
 - Which samples the report passes to the counts of calls and contradictions, its list of changed calls, the column "contradicts", its totals, whether it shows the column "unread", and all printing.
 
-Three scripts compare every cell of the built program's report and CSV with a separate model's. test/model_test.py uses 1,500 generated plates, of which 500 have decimal readings. test/boundary_test.py uses 1,620 that are built on a boundary of the checks or a step to either side, with samples placed likewise at the faint limit, the edges of the regions and the old cutoffs. test/marker_test.py uses 120 plates of up to four markers, and also checks that each marker's rows are the same when it's run alone. test/seed_test.py compares every cell of `--seeds` with a model's, on up to 10,000 generated seeds, with and without markers. test/unread_test.py makes both comparisons with a tenth of the wells unread, and checks that deleting the unread samples changes no other sample's row. Each comparison covers standard error too, and test/parents_test.py checks it in all four outputs with half of the parents' rows missing or misspelled.
+Three scripts compare every cell of the built program's report and CSV with a separate model's. test/model_test.py uses 1,500 generated plates, of which 500 have decimal readings. test/boundary_test.py uses 1,800 that are built on a boundary of the checks or a step to either side, with samples placed likewise at the faint limit, the edges of the regions and the old cutoffs. test/marker_test.py uses 120 plates of up to four markers, and also checks that each marker's rows are the same when it's run alone. test/seed_test.py compares every cell of `--seeds` with a model's, on up to 10,000 generated seeds, with and without markers. test/unread_test.py makes both comparisons with a tenth of the wells unread, and checks that deleting the unread samples changes no other sample's row. Each comparison covers standard error too, and test/parents_test.py checks it in all four outputs with half of the parents' rows missing or misspelled.
 
 Checked on every run: Python gives one answer for each well, with signals that are in range.

@@ -1,7 +1,7 @@
 // The new method: checks a plate's blanks and controls, and calls its samples by them.
 import ./dyes { Reading, Rfu, Share, Signal }
 import ./genotype { Genotype }
-import ./plate { Blank }
+import ./plate { Blank, UnreadBlank }
 import ./regions { Overlap, Regions, Span, Spans }
 import ./rules
 
@@ -31,11 +31,12 @@ pub type Calibration {
   pub readonly regions: Regions,
 }
 
-pub fn calibrate(blanks: [Blank], controls: [Control]) -> Calibration {
-  claim succeeds == rules.is_sound(blanks, controls)
+// The unread blanks count only toward the dark level.
+pub fn calibrate(blanks: [Blank], controls: [Control], unread: [UnreadBlank] = []) -> Calibration {
+  claim succeeds == rules.is_sound(blanks, controls, unread)
   claim if succeeds { rules.is_drawn_from(result, blanks, controls) }
-  claim if succeeds { rules.is_dark_level(result.dark, blanks, controls) }
-  claim if fails refusal { rules.is_reason(refusal, blanks, controls) }
+  claim if succeeds { rules.is_dark_level(result.dark, blanks, controls, unread) }
+  claim if fails refusal { rules.is_reason(refusal, blanks, controls, unread) }
 
   // Each control that's bright enough would itself be called as what it is.
   claim if succeeds {
@@ -55,16 +56,16 @@ pub fn calibrate(blanks: [Blank], controls: [Control]) -> Calibration {
 
   // This uses raw readings. The correction subtracts the blanks themselves, so blanks that all
   // glow alike would look dark after it.
-  dark = darkest(blanks, bright)
+  dark = darkest(blanks, bright, unread)
   prove every blank in blanks {
-    rules.glows(blank, blanks, controls) == (total(blank.reading) - total(dark) >= limit)
+    rules.glows(blank, blanks, controls, unread) == (total(blank.reading) - total(dark) >= limit)
   }
 
   if blanks.first_where(blank => total(blank.reading) - total(dark) >= limit) is some(blank) {
     fail Refusal.blank_glows(blank.well)
   }
 
-  prove every blank in blanks { not rules.glows(blank, blanks, controls) }
+  prove every blank in blanks { not rules.glows(blank, blanks, controls, unread) }
   spans = Spans { aa: span_of(:aa, bright), ab: span_of(:ab, bright), bb: span_of(:bb, bright) }
   prove every genotype: Genotype { rules.has_genotype(bright, genotype) }
   regions = Regions.draw(spans) catch overlap {
@@ -139,18 +140,23 @@ fn median_brightness(controls: [Control]) -> Rfu {
 
 // Returns the lowest raw level of each dye. An AA control makes little HEX and a BB control little
 // FAM, so this is near the true background even if every blank is contaminated.
-fn darkest(blanks: [Blank], bright: [Control]) -> Reading {
+fn darkest(blanks: [Blank], bright: [Control], unread: [UnreadBlank]) -> Reading {
   require not blanks.is_empty()
-  claim every well in rules.references(blanks, bright) {
+  claim every well in rules.references(blanks, bright, unread) {
     result.fam <= well.fam and result.hex <= well.hex
   }
 
-  claim any well in rules.references(blanks, bright) { well.fam == result.fam }
-  claim any well in rules.references(blanks, bright) { well.hex == result.hex }
+  claim any well in rules.references(blanks, bright, unread) { well.fam == result.fam }
+  claim any well in rules.references(blanks, bright, unread) { well.hex == result.hex }
 
   var dark = blanks[0].reading
   for blank in blanks { dark = darker(dark, blank.reading) }
   for control in bright { dark = darker(dark, control.reading) }
+  for blank in unread {
+    if blank.cells.fam is :measured(fam) { dark.fam = min(dark.fam, fam) }
+    if blank.cells.hex is :measured(hex) { dark.hex = min(dark.hex, hex) }
+  }
+
   dark
 }
 
@@ -171,8 +177,13 @@ fn span_of(genotype: Genotype, bright: [Control]) -> Span {
 }
 
 // Whichever controls failed, a well isn't called if any control is over sixteen times as bright.
-pub proof fn a_dim_well_is_too_faint(blanks: [Blank], controls: [Control], level: Int) {
-  require rules.is_sound(blanks, controls)
+pub proof fn a_dim_well_is_too_faint(
+  blanks: [Blank],
+  controls: [Control],
+  unread: [UnreadBlank],
+  level: Int,
+) {
+  require rules.is_sound(blanks, controls, unread)
   require any control in controls { rules.brightness(control.signal) > 16 * level }
   claim rules.is_too_faint(level, blanks, controls)
 
@@ -190,9 +201,14 @@ pub proof fn a_dim_well_is_too_faint(blanks: [Blank], controls: [Control], level
 // How much glow can go unnoticed, whatever the plate's true background is: less than the faint
 // limit, plus the FAM that any one bright control has above that background, and the HEX that
 // another has.
-pub proof fn unnoticed_glow_is_limited(blanks: [Blank], controls: [Control], background: Reading) {
+pub proof fn unnoticed_glow_is_limited(
+  blanks: [Blank],
+  controls: [Control],
+  unread: [UnreadBlank],
+  background: Reading,
+) {
   spec bright = rules.bright_controls(blanks, controls)
-  claim if calibrate(blanks, controls) returns accepted {
+  claim if calibrate(blanks, controls, unread) returns accepted {
     every blank in blanks {
       every one in bright {
         every other in bright {
@@ -205,13 +221,13 @@ pub proof fn unnoticed_glow_is_limited(blanks: [Blank], controls: [Control], bac
     }
   }
 
-  wells = rules.references(blanks, bright)
+  wells = rules.references(blanks, bright, unread)
   prove every at, control in bright { wells[blanks.size + at] == control.reading }
 }
 
 // Beside a blank that's clean, no glow that would be enough to call goes unnoticed.
-pub proof fn a_clean_blank_shows_glow(blanks: [Blank], controls: [Control]) {
-  claim if calibrate(blanks, controls) returns accepted {
+pub proof fn a_clean_blank_shows_glow(blanks: [Blank], controls: [Control], unread: [UnreadBlank]) {
+  claim if calibrate(blanks, controls, unread) returns accepted {
     every blank in blanks {
       every clean in blanks {
         rules.raw_sum(blank.reading) - rules.raw_sum(clean.reading) < accepted.faint_limit.units
@@ -220,14 +236,19 @@ pub proof fn a_clean_blank_shows_glow(blanks: [Blank], controls: [Control]) {
   }
 }
 
-// A blank that's said to glow really does, unless a blank or a bright control reads below the
-// background.
-pub proof fn reported_glow_is_real(blanks: [Blank], controls: [Control], background: Reading) {
-  require every well in rules.references(blanks, rules.bright_controls(blanks, controls)) {
+// A blank that's said to glow really does, unless a blank, read or not, or a bright control reads
+// below the background.
+pub proof fn reported_glow_is_real(
+  blanks: [Blank],
+  controls: [Control],
+  unread: [UnreadBlank],
+  background: Reading,
+) {
+  require every well in rules.references(blanks, rules.bright_controls(blanks, controls), unread) {
     well.fam >= background.fam and well.hex >= background.hex
   }
 
-  claim if calibrate(blanks, controls) fails :blank_glows(well) {
+  claim if calibrate(blanks, controls, unread) fails :blank_glows(well) {
     any blank in blanks {
       blank.well == well
         and not rules.is_too_faint(

@@ -1,6 +1,6 @@
 // Runs the old method and the new one on each plate.
 import ./calibration { Calibration, Call, Control, Refusal }
-import ./dyes { Reading, Signal }
+import ./dyes { Dye, RawLevel, Reading, Signal }
 import ./genotype { Genotype }
 import ./legacy { Corrected }
 import ./plate { Blank, Plate, Sample }
@@ -101,6 +101,7 @@ pub fn call_plate(plate: Plate) -> CalledPlate {
   controls = legacy.correct(plate.controls.map(control => control.reading), blanks)
   samples = legacy.correct(plate.samples.filter_map(sample => sample.reading), blanks)
   var verdict = judge(plate, controls)
+  proof blanks_are_alike(verdict, plate, controls)
   if verdict is :accepted(accepted)
       and unread.objection(plate, accepted, samples) is some(refusal) {
     verdict = :refused(refusal)
@@ -148,7 +149,7 @@ fn judge(plate: Plate, corrected: [Corrected]) -> Verdict {
   })
 
   prove controls == paired(plate, corrected)
-  :accepted(calibration.calibrate(plate.blanks, controls) catch refusal {
+  :accepted(calibration.calibrate(plate.blanks, controls, plate.unread_blanks) catch refusal {
     return :refused(refusal)
   })
 }
@@ -182,11 +183,11 @@ spec fn is_verdict_on(verdict: Verdict, plate: Plate, corrected: [Corrected]) ->
   if corrected.size != plate.controls.size { return false }
   controls = paired(plate, corrected)
   match verdict {
-    :accepted(accepted) => rules.is_sound(plate.blanks, controls)
+    :accepted(accepted) => rules.is_sound(plate.blanks, controls, plate.unread_blanks)
       and rules.is_drawn_from(accepted, plate.blanks, controls)
-      and rules.is_dark_level(accepted.dark, plate.blanks, controls)
-    :refused(refusal) => not rules.is_sound(plate.blanks, controls)
-      and rules.is_reason(refusal, plate.blanks, controls)
+      and rules.is_dark_level(accepted.dark, plate.blanks, controls, plate.unread_blanks)
+    :refused(refusal) => not rules.is_sound(plate.blanks, controls, plate.unread_blanks)
+      and rules.is_reason(refusal, plate.blanks, controls, plate.unread_blanks)
   }
 }
 
@@ -198,4 +199,49 @@ spec fn paired(plate: Plate, corrected: [Corrected]) -> [Control] {
     reading: plate.controls[at].reading,
     signal: corrected[at].signal,
   })
+}
+
+// No blank is below the dark level or a faint limit above it, so none is that far above another.
+proof fn blanks_are_alike(verdict: Verdict, plate: Plate, corrected: [Corrected]) {
+  require is_verdict_on(verdict, plate, corrected)
+  claim if verdict is :accepted(accepted) and not unread_rules.has_glow(plate, accepted) {
+    unread_rules.are_blanks_within(accepted.faint_limit.units, plate)
+  }
+
+  :accepted(calibrated) = verdict else return
+  dark = calibrated.dark
+  bright = rules.bright_controls(plate.blanks, paired(plate, corrected))
+  wells = rules.references(plate.blanks, bright, plate.unread_blanks)
+  prove every at, blank in plate.blanks { wells[at] == blank.reading }
+  prove every blank in plate.blanks {
+    blank.reading.fam >= dark.fam and blank.reading.hex >= dark.hex
+  }
+
+  prove every blank in plate.blanks {
+    rules.raw_sum(blank.reading) - rules.raw_sum(dark) < calibrated.faint_limit.units
+  }
+
+  prove every at, blank in plate.unread_blanks {
+    well = wells[plate.blanks.size + bright.size + at]
+    well.fam >= dark.fam
+      and well.hex >= dark.hex
+      and (blank.cells.fam is not :measured(_) or blank.cells.fam == :measured(well.fam))
+      and (blank.cells.hex is not :measured(_) or blank.cells.hex == :measured(well.hex))
+  }
+
+  if unread_rules.has_glow(plate, calibrated) { return }
+  limit = calibrated.faint_limit.units
+  prove every blank in plate.unread_blanks {
+    is_just_above(blank.cells.fam, dark.fam, limit)
+      and is_just_above(blank.cells.hex, dark.hex, limit)
+  }
+
+  prove every cells in unread_rules.blank_cells(plate) {
+    is_just_above(cells.fam, dark.fam, limit) and is_just_above(cells.hex, dark.hex, limit)
+  }
+}
+
+spec fn is_just_above(dye: Dye, dark: RawLevel, limit: Int) -> Bool {
+  :measured(level) = dye else return true
+  0 <= level.units - dark.units < limit
 }

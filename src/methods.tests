@@ -154,10 +154,17 @@ test "an unread blank that shows glow still costs its plate" {
   expect plate.calls() == [(:ab, :plate_refused)]
 }
 
-test "any other unread blank is skipped, however dark it is" {
-  levels = each(",", "1299.999,", ",1199.999", "-5000,", ",0")
+test "an unread blank that neither glows nor lowers the dark level is skipped" {
+  levels = each(",", "1299.999,", ",1199.999")
   rows = "{sound_plate}\nP,B1,sample,,2200,2250,,"
   expect called("P,H1,blank,,{levels},,\n{rows}") == CalledPlate { ..called(rows), unread: ["H1"] }
+}
+
+test "a very dark unread blank costs its plate only if it makes another seem to glow" {
+  rows = "{sound_plate}\nP,B1,sample,,2200,2250,,"
+  expect called("P,H1,blank,,{each(",0", "-699.999,")},,\n{rows}").outcomes == called(rows).outcomes
+  expect called("P,H1,blank,,{each("-700,", "-5000,")},,\n{rows}").verdict
+    == :refused(:blank_glows("A1"))
 }
 
 test "a plate that its other wells refuse keeps their reason" {
@@ -239,6 +246,6 @@ test "a half-read blank has no part in the background or the faint limit" {
 }
 
 test "one half-read blank shows the glow in another" {
-  plate = called("{sound_plate}\nP,H1,blank,,{each("299,", "-5000,")},,\nP,H2,blank,,1299,,,")
-  expect plate.verdict is :refused(:blank_glows(_))
+  plate = called("{sound_plate}\nP,H1,blank,,299,,,\nP,H2,blank,,1299,,,")
+  expect plate.verdict == :refused(:blank_glows("H2"))
 }

@@ -8,8 +8,8 @@ pub data Blank { well: Text, reading: Reading }
 // A well with DNA of a known genotype.
 pub data Control { genotype: Genotype, reading: Reading }
 
-// These lack a dye, and are kept only for the checks in unread.stet.
-pub data UnreadBlank { well: Text, cells: Cells }
+// These lack a dye, and are kept only for what they still show of a bad plate.
+pub data UnreadBlank { well: Text, cells: Cells } where cells.reading() is none
 pub data UnreadControl { genotype: Genotype, cells: Cells }
 
 // An unread sample has no reading.

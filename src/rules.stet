@@ -3,9 +3,9 @@
 // They name no faint limit or dark level, and call none of the code that they judge, so a slip
 // there can't change them too. Levels are in thousandths of a unit.
 import ./calibration { Calibration, Control, Refusal }
-import ./dyes { Reading, Signal }
+import ./dyes { Dye, RawLevel, Reading, Signal }
 import ./genotype { Genotype }
-import ./plate { Blank }
+import ./plate { Blank, UnreadBlank }
 import ./regions { Span }
 
 pub spec fn brightness(signal: Signal) -> Int { signal.fam.units + signal.hex.units }
@@ -30,20 +30,37 @@ pub spec fn bright_controls(blanks: [Blank], controls: [Control]) -> [Control] {
 }
 
 // The raw readings that a blank is compared with.
-pub spec fn references(blanks: [Blank], bright: [Control]) -> [Reading] {
-  blanks.map(blank => blank.reading) + bright.map(control => control.reading)
+pub spec fn references(blanks: [Blank], bright: [Control], unread: [UnreadBlank]) -> [Reading] {
+  blanks.map(blank => blank.reading)
+    + bright.map(control => control.reading)
+    + unread.map(blank => Reading { fam: at_most(blank.cells.fam), hex: at_most(blank.cells.hex) })
 }
 
-pub spec fn is_dark_level(dark: Reading, blanks: [Blank], controls: [Control]) -> Bool {
-  wells = references(blanks, bright_controls(blanks, controls))
+// A dye that wasn't measured could be as high as any, so no blank is above it.
+spec fn at_most(dye: Dye) -> RawLevel {
+  if dye is :measured(level) { level } else { 1_000_000_000 }
+}
+
+pub spec fn is_dark_level(
+  dark: Reading,
+  blanks: [Blank],
+  controls: [Control],
+  unread: [UnreadBlank],
+) -> Bool {
+  wells = references(blanks, bright_controls(blanks, controls), unread)
   (every well in wells { dark.fam <= well.fam and dark.hex <= well.hex })
     and (any well in wells { well.fam == dark.fam })
     and any well in wells { well.hex == dark.hex }
 }
 
 // A blank glows if what it has above one well's FAM and another's HEX would be enough to call.
-pub spec fn glows(blank: Blank, blanks: [Blank], controls: [Control]) -> Bool {
-  wells = references(blanks, bright_controls(blanks, controls))
+pub spec fn glows(
+  blank: Blank,
+  blanks: [Blank],
+  controls: [Control],
+  unread: [UnreadBlank],
+) -> Bool {
+  wells = references(blanks, bright_controls(blanks, controls), unread)
   any one in wells {
     any other in wells {
       not is_too_faint(raw_sum(blank.reading) - one.fam.units - other.hex.units, blanks, controls)
@@ -75,26 +92,32 @@ pub spec fn have_most_failed(controls: [Control]) -> Bool {
 }
 
 // What a plate needs in order to be called.
-pub spec fn is_sound(blanks: [Blank], controls: [Control]) -> Bool {
+pub spec fn is_sound(blanks: [Blank], controls: [Control], unread: [UnreadBlank]) -> Bool {
   bright = bright_controls(blanks, controls)
   blanks.size > 0
-    and (every blank in blanks { not glows(blank, blanks, controls) })
+    and (every blank in blanks { not glows(blank, blanks, controls, unread) })
     and (every genotype: Genotype { has_genotype(bright, genotype) })
     and are_apart(bright)
     and not have_most_failed(controls)
 }
 
 // Whether a refusal is true of the plate, and no reason that's listed before it is.
-pub spec fn is_reason(refusal: Refusal, blanks: [Blank], controls: [Control]) -> Bool {
+pub spec fn is_reason(
+  refusal: Refusal,
+  blanks: [Blank],
+  controls: [Control],
+  unread: [UnreadBlank],
+) -> Bool {
   bright = bright_controls(blanks, controls)
   has_wells = blanks.size > 0 and controls.size > 0
-  is_dark = has_wells and every blank in blanks { not glows(blank, blanks, controls) }
+  is_dark = has_wells and every blank in blanks { not glows(blank, blanks, controls, unread) }
   is_complete = is_dark and every genotype: Genotype { has_genotype(bright, genotype) }
   match refusal {
     :no_blanks => blanks.size == 0
     :no_controls => blanks.size > 0 and controls.size == 0
-    :blank_glows(well) => has_wells
-      and any blank in blanks { blank.well == well and glows(blank, blanks, controls) }
+    :blank_glows(well) => has_wells and any blank in blanks {
+      blank.well == well and glows(blank, blanks, controls, unread)
+    }
     :no_bright_control(genotype) => is_dark and not has_genotype(bright, genotype)
     :controls_overlap(pair) => is_complete and overlap(pair.lower, pair.upper, bright)
     :most_controls_failed => is_complete and are_apart(bright) and have_most_failed(controls)

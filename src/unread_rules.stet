@@ -58,16 +58,19 @@ spec fn glows(blank: UnreadBlank, accepted: Calibration) -> Bool {
 // Whether every two blanks, read or unread, are less than this far apart in each dye that both
 // have.
 pub spec fn are_blanks_within(limit: Int, plate: Plate) -> Bool {
-  blanks = plate.unread_blanks.map(blank => blank.cells) + plate.blanks.map(blank => Cells {
-    fam: :measured(blank.reading.fam),
-    hex: :measured(blank.reading.hex),
-  })
-
+  blanks = blank_cells(plate)
   every one in blanks {
     every other in blanks {
       is_within(limit, one.fam, other.fam) and is_within(limit, one.hex, other.hex)
     }
   }
+}
+
+pub spec fn blank_cells(plate: Plate) -> [Cells] {
+  plate.unread_blanks.map(blank => blank.cells) + plate.blanks.map(blank => Cells {
+    fam: :measured(blank.reading.fam),
+    hex: :measured(blank.reading.hex),
+  })
 }
 
 spec fn is_within(limit: Int, one: Dye, other: Dye) -> Bool {

@@ -53,15 +53,18 @@ class Plate:
             low = high + gap
         return middles
 
+    def read(self):
+        return [well for well in self.wells if not model.is_unread(well)]
+
     def signals(self):
-        return model.old_method(self.wells)[0]
+        return model.old_method(self.read())[0]
 
     def faint_limit(self):
-        return model.faint_limit(self.wells, self.signals())
+        return model.faint_limit(self.read(), self.signals())
 
     def add_samples(self):
         """Adds three samples on each boundary, which are named after it."""
-        verdict = model.calibrate(self.wells, self.signals())
+        [verdict] = model.model(self.wells)[0].values()
         for step in STEPS:
             self.add("sample", (1_000_000 + step, 0), "old limit")
             for cutoff in 2500, 3500, 6500, 7500:
@@ -94,6 +97,13 @@ def blanks_glow_alike(plate, step):
     fam, hex_ = signal_at(plate.rng.randrange(10001), plate.faint_limit() + step)
     plate.add("AA", (plate.brightness, -hex_))
     plate.add("BB", (-fam, plate.brightness))
+
+
+def half_read_blank_is_dark(plate, step):
+    plate.add_controls()
+    depth = plate.faint_limit() + step
+    plate.add("blank", (-depth, -depth))
+    plate.wells[-1] = plate.wells[-1]._replace(**{plate.rng.choice(["fam", "hex"]): ""})
 
 
 def only_control_is_dim(plate, step):
@@ -133,6 +143,7 @@ KINDS = [
     upper_gap,
     one_blank_glows,
     blanks_glow_alike,
+    half_read_blank_is_dark,
     only_control_is_dim,
     stray_control_is_dim,
     most_controls_are_weak,

@@ -120,13 +120,14 @@ def faint_limit(wells, signals):
     return ceil(max(Fraction(typical, 4), Fraction(background, 10), 1))
 
 
-def dark_level(wells, signals, limit):
-    blanks = [well for well in wells if well.role == "blank"]
+def dark_level(wells, unread, signals, limit):
+    blanks = [well for well in wells + unread if well.role == "blank"]
     bright = [well for well in wells if well.role in GENOTYPES and sum(signals[well]) >= limit]
-    return [min(raw(well)[dye] for well in blanks + bright) for dye in (0, 1)]
+    dyes = zip(*((well.fam, well.hex) for well in blanks + bright))
+    return [min(thousandths(cell) for cell in dye if not is_missing(cell)) for dye in dyes]
 
 
-def calibrate(wells, signals):
+def calibrate(wells, unread, signals):
     """Returns the faint limit and each genotype's control shares, or why the plate is refused."""
     blanks = [well for well in wells if well.role == "blank"]
     controls = [well for well in wells if well.role in GENOTYPES]
@@ -137,7 +138,7 @@ def calibrate(wells, signals):
 
     limit = faint_limit(wells, signals)
     bright = [well for well in controls if sum(signals[well]) >= limit]
-    dark = sum(dark_level(wells, signals, limit))
+    dark = sum(dark_level(wells, unread, signals, limit))
     for blank in blanks:
         if sum(raw(blank)) - dark >= limit:
             return f"the blank in {blank.well} glows"
@@ -194,7 +195,7 @@ def possible_signals(control, read):
 def objection(unread, read, signals, calibration):
     """Returns what an accepted plate's unread wells show against it, whatever they really read."""
     limit, shares = calibration
-    dark = dark_level(read, signals, limit)
+    dark = dark_level(read, unread, signals, limit)
     for blank in (well for well in unread if well.role == "blank"):
         for cell, level in zip((blank.fam, blank.hex), dark):
             if is_over(cell) or not is_missing(cell) and thousandths(cell) - level >= limit:
@@ -236,10 +237,11 @@ def model(wells):
     verdicts, outcomes = {}, []
     for name, plate in plates.items():
         read = [well for well in plate if not is_unread(well)]
+        unread = [well for well in plate if is_unread(well)]
         signals, old_calls = old_method(read)
-        verdict = calibrate(read, signals)
+        verdict = calibrate(read, unread, signals)
         if isinstance(verdict, Calibration):
-            verdict = objection(list(filter(is_unread, plate)), read, signals, verdict) or verdict
+            verdict = objection(unread, read, signals, verdict) or verdict
         verdicts[name] = verdict
         outcomes += [
             Outcome(well, [None, None], "uncalled", "unread")
