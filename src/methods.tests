@@ -249,3 +249,17 @@ test "one half-read blank shows the glow in another" {
   plate = called("{sound_plate}\nP,H1,blank,,299,,,\nP,H2,blank,,1299,,,")
   expect plate.verdict == :refused(:blank_glows("H2"))
 }
+
+test "a control that only saturates doesn't cost a good plate" {
+  samples = "P,B1,sample,,9500,600,,\nP,B2,sample,,700,9400,,\nP,B3,sample,,850,750,,"
+  plate = called("{sound_plate}\nP,A5,AB,,{each("OVER,OVER", "OVER,9400")},,\n{samples}")
+  expect plate.calls() == [(:aa, :called(:aa)), (:bb, :called(:bb)), (:ab, :called(:ab))]
+}
+
+// The dim sample's brightness is 1100, and sixteen times that is 17600.
+test "an unread control is only as bright as its brighter dye" {
+  rows = "{sound_plate}\nP,A5,AB,,OVER,OVER,,\nP,B2,sample,,850,750,,"
+  (level, above) = each(("17900,600", "17901,600"), ("600,17800", "600,17800.001"))
+  expect called("{rows}\nP,B1,sample,,{level},,").calls()[0] == (:ab, :called(:ab))
+  expect called("{rows}\nP,B1,sample,,{above},,").verdict == :refused(:most_controls_failed)
+}
