@@ -12,7 +12,7 @@ sys.dont_write_bytecode = True
 import marker_test
 import model_test as model
 import seed_test
-from model_test import GENOTYPES, MARKERS, is_unread
+from model_test import GENOTYPES, MARKERS, Well, is_unread
 
 MISSING = ["", "", " ", "OVER", " over", "oVeR"]
 
@@ -56,6 +56,37 @@ def check_unread_samples_change_nothing(wells):
     assert after == {at: row for at, row in before.items() if row["new"] != "unread"}
 
 
+def generate_good_plate(name, rng):
+    """Makes a plate where no well is over sixteen times as bright as one that can be called."""
+    background = rng.randrange(500), rng.randrange(500)
+    wells = [("blank", 0, 0), ("AA", 3800, 200), ("AB", 2000, 2000), ("BB", 200, 3800)]
+    for _ in range(rng.randrange(1, 8)):
+        brightness = rng.choice([1000, 16_000, rng.randint(1000, 16_000)])
+        hex_ = rng.choice([0, brightness, rng.randint(0, brightness)])
+        wells.append(("sample", brightness - hex_, hex_))
+    return [
+        Well(name, f"W{at}", role, "", background[0] + fam, background[1] + hex_, "", "")
+        for at, (role, fam, hex_) in enumerate(wells)
+    ]
+
+
+def check_saturated_controls_change_nothing(rng):
+    """Needs no model: a good plate's rows are the same with a control that only saturates."""
+    wells, saturated = [], []
+    for name in map(str, range(1000)):
+        plate = generate_good_plate(name, rng)
+        top_fam, top_hex = max(well.fam for well in plate), max(well.hex for well in plate)
+        choices = [(genotype, "OVER", "OVER") for genotype in GENOTYPES]
+        choices += [("AA", "OVER", rng.randint(0, top_hex)), ("BB", rng.randint(0, top_fam), "OVER")]
+        role, fam, hex_ = rng.choice(choices)
+        wells += plate
+        saturated.append(Well(name, "H1", role, "", fam, hex_, "", ""))
+
+    without, with_them = map(marker_test.printed_samples, (wells, wells + saturated))
+    assert all(row["new"] != "bad plate" for row in without)
+    model.check_rows((list(row.values()) for row in with_them), (row.values() for row in without))
+
+
 def main():
     rng = random.Random(1)
     wells = marker_test.generate_wells(int(sys.argv[1]) if len(sys.argv) > 1 else 300, rng)
@@ -65,6 +96,7 @@ def main():
     check_unread_samples_change_nothing(wells)
     marker_test.check_markers_are_independent(wells)
     seed_test.check_program(with_unread(seed_test.generate_wells(2000, MARKERS, rng), rng))
+    check_saturated_controls_change_nothing(rng)
 
 
 if __name__ == "__main__":
