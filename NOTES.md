@@ -7,7 +7,7 @@
 ## Rules that must always hold
 Where a plate holds several markers, each marker's wells count as a plate of their own. An unread blank or control counts in rules 1 and 2 for just what its row still shows.
 
-1. A sample that's too faint, or falls between regions, is left uncalled. It's never called if any control on its plate is over sixteen times as bright.
+1. A sample that's too faint, or falls between regions, is left uncalled. It's never called if any control on its plate is over sixteen times as bright. Here an unread control is only as bright as its brighter corrected dye, each taken at its least.
 2. A plate whose controls overlap or whose blanks glow gets no new calls. Glow is measured from the lowest FAM and HEX among the plate's blanks and bright controls, since nothing else shows its background. So if all its blanks glow alike, glow can go unnoticed up to the faint limit plus what the controls have above the background in the dye that they lack, and no further.
 3. A new call is always the genotype of the controls that the sample most resembles, on its own plate.
 4. Every sample appears in exactly one cell of the comparison table.

@@ -91,9 +91,9 @@ A well is *unread* if its fam or its hex is empty or `OVER`, in any case. Other 
 **Skipping a well doesn't excuse a bad plate.** A plate that its other wells would pass gets no new calls if what's left of an unread row shows one of these, whatever the missing dye was. The first is given as the reason.
 1. *A blank glows:* it has an `OVER`, or its one measured dye is a faint limit or more above the dark level in that dye.
 2. *Controls overlap:* one is bright enough, and its share is out of order with a neighboring genotype's read controls, or under five points from them. An AA control with little FAM and an `OVER` in HEX is one.
-3. *Most controls failed:* one is over sixteen times as bright as a sample that would be called.
+3. *Most controls failed:* one's brighter corrected dye, on its own, is over sixteen times the brightness of a sample that would be called.
 
-For a control, an empty dye could be anything, and an `OVER` is at least that dye's highest level among the plate's read wells, samples included. So a control that only saturates costs nothing, unless some read well is itself over sixteen times as bright as a called sample. A well with both dyes empty is always just skipped. If the one control that worked is unread and nothing shows how bright it was, the plate is like one whose controls all failed.
+For a control, an empty dye could be anything, and an `OVER` is at least that dye's highest level among the plate's read wells, samples included. So a control that only saturates costs nothing, unless some read well is itself over sixteen times as bright as a called sample. One that has a measured dye too is also judged by that, and can still overlap. A well with both dyes empty is always just skipped. If the one control that worked is unread and nothing shows how bright it was, the plate is like one whose controls all failed.
 
 ## Seeds and crosses
 `--seeds` prints these two tables in place of the report. With `--csv` too, it prints just the seeds, as CSV.
@@ -131,7 +131,7 @@ Proved:
 - **Refusing it.** The reason given is a check that the plate really fails. "Most of its controls failed" is only that check's name: one very bright control, read or unread, can be enough.
 - **Naming it.** `--csv` and `--seeds` print nothing until a warning has been asked for with each refused plate's name, marker and reason. Wording and writing it are only tested.
 - **Glow.** On an accepted plate, no blank has an `OVER`, and none is a faint limit or more above another in a dye that was measured in both, or in its raw sum if both were read. Glow can still go unnoticed in a read blank, but it's less than the faint limit plus what the bright controls read above the true background in the dye that they lack. A read blank that's said to glow really is a faint limit or more above that background, unless a blank's measured dye or a bright control is below it.
-- **Leaving a sample uncalled.** On a refused plate, no sample gets a new call. On an accepted one, a read sample is uncalled exactly when it's too faint, or in the middle third between two genotypes' controls. It's never called if a read control on its plate is over sixteen times as bright, or an unread one is even at its least.
+- **Leaving a sample uncalled.** On a refused plate, no sample gets a new call. On an accepted one, a read sample is uncalled exactly when it's too faint, or in the middle third between two genotypes' controls. It's never called if a read control on its plate is over sixteen times as bright, or an unread one's brighter dye is, even at its least.
 - **Calling it.** A new call is the genotype of the bright control on its plate whose share is nearest. Each bright control would be called as what it is.
 - **Unread samples.** Neither method gives one a genotype: its calls are `uncalled` and `unread`. It isn't sent to Python, and has no part in whether its plate is accepted or in another sample's calls.
 - **Python's answers.** A plate's read controls and samples are sent to Python with that plate's read blanks, and the answers are matched to them in order. A sample's old call and the signal for its new one come from the same answer. This step fails only if Python does, or its answers fail the check at the end of this page.
@@ -143,7 +143,7 @@ Proved:
 - **Listing and counting seeds.** With `--seeds`, each sample's name is listed as a seed, just once. Each seed is counted under its own verdict of its own cross, and the counts add up to the number of seeds. The arithmetic of `hybrid%` is proved too.
 
 What the proofs don't say:
-- **That skipping a blank or control is harmless.** An unread control's missing dye is taken at its least, as under [Unread wells](#unread-wells), so it may really be over sixteen times as bright as a called sample. An unread blank's empty dye may hide glow.
+- **That skipping a blank or control is harmless.** An unread control's missing dye is taken at its least and only its brighter dye counts, as under [Unread wells](#unread-wells), so it may really be over sixteen times as bright as a called sample. An unread blank's empty dye may hide glow.
 - **That the thresholds suit the assay.** No real plates were available.
 - **That a run can't crash.** They're about runs that finish.
 
@@ -155,6 +155,6 @@ Only tested:
 - Reading each seed's cross and the list of markers, refusing a seed with no name or two crosses, and the order of seeds, crosses and markers.
 - Which samples the report passes to the counts of calls and contradictions, its list of changed calls, the column "contradicts", its totals, whether it shows the column "unread", and all printing.
 
-Three scripts compare every cell of the built program's report and CSV with a separate model's. test/model_test.py uses 1,500 generated plates, of which 500 have decimal readings. test/boundary_test.py uses 1,800 that are built on a boundary of the checks or a step to either side, with samples placed likewise at the faint limit, the edges of the regions and the old cutoffs. test/marker_test.py uses 120 plates of up to four markers, and also checks that each marker's rows are the same when it's run alone. test/seed_test.py compares every cell of `--seeds` with a model's, on up to 10,000 generated seeds, with and without markers. test/unread_test.py makes both comparisons with a tenth of the wells unread, and checks that deleting the unread samples changes no other sample's row. Each comparison covers standard error too, and test/parents_test.py checks it in all four outputs with half of the parents' rows missing or misspelled.
+Three scripts compare every cell of the built program's report and CSV with a separate model's. test/model_test.py uses 1,500 generated plates, of which 500 have decimal readings. test/boundary_test.py uses 1,800 that are built on a boundary of the checks or a step to either side, with samples placed likewise at the faint limit, the edges of the regions and the old cutoffs. test/marker_test.py uses 120 plates of up to four markers, and also checks that each marker's rows are the same when it's run alone. test/seed_test.py compares every cell of `--seeds` with a model's, on up to 10,000 generated seeds, with and without markers. test/unread_test.py makes both comparisons with a tenth of the wells unread, and checks that deleting the unread samples changes no other sample's row, and that nor does adding a saturated control to a good plate. Each comparison covers standard error too, and test/parents_test.py checks it in all four outputs with half of the parents' rows missing or misspelled.
 
 Checked on every run: Python gives one answer for each well, with signals that are in range.

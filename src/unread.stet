@@ -33,7 +33,8 @@ pub fn objection(plate: Plate, accepted: Calibration, samples: [Corrected]) -> R
     if overlap(control, least[at].signal, accepted) is some(pair) { return :controls_overlap(pair) }
   }
 
-  brightest = try least.map(control => control.signal.brightness()).max()
+  // Just the brighter dye counts, since two OVERs may take their levels from different wells.
+  brightest = try least.map(control => max(control.signal.fam, control.signal.hex)).max()
   is_outshone = samples.any(sample => {
     accepted.call(sample.signal) is :called(_) and brightest > sample.signal.brightness() * 16
   })

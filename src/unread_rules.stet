@@ -101,7 +101,8 @@ spec fn outshine_a_call(least: [Corrected], samples: [Corrected], accepted: Cali
   any control in least {
     any sample in samples {
       accepted.call(sample.signal) is :called(_)
-        and rules.brightness(control.signal) > 16 * rules.brightness(sample.signal)
+        and max(control.signal.fam.units, control.signal.hex.units)
+          > 16 * rules.brightness(sample.signal)
     }
   }
 }

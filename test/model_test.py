@@ -213,7 +213,7 @@ def objection(unread, read, signals, calibration):
 
     for (_, possible), well in product(controls, read):
         if well.role == "sample" and new_call(signals[well], calibration) in GENOTYPES:
-            if all(sum(signal) > 16 * sum(signals[well]) for signal in possible):
+            if all(max(signal) > 16 * sum(signals[well]) for signal in possible):
                 return "most of its controls failed"
     return None
 
