@@ -4,6 +4,7 @@ import ./dyes { Dye, RawLevel, Reading, Signal }
 import ./genotype { Genotype }
 import ./legacy { Corrected }
 import ./plate { Blank, Plate, Sample }
+import ./reason_rules
 import ./rules
 import ./unread
 import ./unread_rules
@@ -76,6 +77,11 @@ pub fn call_plate(plate: Plate) -> CalledPlate {
   // Nor if one blank is a faint limit or more above another, in a dye that was measured in both.
   claim if succeeds and result.verdict is :accepted(accepted) {
     unread_rules.are_blanks_within(accepted.faint_limit.units, plate)
+  }
+
+  // The lab is never sent after a missing or dim well when the trouble is one that's too bright.
+  claim if succeeds and result.verdict is :refused(reason) {
+    not reason_rules.misleads(reason, plate)
   }
 
   // No sample is dropped or repeated, even on a plate that's refused.

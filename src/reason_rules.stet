@@ -1,0 +1,32 @@
+// README.md's rules for the reason that a refused plate is given, stated for use in claims.
+import ./calibration { Refusal }
+import ./dyes { Cells }
+import ./plate { Blank, Plate, UnreadControl }
+import ./rules
+
+// Whether a reason passes over a blank that was too bright to measure, or says that a control is
+// missing or dim when a well that's too bright could be why.
+pub spec fn misleads(reason: Refusal, plate: Plate) -> Bool {
+  if any blank in plate.unread_blanks { is_saturated(blank.cells) } {
+    return not any blank in plate.unread_blanks {
+      is_saturated(blank.cells) and reason is :blank_glows(well) and well == blank.well
+    }
+  }
+
+  (reason is :no_controls | :no_bright_control(_))
+    and ((any control in plate.unread_controls { would_explain(control, reason) })
+      or any blank in plate.blanks { outshines_controls(blank, plate) })
+}
+
+spec fn is_saturated(cells: Cells) -> Bool { cells.fam == :over or cells.hex == :over }
+
+spec fn would_explain(control: UnreadControl, reason: Refusal) -> Bool {
+  is_saturated(control.cells)
+    and (reason == :no_controls or reason == :no_bright_control(control.genotype))
+}
+
+spec fn outshines_controls(blank: Blank, plate: Plate) -> Bool {
+  plate.controls.size > 0 and every control in plate.controls {
+    rules.raw_sum(blank.reading) > rules.raw_sum(control.reading)
+  }
+}
