@@ -27,7 +27,7 @@ Where a plate holds several markers, each marker's wells count as a plate of the
 - Contradictions are also counted among the samples that both methods call, since a method could avoid them by calling less.
 - In the comparison, each sample well counts as one sample. Only `--seeds` merges wells with the same name, and never a blank or a control.
 - On a plate with no blanks, the old method subtracts nothing and still makes its calls.
-- A refused plate is given one reason, the first of: no blanks, no controls, a glowing blank, a genotype with no bright control, overlap, most controls failed, and then what its unread wells show.
+- A refused plate is given one reason, the first of: a blank with an `OVER`, no blanks, no controls, a glowing read blank, a genotype with no bright control (AA, then AB, then BB), overlap, most controls failed, and then what its unread wells show. README.md says when a well that's too bright is named in place of missing controls. Only the first genotype that's missing is looked at for that.
 - Warnings are written once every plate has been called, and before the output. So a mistake in a file or a failure of Python is reported alone. A warning is one line, with any control characters in its names escaped, and changes neither the output nor the exit code.
 - The first mistake in a file stops the run, with its line, and nothing is printed. A parent that's nowhere in the file of parents, or is in it twice at one marker, is a mistake.
 - It's a mistake for just one file to have the column `marker`, even if it has no rows, and for a cell in that column to be empty.

@@ -70,6 +70,12 @@ Both subtract the plate's median blank from each dye, stopping at zero. A well's
 
 These thresholds weren't tuned on real plates.
 
+### When a well is too bright
+Such a well can make a blank or a control seem to be missing or dim, so a refused plate's reason names it. Each of these names the first such well in the file, and none of them decides whether a plate is refused.
+- `the blank in A1 glows`, if a blank has an `OVER`. This comes ahead of every other reason.
+- `the control in A2 is too bright to read`, in place of "no AA control that's bright enough" if an AA control has an `OVER`, and likewise for AB and BB. In place of "no controls", any genotype will do.
+- Failing that, in the same places, `the blank in A1 is brighter than every read control`, if there are read controls and a read blank's raw sum is above each one's.
+
 ### What the glow check can't see
 No well shows the true background for certain, so the dark level stands in for it.
 - **Blanks that all glow alike** are caught only if they're a faint limit above what the controls read in the dye that they lack. Take two blanks at 900/900 (FAM/HEX), and controls at 4200/700, 2400/2400 and 700/4200. The background could be 700/700, with blanks that are 400 above it, which is under the faint limit of 825. Or it could be 300/300, with dyes that leak 400 each and blanks that glow by 1200. The readings are the same, and the plate is accepted. It's refused once both blanks reach 1089/1089.
@@ -84,7 +90,7 @@ No well shows the true background for certain, so the dark level stands in for i
 ## Unread wells
 A well is *unread* if its fam or its hex is empty or `OVER`, in any case. Other text, or a number that's out of range, is a mistake even if the other dye is missing, and the rest of the row is checked as any other is.
 - An unread sample's old call is `uncalled`, and its new call is `unread`, even on a refused plate. With `--csv` its corrected signals are empty, and for `--seeds` it's an uncalled well. The comparison table has a column `unread` if there are any.
-- An unread blank or control is skipped, and both methods work from the plate's other wells. So in the section above, "blank" and "control" mean those that were read.
+- An unread blank or control is skipped, and both methods work from the plate's other wells. So in the checks above, "blank" and "control" mean those that were read.
 - The exception is that an unread blank's measured dye counts toward the dark level in that dye, so it can show that another blank glows. It has no part in the subtracted background or the faint limit.
 - In the list of plates, a plate's line ends with its unread wells, as in `; unread: B3 A5`. They have their place in the order of plates, markers, seeds and crosses.
 
@@ -128,7 +134,7 @@ The proofs cover the work between reading the files and printing. They hold for 
 
 Proved:
 - **Accepting a plate.** A plate is accepted exactly when its own read blanks and controls pass the checks above, with its unread blanks counted in the dark level, and its unread wells show none of the three faults listed for them. Its faint limit and regions are the ones above, from its own wells.
-- **Refusing it.** The reason given is a check that the plate really fails. "Most of its controls failed" is only that check's name: one very bright control, read or unread, can be enough.
+- **Refusing it.** The reason given is a check that the plate really fails, or names a well that's too bright, exactly as under [When a well is too bright](#when-a-well-is-too-bright). "Most of its controls failed" is only that check's name: one very bright control, read or unread, can be enough.
 - **Naming it.** `--csv` and `--seeds` print nothing until a warning has been asked for with each refused plate's name, marker and reason. Wording and writing it are only tested.
 - **Glow.** On an accepted plate, no blank has an `OVER`, and none is a faint limit or more above another in a dye that was measured in both, or in its raw sum if both were read. Glow can still go unnoticed in a read blank, but it's less than the faint limit plus what the bright controls read above the true background in the dye that they lack. A read blank that's said to glow really is a faint limit or more above that background, unless a blank's measured dye or a bright control is below it.
 - **Leaving a sample uncalled.** On a refused plate, no sample gets a new call. On an accepted one, a read sample is uncalled exactly when it's too faint, or in the middle third between two genotypes' controls. It's never called if a read control on its plate is over sixteen times as bright, or an unread one's brighter dye is, even at its least.
@@ -147,7 +153,7 @@ What the proofs don't say:
 - **That the thresholds suit the assay.** No real plates were available.
 - **That a run can't crash.** They're about runs that finish.
 
-The rules are stated for the prover in src/rules.stet, src/unread_rules.stet and src/seed_rules.stet, apart from the code that they judge.
+The rules are stated for the prover in src/rules.stet, src/unread_rules.stet, src/reason_rules.stet and src/seed_rules.stet, apart from the code that they judge.
 
 Only tested:
 - Reading the files, including which cells are empty or `OVER`, gathering wells into plates and listing the unread ones, looking up parents at a marker and warning of the unlisted ones, and rounding readings and signals to a thousandth.

@@ -15,6 +15,8 @@ pub type Refusal =
   | no_bright_control(Genotype)
   | controls_overlap(Overlap)
   | most_controls_failed
+  | control_too_bright(well: Text)
+  | blank_outshines_controls(well: Text)
 
 pub type Call = called(Genotype) | too_faint | between_regions | plate_refused | unread
 
@@ -58,10 +60,10 @@ pub fn calibrate(blanks: [Blank], controls: [Control], unread: [UnreadBlank] = [
   // glow alike would look dark after it.
   dark = darkest(blanks, bright, unread)
   prove every blank in blanks {
-    rules.glows(blank, blanks, controls, unread) == (total(blank.reading) - total(dark) >= limit)
+    rules.glows(blank, blanks, controls, unread) == (blank.reading.total() - dark.total() >= limit)
   }
 
-  if blanks.first_where(blank => total(blank.reading) - total(dark) >= limit) is some(blank) {
+  if blanks.first_where(blank => blank.reading.total() - dark.total() >= limit) is some(blank) {
     fail Refusal.blank_glows(blank.well)
   }
 
@@ -104,7 +106,7 @@ fn faint_limit(blanks: [Blank], controls: [Control]) -> FaintLimit {
       == (2 * controls.count(each => rules.brightness(each.signal) > 4 * level) >= controls.size)
   }
 
-  background = blanks.map(blank => total(blank.reading)).min() else panic("there's a blank")
+  background = blanks.map(blank => blank.reading.total()).min() else panic("there's a blank")
   max(max(median.div(4, :up), background.div(10, :up)), 0.001)
 }
 
@@ -163,8 +165,6 @@ fn darkest(blanks: [Blank], bright: [Control], unread: [UnreadBlank]) -> Reading
 fn darker(a: Reading, b: Reading) -> Reading {
   Reading { fam: min(a.fam, b.fam), hex: min(a.hex, b.hex) }
 }
-
-fn total(reading: Reading) -> Rfu { reading.fam + reading.hex }
 
 fn span_of(genotype: Genotype, bright: [Control]) -> Span {
   require bright.all(control => control.signal.brightness() > 0)

@@ -10,6 +10,8 @@ pub type Level = Rfu where 0 <= it <= 2_000_000_000
 // What the plate reader measured.
 pub data Reading { fam: RawLevel, hex: RawLevel }
 
+pub fn Reading.total(self) -> Rfu { @fam + @hex }
+
 // What the reader wrote for one dye. It leaves a cell empty if it couldn't read it, and writes OVER
 // if it was too bright to measure.
 pub type Dye = measured(RawLevel) | empty | over
@@ -18,6 +20,8 @@ pub fn Dye.of(level: F64) -> Dye? { :measured(try RawLevel.of(try rounded(level)
 
 // A well's two cells.
 pub data Cells { fam: Dye, hex: Dye }
+
+pub fn Cells.has_over(self) -> Bool { @fam is :over or @hex is :over }
 
 // Returns none if the well is unread.
 pub fn Cells.reading(self) -> Reading? {

@@ -191,7 +191,7 @@ fn add_well(
       if reading is some(levels) {
         plate.controls.push(Control { genotype, reading: levels })
       } else {
-        plate.unread_controls.push(UnreadControl { genotype, cells })
+        plate.unread_controls.push(UnreadControl { well, genotype, cells })
       }
     }
   }

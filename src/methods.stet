@@ -5,6 +5,7 @@ import ./genotype { Genotype }
 import ./legacy { Corrected }
 import ./plate { Blank, Plate, Sample }
 import ./reason_rules
+import ./reasons
 import ./rules
 import ./unread
 import ./unread_rules
@@ -39,19 +40,22 @@ pub fn call_plate(plate: Plate) -> CalledPlate {
   }
 
   // The verdict is the one that this plate's own blanks and controls call for. If they pass,
-  // it's refused just when its unread ones give a reason.
+  // it's refused just when its unread ones give a reason. Either reason is then explained.
   claim if succeeds {
     any legacy.correct(readings, blanks) returned corrected {
       readings == plate.controls.map(control => control.reading)
         and blanks == plate.blanks.map(blank => blank.reading)
-        and ((result.verdict is :refused(_) and is_verdict_on(result.verdict, plate, corrected))
+        and ((any reasons.explain(found, _) returned _ {
+          is_verdict_on(:refused(found), plate, corrected)
+            and result.verdict == :refused(reasons.explain(found, plate))
+        })
           or any unread.objection(given, accepted, answers) returned reason {
             given == plate
               and answers == answers_in(result.outcomes)
               and is_verdict_on(:accepted(accepted), plate, corrected)
               and result.verdict
                 == if reason is some(refusal) {
-                  Verdict.refused(refusal)
+                  Verdict.refused(reasons.explain(refusal, plate))
                 } else {
                   Verdict.accepted(accepted)
                 }
@@ -113,6 +117,7 @@ pub fn call_plate(plate: Plate) -> CalledPlate {
     verdict = :refused(refusal)
   }
 
+  if verdict is :refused(found) { verdict = :refused(reasons.explain(found, plate)) }
   outcomes = call_samples(plate.samples, samples, verdict)
   CalledPlate { name: plate.name, marker: plate.marker, verdict, outcomes, unread: plate.unread }
 }

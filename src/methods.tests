@@ -167,8 +167,9 @@ test "a very dark unread blank costs its plate only if it makes another seem to 
     == :refused(:blank_glows("A1"))
 }
 
-test "a plate that its other wells refuse keeps their reason" {
-  expect called("P,H1,blank,,OVER,OVER,,\n{leaky_controls}").verdict == :refused(:no_blanks)
+test "a plate that its other wells refuse keeps their reason, unless a blank has an OVER" {
+  expect called("P,H1,blank,,9000,,,\n{leaky_controls}").verdict == :refused(:no_blanks)
+  expect called("P,H1,blank,,OVER,OVER,,\n{leaky_controls}").verdict == :refused(:blank_glows("H1"))
 }
 
 test "an unread control that could be sound is skipped" {
@@ -262,4 +263,28 @@ test "an unread control is only as bright as its brighter dye" {
   (level, above) = each(("17900,600", "17901,600"), ("600,17800", "600,17800.001"))
   expect called("{rows}\nP,B1,sample,,{level},,").calls()[0] == (:ab, :called(:ab))
   expect called("{rows}\nP,B1,sample,,{above},,").verdict == :refused(:most_controls_failed)
+}
+
+test "the first blank with an OVER is named, even after another that glows" {
+  rows = "P,H1,blank,,{each("1500,", "1500,200")},,\nP,H3,blank,,,OVER,,\nP,H2,blank,,OVER,200,,"
+  expect called("{sound_plate}\n{rows}").verdict == :refused(:blank_glows("H3"))
+}
+
+test "a saturated control is named only in place of a lack of its own genotype" {
+  blank = "P,A1,blank,,300,200,,"
+  saturated = "P,H3,BB,,500,OVER,,\nP,H2,AB,,OVER,,,\nP,H1,AB,,OVER,OVER,,"
+  expect called(saturated).verdict == :refused(:no_blanks)
+  expect called("{blank}\n{saturated}").verdict == :refused(:control_too_bright("H3"))
+  expect called("{blank}\nP,A2,AA,,4100,400,,\n{saturated}").verdict
+    == :refused(:control_too_bright("H2"))
+  expect called("{blank}\nP,A4,BB,,500,4000,,\n{saturated}").verdict
+    == :refused(:no_bright_control(:aa))
+}
+
+test "the first blank whose raw sum is above every read control's is named" {
+  rows = "P,A2,AA,,300,200,,\nP,H1,blank,,300,200,,"
+  expect called(rows).verdict == :refused(:no_bright_control(:aa))
+  expect called("{rows}\nP,H3,blank,,300,200.001,,\nP,H2,blank,,310,210,,").verdict
+    == :refused(:blank_outshines_controls("H3"))
+  expect called("P,A1,blank,,4100,4000,,").verdict == :refused(:no_controls)
 }

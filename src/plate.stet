@@ -10,7 +10,7 @@ pub data Control { genotype: Genotype, reading: Reading }
 
 // These lack a dye, and are kept only for what they still show of a bad plate.
 pub data UnreadBlank { well: Text, cells: Cells } where cells.reading() is none
-pub data UnreadControl { genotype: Genotype, cells: Cells }
+pub data UnreadControl { well: Text, genotype: Genotype, cells: Cells }
 
 // An unread sample has no reading.
 pub data Sample { well: Text, name: Text, reading: Reading?, parents: Parents }

@@ -4,6 +4,21 @@ import ./dyes { Cells }
 import ./plate { Blank, Plate, UnreadControl }
 import ./rules
 
+// Whether a reason names the first well that's too bright, of the first kind that applies, or is
+// the one that was found if there's none.
+pub spec fn is_explanation(reason: Refusal, found: Refusal, plate: Plate) -> Bool {
+  if plate.unread_blanks.find_where(blank => is_saturated(blank.cells)) is some(at) {
+    reason == :blank_glows(plate.unread_blanks[at].well)
+  } else if plate.unread_controls.find_where(control => would_explain(control, found)) is some(at) {
+    reason == :control_too_bright(plate.unread_controls[at].well)
+  } else if (found is :no_controls | :no_bright_control(_))
+      and plate.blanks.find_where(blank => outshines_controls(blank, plate)) is some(at) {
+    reason == :blank_outshines_controls(plate.blanks[at].well)
+  } else {
+    reason == found
+  }
+}
+
 // Whether a reason passes over a blank that was too bright to measure, or says that a control is
 // missing or dim when a well that's too bright could be why.
 pub spec fn misleads(reason: Refusal, plate: Plate) -> Bool {

@@ -71,6 +71,8 @@ fn reason(refusal: Refusal) -> Text {
     :controls_overlap(pair) =>
       "the {pair.lower.label} and {pair.upper.label} controls overlap or are out of order"
     :most_controls_failed => "most of its controls failed"
+    :control_too_bright(well) => "the control in {well} is too bright to read"
+    :blank_outshines_controls(well) => "the blank in {well} is brighter than every read control"
   }
 }
 

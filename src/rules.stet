@@ -121,6 +121,7 @@ pub spec fn is_reason(
     :no_bright_control(genotype) => is_dark and not has_genotype(bright, genotype)
     :controls_overlap(pair) => is_complete and overlap(pair.lower, pair.upper, bright)
     :most_controls_failed => is_complete and are_apart(bright) and have_most_failed(controls)
+    :control_too_bright(_) | :blank_outshines_controls(_) => false  // See reason_rules.stet.
   }
 }
 

@@ -131,10 +131,24 @@ def calibrate(wells, unread, signals):
     """Returns the faint limit and each genotype's control shares, or why the plate is refused."""
     blanks = [well for well in wells if well.role == "blank"]
     controls = [well for well in wells if well.role in GENOTYPES]
+    saturated = [well for well in unread if is_over(well.fam) or is_over(well.hex)]
+
+    def too_bright(genotypes):
+        for well in saturated:
+            if well.role in genotypes:
+                return f"the control in {well.well} is too bright to read"
+        for blank in blanks:
+            if controls and all(sum(raw(blank)) > sum(raw(control)) for control in controls):
+                return f"the blank in {blank.well} is brighter than every read control"
+        return None
+
+    for well in saturated:
+        if well.role == "blank":
+            return f"the blank in {well.well} glows"
     if not blanks:
         return "it has no blanks"
     if not controls:
-        return "it has no controls"
+        return too_bright(GENOTYPES) or "it has no controls"
 
     limit = faint_limit(wells, signals)
     bright = [well for well in controls if sum(signals[well]) >= limit]
@@ -146,7 +160,7 @@ def calibrate(wells, unread, signals):
     shares = [[hex_share(signals[well]) for well in bright if well.role == g] for g in GENOTYPES]
     for genotype, own in zip(GENOTYPES, shares):
         if not own:
-            return f"it has no {genotype} control that's bright enough"
+            return too_bright([genotype]) or f"it has no {genotype} control that's bright enough"
     for lower in (0, 1):
         if min(shares[lower + 1]) - max(shares[lower]) < 500:
             pair = " and ".join(GENOTYPES[lower : lower + 2])
@@ -198,7 +212,7 @@ def objection(unread, read, signals, calibration):
     dark = dark_level(read, unread, signals, limit)
     for blank in (well for well in unread if well.role == "blank"):
         for cell, level in zip((blank.fam, blank.hex), dark):
-            if is_over(cell) or not is_missing(cell) and thousandths(cell) - level >= limit:
+            if not is_missing(cell) and thousandths(cell) - level >= limit:
                 return f"the blank in {blank.well} glows"
 
     controls = [(w.role, possible_signals(w, read)) for w in unread if w.role in GENOTYPES]

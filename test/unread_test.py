@@ -37,12 +37,23 @@ def with_bright_controls(wells, rng):
     ]
 
 
+def with_bright_blanks(wells, rng):
+    """Makes some blanks about as bright as a control, or brighter."""
+    return [
+        well._replace(fam=str(rng.randrange(10_000)))
+        if well.role == "blank" and rng.random() < 0.03
+        else well
+        for well in wells
+    ]
+
+
 def check_every_objection_was_made(wells, verdicts):
     """Fails if the generator no longer reaches one of the checks on unread blanks and controls."""
     skipped, _ = model.model([well for well in wells if not is_unread(well)])
     reasons = [verdicts[at] for at, verdict in skipped.items() if verdict != verdicts[at]]
-    for words in "glows", "AA and AB", "AB and BB", "failed":
+    for words in "glows", "AA and AB", "AB and BB", "failed", "too bright to read":
         assert any(words in reason for reason in reasons), words
+    assert any("brighter than every" in verdict for verdict in verdicts.values())
 
 
 def check_unread_samples_change_nothing(wells):
@@ -90,7 +101,7 @@ def check_saturated_controls_change_nothing(rng):
 def main():
     rng = random.Random(1)
     wells = marker_test.generate_wells(int(sys.argv[1]) if len(sys.argv) > 1 else 300, rng)
-    wells = with_bright_controls(with_unread(wells, rng), rng)
+    wells = with_bright_blanks(with_bright_controls(with_unread(wells, rng), rng), rng)
     verdicts, _ = model.check_program(wells)
     check_every_objection_was_made(wells, verdicts)
     check_unread_samples_change_nothing(wells)
