@@ -1,11 +1,10 @@
 # Notes
 
 ## Open questions
-1. **Should an unread blank or control be skipped even when it shows that its plate is bad?** The ticket skips them all, but SPEC.md and rules 1 and 2 refuse a plate whose blanks glow or whose controls overlap, and a blank that reads `OVER` glows. The rules were kept, on just the plates where the two clash (see "Unread wells" in README.md). To have such a plate called, empty both of that well's dyes.
-2. **What's the highest level that the reader can measure?** Without it, an `OVER` control is only known to be as bright in that dye as the brightest read well on its plate. So if it's the one control that worked, and no sample is bright either, rule 1 can't see it.
+None.
 
 ## Rules that must always hold
-Where a plate holds several markers, each marker's wells count as a plate of their own. An unread blank or control counts in rules 1 and 2 for just what its row still shows.
+Where a plate holds several markers, each marker's wells count as a plate of their own. An unread blank or control counts in rules 1 and 2 for just what its row still shows, so one that shows its plate to be bad costs it. The brightest read level on a plate stands in for the reader's ceiling.
 
 1. A sample that's too faint, or falls between regions, is left uncalled. It's never called if any control on its plate is over sixteen times as bright. Here an unread control is only as bright as its brighter corrected dye, each taken at its least.
 2. A plate whose controls overlap or whose blanks glow gets no new calls. Glow is measured from the lowest FAM and HEX among the plate's blanks and bright controls, since nothing else shows its background. So if all its blanks glow alike, glow can go unnoticed up to the faint limit plus what the controls have above the background in the dye that they lack, and no further.
@@ -26,6 +25,7 @@ Where a plate holds several markers, each marker's wells count as a plate of the
 - An unknown parent could be any genotype. An uncalled sample contradicts nothing.
 - Contradictions are also counted among the samples that both methods call, since a method could avoid them by calling less.
 - In the comparison, each sample well counts as one sample. Only `--seeds` merges wells with the same name, and never a blank or a control.
+- To have an unread blank or control skipped whatever it shows, empty both of its dyes.
 - On a plate with no blanks, the old method subtracts nothing and still makes its calls.
 - A refused plate is given one reason, the first of: a blank with an `OVER`, no blanks, no controls, a glowing read blank, a genotype with no bright control (AA, then AB, then BB), overlap, most controls failed, and then what its unread wells show. README.md says when a well that's too bright is named in place of missing controls. Only the first genotype that's missing is looked at for that.
 - Warnings are written once every plate has been called, and before the output. So a mistake in a file or a failure of Python is reported alone. A warning is one line, with any control characters in its names escaped, and changes neither the output nor the exit code.
