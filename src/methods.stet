@@ -225,19 +225,7 @@ proof fn blanks_are_alike(verdict: Verdict, plate: Plate, corrected: [Corrected]
   wells = rules.references(plate.blanks, bright, plate.unread_blanks)
   prove every at, blank in plate.blanks { wells[at] == blank.reading }
   prove every blank in plate.blanks {
-    blank.reading.fam >= dark.fam and blank.reading.hex >= dark.hex
-  }
-
-  prove every blank in plate.blanks {
     rules.raw_sum(blank.reading) - rules.raw_sum(dark) < calibrated.faint_limit.units
-  }
-
-  prove every at, blank in plate.unread_blanks {
-    well = wells[plate.blanks.size + bright.size + at]
-    well.fam >= dark.fam
-      and well.hex >= dark.hex
-      and (blank.cells.fam is not :measured(_) or blank.cells.fam == :measured(well.fam))
-      and (blank.cells.hex is not :measured(_) or blank.cells.hex == :measured(well.hex))
   }
 
   if unread_rules.has_glow(plate, calibrated) { return }
@@ -245,10 +233,6 @@ proof fn blanks_are_alike(verdict: Verdict, plate: Plate, corrected: [Corrected]
   prove every blank in plate.unread_blanks {
     is_just_above(blank.cells.fam, dark.fam, limit)
       and is_just_above(blank.cells.hex, dark.hex, limit)
-  }
-
-  prove every cells in unread_rules.blank_cells(plate) {
-    is_just_above(cells.fam, dark.fam, limit) and is_just_above(cells.hex, dark.hex, limit)
   }
 }
 

@@ -66,7 +66,7 @@ pub spec fn are_blanks_within(limit: Int, plate: Plate) -> Bool {
   }
 }
 
-pub spec fn blank_cells(plate: Plate) -> [Cells] {
+spec fn blank_cells(plate: Plate) -> [Cells] {
   plate.unread_blanks.map(blank => blank.cells) + plate.blanks.map(blank => Cells {
     fam: :measured(blank.reading.fam),
     hex: :measured(blank.reading.hex),
