@@ -31,7 +31,7 @@ Then, for every output, there's a line for each parent and marker that a sample 
 
 In CSV, names are written as they are, apart from formulas. So Excel may read 007 as 7 or 1-2 as a date, and garble accents.
 
-It exits with 0 if it printed what was asked for, even if plates were refused, 1 for a mistake in a file, 2 for a wrong command line or a file that can't be read, 3 if output was lost, and 4 if the Python module failed.
+It exits with 0 if it printed what was asked for, even if plates were refused, 1 for a mistake in a file, 2 for a wrong command line or a file that can't be read, 3 if output was lost, and 4 if the Python module failed. If Python's own process dies in a call, the command may panic and exit with 101, and a missing main.foreign gives 2.
 
 ## Input
 Both files are CSV in UTF-8, with a header. The file of wells has these columns:
@@ -71,7 +71,7 @@ Both subtract the plate's median blank from each dye, stopping at zero. A well's
 These thresholds weren't tuned on real plates.
 
 ### When a well is too bright
-Such a well can make a blank or a control seem to be missing or dim, so a refused plate's reason names it. Each of these names the first such well in the file, and none of them decides whether a plate is refused.
+Such a well can make a blank or a control seem to be missing or dim, so a refused plate's reason names it. Each of these names the first such well in the file. Only the wording changes, and the plate stays refused.
 - `the blank in A1 glows`, if a blank has an `OVER`. This comes ahead of every other reason.
 - `the control in A2 is too bright to read`, in place of "no AA control that's bright enough" if an AA control has an `OVER`, and likewise for AB and BB. In place of "no controls", any genotype will do.
 - Failing that, in the same places, `the blank in A1 is brighter than every read control`, if there are read controls and a read blank's raw sum is above each one's.
@@ -91,7 +91,7 @@ No well shows the true background for certain, so the dark level stands in for i
 A well is *unread* if its fam or its hex is empty or `OVER`, in any case. Other text, or a number that's out of range, is a mistake even if the other dye is missing, and the rest of the row is checked as any other is.
 - An unread sample's old call is `uncalled`, and its new call is `unread`, even on a refused plate. With `--csv` its corrected signals are empty, and for `--seeds` it's an uncalled well. The comparison table has a column `unread` if there are any.
 - An unread blank or control is skipped, and both methods work from the plate's other wells. So in the checks above, "blank" and "control" mean those that were read.
-- The exception is that an unread blank's measured dye counts toward the dark level in that dye, so it can show that another blank glows. It has no part in the subtracted background or the faint limit.
+- An unread blank's measured dye still counts toward the dark level in that dye, so it can show that another blank glows. It has no part in the subtracted background or the faint limit.
 - In the list of plates, a plate's line ends with its unread wells, as in `; unread: B3 A5`. They have their place in the order of plates, markers, seeds and crosses.
 
 **Skipping a well doesn't excuse a bad plate.** A plate that its other wells would pass gets no new calls if what's left of an unread row shows one of these, whatever the missing dye was. The first is given as the reason.
