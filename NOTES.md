@@ -4,21 +4,18 @@
 None.
 
 ## Rules that must always hold
-Where a plate holds several markers, each marker's wells count as a plate of their own. An unread blank or control counts in rules 1 and 2 for just what its row still shows, so one that shows its plate to be bad costs it. The brightest read level on a plate stands in for the reader's ceiling.
+Where a plate holds several markers, each marker's wells count as a plate of their own. An unread blank or control counts in rules 1 and 2 for just what its row still shows, so one that shows its plate to be bad costs it.
 
-1. A sample that's too faint, or falls between regions, is left uncalled. It's never called if any control on its plate is over sixteen times as bright. Here an unread control is only as bright as its brighter corrected dye, each taken at its least.
-2. A plate whose controls overlap or whose blanks glow gets no new calls. Glow is measured from the lowest FAM and HEX among the plate's blanks and bright controls, since nothing else shows its background. So if all its blanks glow alike, glow can go unnoticed up to the faint limit plus what the controls have above the background in the dye that they lack, and no further.
-3. A new call is always the genotype of the controls that the sample most resembles, on its own plate.
+1. A sample that's too faint, or falls between regions, is left uncalled. It's never called if any control on its plate is over sixteen times as bright. An unread control is only as bright as its brighter corrected dye, each taken at its least, and the brightest read level on the plate stands in for the reader's ceiling.
+2. A plate whose controls overlap or whose blanks glow gets no new calls, so no sample gets one where a blank is a faint limit or more above another in a dye measured in both. If all its blanks glow alike, glow can go unnoticed up to the faint limit plus what the controls have above the background in the dye that they lack, and no further.
+3. A new call is always the genotype of the controls that the sample most resembles, on its own plate. A well's calls never depend on another marker's wells.
 4. Every sample appears in exactly one cell of the comparison table.
 5. A call counts against a method exactly when the recorded parents couldn't have produced it.
 6. The old calls are the Python module's own, and both methods use its background correction.
-7. A well's calls never depend on another marker's wells.
-8. A seed is never `hybrid` if any of its wells has a new call that contradicts its parents, or if its mother alone could have given all of its new calls.
-9. Every seed is listed once, and counted under exactly one verdict of one cross.
-10. An unread sample is never given a genotype, by either method.
-11. An unread sample never changes another well's calls. They're the same as if its row were deleted.
-12. Every output names each refused plate, there or on standard error.
-13. No sample gets a new call where one blank is a faint limit or more above another in a dye measured in both.
+7. A seed is never `hybrid` if any of its wells has a new call that contradicts its parents, or if its mother alone could have given all of its new calls.
+8. Every seed is listed once, and counted under exactly one verdict of one cross.
+9. An unread sample is never given a genotype, by either method, and never changes another well's calls. They're the same as if its row were deleted.
+10. Every output names each refused plate, there or on standard error.
 
 ## Other rules
 - A call has changed if its genotype differs, or if just one method makes it. A sample that neither calls, such as an unread one, hasn't changed.
@@ -34,7 +31,7 @@ Where a plate holds several markers, each marker's wells count as a plate of the
 - An unread sample, or one on a refused plate, gets the warning about an unlisted parent as any other does.
 - A sample that names a parent at a marker that's nowhere in the file of parents is a mistake. The message names the marker, even if the parent is missing too.
 - With `--seeds`, a sample with no name is a mistake, and so is one whose mother or father differs by name from its seed's first well's. An empty parent differs from a named one.
-- Names are trimmed of any kind of space, and then compared exactly, so A1 and A01 are different wells. Columns may be in any order and case. Other columns and empty rows are ignored, as are the parents of blanks and controls.
+- Names are trimmed of white space, which includes tabs and no-break spaces but not zero-width characters. They're then compared exactly, so A1 and A01 are different wells. Columns may be in any order and case. Other columns and empty rows are ignored, as are the parents of blanks and controls.
 - The old module works in floats, so with decimal readings a well that's exactly on an old cutoff may fall on either side of it. So may a corrected signal that's halfway between two thousandths.
 - Readings are rounded to a thousandth before either method sees them, with a tie going to the even side, and corrected signals are rounded again. The new method rounds the faint limit up to a thousandth, and shares and a region's third of a gap down to a hundredth of a percent. With an even number of controls, the median is the brighter of the middle two.
 - Plates are listed in the order in which they first appear, with a place for each of their markers, and a plate's samples in the file's order. Seeds, crosses and markers are listed as they first appear in the file of wells, and a marker is listed even if it has no samples.
