@@ -1,18 +1,40 @@
 // These run the real main, and the real Python module, on a simulated machine.
 import server/scenarios { CommandResult, run_command, start_command, write_file }
+import ./fixtures {
+  header, marked_header, usual_controls, usual_plate, weak_hex_controls, weak_hex_plate,
+}
 import ./legacy { Legacy }
 
-const wells: [u8] = embed "../example/wells.csv"
-const parents: [u8] = embed "../example/parents.csv"
-const expected_report: [u8] = embed "../example/report.txt"
-const header = "plate,well,role,sample,fam,hex,mother,father\n"
+const example_wells: [u8] = embed "../example/wells.csv"
+const example_parents: [u8] = embed "../example/parents.csv"
+const example_report: [u8] = embed "../example/report.txt"
+const plain_parents = "line,genotype\nAlba,AA\nBruna,BB\nF1,AB\n"
 
-fn with_example(scene: fn()) {
-  scenarios.run(main, autostart: false, () => {
-    write_file("wells.csv", wells)
-    write_file("parents.csv", parents)
-    scene()
-  })
+const marked_parents = """
+  line,marker,genotype
+  Alba,M1,AA
+  Alba,M2,BB
+  Bruna,M1,BB
+  Bruna,M2,AA
+  Cora,M1,AA
+  Cora,M2,AA
+  Dora,M1,BB
+  Wild,M1,
+  """
+
+fn with_files(wells: [u8], parents: [u8], scene: fn()) {
+  files: List<(Str, [u8])> = [("wells.csv", wells), ("parents.csv", parents)]
+  scenarios.run(main, autostart: false, files: files, scene: scene)
+}
+
+fn with_wells(rows: Str, scene: fn()) { with_files(header + rows, plain_parents, scene) }
+fn with_markers(rows: Str, scene: fn()) { with_files(marked_header + rows, marked_parents, scene) }
+
+fn printed(lines: Str, warnings: [Str] = []) -> CommandResult {
+  CommandResult {
+    stdout: "{lines}\n",
+    stderr: warnings.map(warning => "seedcalls: {warning}\n").join(""),
+  }
 }
 
 fn failure(exit_code: u8, message: Str) -> CommandResult {
@@ -20,23 +42,21 @@ fn failure(exit_code: u8, message: Str) -> CommandResult {
 }
 
 test "the example gives its report" with scenarios {
-  with_example(() => {
+  with_files(example_wells, example_parents, () => {
     expect run_command("wells.csv parents.csv")
-      == CommandResult { stdout: expected_report.utf8_lossy() }
+      == CommandResult { stdout: example_report.utf8_lossy() }
   })
 }
 
 test "a file with no wells gives an empty comparison" with scenarios {
-  with_example(() => {
-    write_file("wells.csv", header)
+  with_wells("", () => {
     result = run_command("wells.csv parents.csv")
     expect result.exit_code == 0 and result.stdout.ends_with("Changed calls: 0\n")
   })
 }
 
 test "a name can't add lines to the report, or control the terminal" with scenarios {
-  with_example(() => {
-    write_file("wells.csv", header + "\"P\n1\",A1,sample,\u{1b}[2J,2000,0,,\n")
+  with_wells("\"P\n1\",A1,sample,\u{1b}[2J,2000,0,,\n", () => {
     output = run_command("wells.csv parents.csv").stdout
     expect output.contains("P\u{fffd}1  no new calls: it has no blanks\n")
     expect not output.contains("P\n1") and not output.contains("\u{1b}")
@@ -44,7 +64,7 @@ test "a name can't add lines to the report, or control the terminal" with scenar
 }
 
 test "bad input is reported with its file and line, and nothing is printed" with scenarios {
-  with_example(() => {
+  with_files(example_wells, example_parents, () => {
     write_file("bad.csv", header + "P1,A1,sample,s,1,2,Alba,Brunna\n")
     expect run_command("bad.csv parents.csv")
       == failure(1, `bad.csv: line 2: the parent "Brunna" isn't in the file of parent lines`)
@@ -56,7 +76,7 @@ test "bad input is reported with its file and line, and nothing is printed" with
 }
 
 test "a report that can't be written is a failure" with scenarios {
-  with_example(() => {
+  with_files(example_wells, example_parents, () => {
     process = start_command("wells.csv parents.csv")
     process.close_output()
     expect process.wait_for_exit(1m) == 3
@@ -64,7 +84,7 @@ test "a report that can't be written is a failure" with scenarios {
 }
 
 test "a bad answer from Python stops the run, and nothing is printed" with scenarios {
-  with_example(() => {
+  with_files(example_wells, example_parents, () => {
     Legacy.read_wells.answer_next([])
     expect run_command("wells.csv parents.csv")
       == failure(4, "plate P1: the Python module didn't give one answer for each well")
@@ -90,53 +110,15 @@ test "--csv lists every sample, changed or not, and no name runs as a formula" w
     "P","B3","'=1+1","uncalled","BB","AA x ?","new","0","800"
     """
 
-  with_example(() => {
-    write_file("wells.csv", header + rows)
-    expect run_command("--csv wells.csv parents.csv") == CommandResult { stdout: "{expected}\n" }
+  with_wells(rows, () => {
+    expect run_command("--csv wells.csv parents.csv") == printed(expected)
   })
-}
-
-const marked_header = "plate,marker,well,role,sample,fam,hex,mother,father\n"
-
-const marked_parents = """
-  line,marker,genotype
-  Alba,M1,AA
-  Alba,M2,BB
-  Bruna,M1,BB
-  Bruna,M2,AA
-  Cora,M1,AA
-  Cora,M2,AA
-  Dora,M1,BB
-  Wild,M1,
-  """
-
-fn with_markers(rows: Str, scene: fn()) {
-  scenarios.run(main, autostart: false, () => {
-    write_file("wells.csv", marked_header + rows)
-    write_file("parents.csv", marked_parents)
-    scene()
-  })
-}
-
-fn printed(lines: Str) -> CommandResult { CommandResult { stdout: "{lines}\n" } }
-
-fn warned(lines: Str, warnings: [Str]) -> CommandResult {
-  CommandResult {
-    stdout: "{lines}\n",
-    stderr: warnings.map(warning => "seedcalls: {warning}\n").join(""),
-  }
 }
 
 test "each marker on a plate has its own regions, and the counts cover them all" with scenarios {
   rows = """
-    P1,M1,A1,blank,,300,200,,
-    P1,M1,A2,AA,,4100,400,,
-    P1,M1,A3,AB,,2300,2200,,
-    P1,M1,A4,BB,,500,4000,,
-    P1,M2,E1,blank,,500,400,,
-    P1,M2,E2,AA,,4420,480,,
-    P1,M2,E3,AB,,2900,1000,,
-    P1,M2,E4,BB,,700,2200,,
+    {usual_plate("P1,M1")}
+    {weak_hex_plate("P1,M2")}
     P1,M1,B1,sample,s1,2200,2250,Alba,Bruna
     P1,M2,F1,sample,s1,2800,950,Alba,Bruna
     P1,M1,B2,sample,s2,3900,420,Alba,Bruna
@@ -171,28 +153,17 @@ test "each marker on a plate has its own regions, and the counts cover them all"
 
   with_markers(rows, () => {
     expect run_command("wells.csv parents.csv")
-      == warned(expected, ["Dora isn't listed at marker M2, so is unknown there"])
+      == printed(expected, ["Dora isn't listed at marker M2, so is unknown there"])
   })
 }
 
 test "each marker on a plate has its own blanks, refusal and place in the order" with scenarios {
   rows = """
-    P1,M1,A1,blank,,300,200,,
-    P1,M1,A2,AA,,4100,400,,
-    P1,M1,A3,AB,,2300,2200,,
-    P1,M1,A4,BB,,500,4000,,
-    P2,M1,A1,blank,,300,200,,
-    P2,M1,A2,AA,,4100,400,,
-    P2,M1,A3,AB,,2300,2200,,
-    P2,M1,A4,BB,,500,4000,,
-    P1,M2,E1,blank,,500,400,,
-    P1,M2,E2,AA,,4420,480,,
-    P1,M2,E3,AB,,2900,1000,,
-    P1,M2,E4,BB,,700,2200,,
+    {usual_plate("P1,M1")}
+    {usual_plate("P2,M1")}
+    {weak_hex_plate("P1,M2")}
     P1,M2,E5,blank,,2500,400,,
-    P2,M2,E2,AA,,4420,480,,
-    P2,M2,E3,AB,,2900,1000,,
-    P2,M2,E4,BB,,700,2200,,
+    {weak_hex_controls("P2,M2")}
     P2,M2,F1,sample,s1,800,400,Alba,Dora
     P1,M2,F1,sample,s1,2800,950,Alba,Bruna
     P2,M1,B1,sample,,500,3900,Dora,Alba
@@ -208,7 +179,7 @@ test "each marker on a plate has its own blanks, refusal and place in the order"
     """
 
   with_markers(rows, () => {
-    expect run_command("--csv wells.csv parents.csv") == warned(expected, [
+    expect run_command("--csv wells.csv parents.csv") == printed(expected, [
       "plate P1, marker M2: no new calls: the blank in E5 glows",
       "plate P2, marker M2: no new calls: it has no blanks",
       "Dora isn't listed at marker M2, so is unknown there",
@@ -225,10 +196,7 @@ test "--csv has the column of markers even if there are no wells" with scenarios
 
 test "a marker that the file of parents lacks is a mistake" with scenarios {
   rows = """
-    P1,M1,A1,blank,,300,200,,
-    P1,M1,A2,AA,,4100,400,,
-    P1,M1,A3,AB,,2300,2200,,
-    P1,M1,A4,BB,,500,4000,,
+    {usual_plate("P1,M1")}
     P1,M1,B1,sample,s1,2200,2250,Alba,Bruna
     P1,snp9,B2,sample,s1,2200,2250,Alba,Bruna
     """
@@ -253,14 +221,8 @@ test "a bad answer from Python is reported with its marker" with scenarios {
 
 test "--seeds --csv has each seed's verdicts, and its result at every marker" with scenarios {
   rows = """
-    P1,M2,E1,blank,,500,400,,
-    P1,M2,E2,AA,,4420,480,,
-    P1,M2,E3,AB,,2900,1000,,
-    P1,M2,E4,BB,,700,2200,,
-    P2,M1,A1,blank,,300,200,,
-    P2,M1,A2,AA,,4100,400,,
-    P2,M1,A3,AB,,2300,2200,,
-    P2,M1,A4,BB,,500,4000,,
+    {weak_hex_plate("P1,M2")}
+    {usual_plate("P2,M1")}
     P2,M1,B1,sample,t1,4000,380,Wild,Bruna
     P1,M2,F1,sample,t2,2800,950,Alba,Wild
     P2,M1,B2,sample,t3,520,3800,Dora,Bruna
@@ -283,7 +245,7 @@ test "--seeds --csv has each seed's verdicts, and its result at every marker" wi
     """
 
   with_markers(rows, () => {
-    expect run_command("--seeds --csv wells.csv parents.csv") == warned(expected, [
+    expect run_command("--seeds --csv wells.csv parents.csv") == printed(expected, [
       "plate P3, marker M1: no new calls: it has no blanks",
       "plate P3, marker M3: no new calls: it has no controls",
       "Wild isn't listed at marker M2, so is unknown there",
@@ -294,14 +256,8 @@ test "--seeds --csv has each seed's verdicts, and its result at every marker" wi
 
 test "with --seeds, a seed's wells have to name the same parents" with scenarios {
   rows = """
-    P1,M1,A1,blank,,300,200,,
-    P1,M1,A2,AA,,4100,400,,
-    P1,M1,A3,AB,,2300,2200,,
-    P1,M1,A4,BB,,500,4000,,
-    P2,M2,E1,blank,,500,400,,
-    P2,M2,E2,AA,,4420,480,,
-    P2,M2,E3,AB,,2900,1000,,
-    P2,M2,E4,BB,,700,2200,,
+    {usual_plate("P1,M1")}
+    {weak_hex_plate("P2,M2")}
     P1,M1,B1,sample,lot7-01,2200,2250,Alba,Bruna
     P2,M2,F1,sample,lot7-01,2800,950,Bruna,Alba
     """
@@ -320,7 +276,7 @@ test "no seed's or marker's name runs as a formula, or controls the terminal" wi
 
   with_markers("P1,=M,A1,sample,=1+1,2000,0,,", () => {
     expect run_command("--seeds --csv wells.csv parents.csv")
-      == warned(expected, ["plate P1, marker =M: no new calls: it has no blanks"])
+      == printed(expected, ["plate P1, marker =M: no new calls: it has no blanks"])
 
     write_file("wells.csv", marked_header + "P1,\u{1b}[2J,A1,sample,\"s\n1\",2000,0,,")
     output = run_command("--seeds wells.csv parents.csv").stdout
@@ -330,14 +286,8 @@ test "no seed's or marker's name runs as a formula, or controls the terminal" wi
 
 test "--seeds counts each cross's seeds by verdict, and then lists them" with scenarios {
   rows = """
-    P1,M1,A1,blank,,300,200,,
-    P1,M1,A2,AA,,4100,400,,
-    P1,M1,A3,AB,,2300,2200,,
-    P1,M1,A4,BB,,500,4000,,
-    P2,M2,E1,blank,,500,400,,
-    P2,M2,E2,AA,,4420,480,,
-    P2,M2,E3,AB,,2900,1000,,
-    P2,M2,E4,BB,,700,2200,,
+    {usual_plate("P1,M1")}
+    {weak_hex_plate("P2,M2")}
     P1,M1,B1,sample,s1,2200,2250,Alba,Bruna
     P1,M1,B2,sample,s1,330,220,Alba,Bruna
     P1,M1,B3,sample,s2,3900,420,Alba,Bruna
@@ -381,10 +331,7 @@ test "--seeds counts each cross's seeds by verdict, and then lists them" with sc
 
 test "--seeds works without the column of markers, and rounds hybrid% down" with scenarios {
   rows = """
-    P1,A1,blank,,300,200,,
-    P1,A2,AA,,4100,400,,
-    P1,A3,AB,,2300,2200,,
-    P1,A4,BB,,500,4000,,
+    {usual_plate("P1")}
     P1,B1,sample,u1,2200,2250,Alba,Bruna
     P1,B2,sample,u2,2250,2100,Alba,Bruna
     P1,B3,sample,u3,520,3800,Alba,Bruna
@@ -408,31 +355,25 @@ test "--seeds works without the column of markers, and rounds hybrid% down" with
     u5      F1      F1      unproven  unproven     none        AB
     """
 
-  with_example(() => {
-    write_file("wells.csv", header + rows)
-    write_file("parents.csv", "line,genotype\nAlba,AA\nBruna,BB\nF1,AB\n")
+  with_wells(rows, () => {
     expect run_command("--seeds wells.csv parents.csv") == printed(expected)
   })
 }
 
 test "with no seeds, the tables are just titles and the CSV is just a header" with scenarios {
-  with_example(() => {
-    rows = each("", "P1,A1,AA,Alba,1,2,,")
-    warnings: List<Str> = if rows == "" { [] } else { ["plate P1: no new calls: it has no blanks"] }
-    write_file("wells.csv", header + rows)
+  rows = each("", "P1,A1,AA,Alba,1,2,,")
+  warnings: List<Str> = if rows == "" { [] } else { ["plate P1: no new calls: it has no blanks"] }
+  with_wells(rows, () => {
     expect run_command("--seeds wells.csv parents.csv")
-      == warned("Crosses: 0\n\nSeeds: 0", warnings)
+      == printed("Crosses: 0\n\nSeeds: 0", warnings)
     expect run_command("--seeds --csv wells.csv parents.csv")
-      == warned("sample,mother,father,verdict,old_verdict,mismatches,marker", warnings)
+      == printed("sample,mother,father,verdict,old_verdict,mismatches,marker", warnings)
   })
 }
 
 test "an unread sample has no calls or signals, even on a refused plate" with scenarios {
   rows = """
-    P1,A1,blank,,300,200,,
-    P1,A2,AA,,4100,400,,
-    P1,A3,AB,,2300,2200,,
-    P1,A4,BB,,500,4000,,
+    {usual_plate("P1")}
     P1,B1,sample,s1,520, over ,Bruna,Bruna
     P1,B2,sample,s2,2200,2250,Alba,Bruna
     P2,B1,sample,s3,Over,OVER,Alba,Bruna
@@ -449,10 +390,9 @@ test "an unread sample has no calls or signals, even on a refused plate" with sc
     P2,B1,s3,uncalled,unread,AA x BB,neither,,
     """
 
-  with_example(() => {
-    write_file("wells.csv", header + rows)
+  with_wells(rows, () => {
     expect run_command("--csv wells.csv parents.csv")
-      == warned(expected, ["plate P2: no new calls: it has no blanks"])
+      == printed(expected, ["plate P2: no new calls: it has no blanks"])
   })
 }
 
@@ -460,10 +400,7 @@ test "for --seeds, an unread sample is an uncalled well, with its place in the o
     with scenarios {
   rows = """
     P2,M2,B1,sample,s3,,,Alba,Bruna
-    P1,M1,A1,blank,,300,200,,
-    P1,M1,A2,AA,,4100,400,,
-    P1,M1,A3,AB,,2300,2200,,
-    P1,M1,A4,BB,,500,4000,,
+    {usual_plate("P1,M1")}
     P1,M1,B1,sample,s1,2200,2250,Alba,Bruna
     P1,M1,B2,sample,s1,,2250,Alba,Bruna
     P1,M1,B3,sample,s2,3900,420,Alba,Bruna
@@ -484,16 +421,13 @@ test "for --seeds, an unread sample is an uncalled well, with its place in the o
 
   with_markers(rows, () => {
     expect run_command("--seeds wells.csv parents.csv")
-      == warned(expected, ["plate P2, marker M2: no new calls: it has no blanks"])
+      == printed(expected, ["plate P2, marker M2: no new calls: it has no blanks"])
   })
 }
 
 test "the report names each plate's unread wells, and counts the samples" with scenarios {
   rows = """
-    P1,A1,blank,,300,200,,
-    P1,A2,AA,,4100,400,,
-    P1,A3,AB,,2300,2200,,
-    P1,A4,BB,,500,4000,,
+    {usual_plate("P1")}
     P1,B1,sample,s1,2200,2250,Alba,Bruna
     P1,B3,sample,s3,OVER,420,Alba,Bruna
     P1,A5,AB,,,,,
@@ -532,8 +466,7 @@ test "the report names each plate's unread wells, and counts the samples" with s
     P2     B1    s5      AB   bad plate  AA x BB  neither
     """
 
-  with_example(() => {
-    write_file("wells.csv", header + rows)
+  with_wells(rows, () => {
     expect run_command("wells.csv parents.csv") == printed(expected)
   })
 }
@@ -548,9 +481,7 @@ test "both methods work from a plate's other wells, even if there are none" with
     P1,B1,sample,s1,1700,1600,Alba,Bruna
     P1,B2,sample,s2,3200,3250,Alba,Bruna
     P2,A1,blank,,,,,
-    P2,A2,AA,,4100,400,,
-    P2,A3,AB,,2300,2200,,
-    P2,A4,BB,,500,4000,,
+    {usual_controls("P2")}
     P2,B1,sample,s3,600,600,Alba,Bruna
     P3,A1,AA,,,,,
     """
@@ -581,8 +512,7 @@ test "both methods work from a plate's other wells, even if there are none" with
     P2     B1    s3      AB   bad plate  AA x BB  neither
     """
 
-  with_example(() => {
-    write_file("wells.csv", header + rows)
+  with_wells(rows, () => {
     expect run_command("wells.csv parents.csv") == printed(expected)
   })
 }
@@ -590,10 +520,7 @@ test "both methods work from a plate's other wells, even if there are none" with
 test "a marker whose wells are all unread keeps its place in the list of plates" with scenarios {
   rows = """
     P1,M2,E1,sample,s1,OVER,OVER,Alba,Bruna
-    P1,M1,A1,blank,,300,200,,
-    P1,M1,A2,AA,,4100,400,,
-    P1,M1,A3,AB,,2300,2200,,
-    P1,M1,A4,BB,,500,4000,,
+    {usual_plate("P1,M1")}
     P1,M1,B1,sample,s1,2200,2250,Alba,Bruna
     """
 
@@ -627,14 +554,8 @@ test "a marker whose wells are all unread keeps its place in the list of plates"
 
 // The seed is AB at M1 and AA at M2, so it's off-type.
 const off_type_seed = """
-  P1,M1,A1,blank,,300,200,,
-  P1,M1,A2,AA,,4100,400,,
-  P1,M1,A3,AB,,2300,2200,,
-  P1,M1,A4,BB,,500,4000,,
-  P2,M2,A1,blank,,300,200,,
-  P2,M2,A2,AA,,4100,400,,
-  P2,M2,A3,AB,,2300,2200,,
-  P2,M2,A4,BB,,500,4000,,
+  {usual_plate("P1,M1")}
+  {usual_plate("P2,M2")}
   P1,M1,B1,sample,s1,2200,2250,Alba,Bruna
   P2,M2,B1,sample,s1,3900,420,Alba,Bruna
   """
@@ -652,19 +573,15 @@ test "--seeds names a refused plate on standard error" with scenarios {
     s1      Alba    Bruna   hybrid   off-type     none        AB  uncalled
     """
 
-  with_markers("{off_type_seed}\nP2,M2,A5,blank,,1500,200,,", () => {
-    write_file("parents.csv", pure_parents)
+  with_files("{marked_header}{off_type_seed}\nP2,M2,A5,blank,,1500,200,,", pure_parents, () => {
     expect run_command("--seeds wells.csv parents.csv")
-      == warned(expected, ["plate P2, marker M2: no new calls: the blank in A5 glows"])
+      == printed(expected, ["plate P2, marker M2: no new calls: the blank in A5 glows"])
   })
 }
 
 test "--csv names a refused plate on standard error, even if it has no samples" with scenarios {
   rows = """
-    P1,A1,blank,,300,200,,
-    P1,A2,AA,,4100,400,,
-    P1,A3,AB,,2300,2200,,
-    P1,A4,BB,,500,4000,,
+    {usual_plate("P1")}
     p1,A5,blank,,2300,2200,,
     P1,B1,sample,s1,2200,2250,Alba,Bruna
     """
@@ -674,10 +591,9 @@ test "--csv names a refused plate on standard error, even if it has no samples" 
     P1,B1,s1,AB,AB,AA x BB,neither,1900,2050
     """
 
-  with_example(() => {
-    write_file("wells.csv", header + rows)
+  with_wells(rows, () => {
     expect run_command("--csv wells.csv parents.csv")
-      == warned(expected, ["plate p1: no new calls: it has no controls"])
+      == printed(expected, ["plate p1: no new calls: it has no controls"])
   })
 }
 
@@ -704,10 +620,10 @@ test "a typo in the file of parents is named on standard error" with scenarios {
     s1,Alba,Bruna,hybrid,hybrid,none,AB,AA
     """
 
-  with_markers(off_type_seed, () => {
-    write_file("parents.csv", pure_parents.replace("Bruna,M2", each("Bruna,m2", "bruna,M2")))
+  parents = pure_parents.replace("Bruna,M2", each("Bruna,m2", "bruna,M2"))
+  with_files(marked_header + off_type_seed, parents, () => {
     expect run_command("--seeds --csv wells.csv parents.csv")
-      == warned(expected, ["Bruna isn't listed at marker M2, so is unknown there"])
+      == printed(expected, ["Bruna isn't listed at marker M2, so is unknown there"])
   })
 }
 
@@ -722,13 +638,9 @@ test "a reason names the well that's too bright, and not one that seems to be mi
     with scenarios {
   rows = """
     P1,A1,blank,,4100,4000,,
-    P1,A2,AA,,4100,400,,
-    P1,A3,AB,,2300,2200,,
-    P1,A4,BB,,500,4000,,
+    {usual_controls("P1")}
     P2,A1,blank,,OVER,OVER,,
-    P2,A2,AA,,4100,400,,
-    P2,A3,AB,,2300,2200,,
-    P2,A4,BB,,500,4000,,
+    {usual_controls("P2")}
     P3,A1,blank,,300,200,,
     P3,A2,AA,,OVER,400,,
     P3,A3,AB,,2300,2200,,
@@ -783,8 +695,7 @@ test "a reason names the well that's too bright, and not one that seems to be mi
     P3     B1    s1      AB   bad plate  AA x BB  neither
     """
 
-  with_example(() => {
-    write_file("wells.csv", header + rows)
+  with_wells(rows, () => {
     expect run_command("wells.csv parents.csv") == printed(expected)
   })
 }
