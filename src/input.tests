@@ -1,19 +1,22 @@
 import ./dyes { Reading }
+import ./fixtures { header, marked_header }
 
 const parents_file = "line,genotype\nAlba,AA\nBruna,BB\nF1,AB\nWild,\n"
-const header = "plate,well,role,sample,fam,hex,mother,father\n"
+const marked_parents = "line,marker,genotype\nAlba,M1,AA\nAlba,M2,BB\nDora,M1,BB\nWild,M3,\n"
 
 fn plates_in(text: Str) -> List<Plate> { read_wells(text, read_parent_lines(parents_file)).plates }
 
-fn complaint_about_wells(text: Str) -> Text {
-  _ = plates_in(text) catch e { return "{e}" }
+fn marked_plates(rows: Str) -> List<Plate> {
+  read_wells(marked_header + rows, read_parent_lines(marked_parents)).plates
+}
+
+// Returns the first mistake in the two files. The file of parents is read first.
+fn complaint(wells: Str = header, parents: Str = parents_file) -> Text {
+  _ = read_wells(wells, read_parent_lines(parents)) catch e { return "{e}" }
   "accepted"
 }
 
-fn complaint_about_parents(text: Str) -> Text {
-  _ = read_parent_lines(text) catch e { return "{e}" }
-  "accepted"
-}
+// Wells
 
 test "wells are gathered by plate and role" {
   rows = """
@@ -48,61 +51,6 @@ test "wells are gathered by plate and role" {
   ]
 }
 
-test "a spreadsheet's export is read like a plain file" {
-  export = "\u{feff}Well, Plate,Role,Sample,HEX,FAM,Note,Mother,Father\r\n"
-    + "A1, P1 ,sample,s1, 2,1,\"cracked, dry\",F1 ,F1\r\n,,,,,,,,\r\n"
-  expect plates_in(export) == plates_in(header + "P1,A1,sample,s1,1,2,F1,F1")
-}
-
-test "an empty row is ignored, however wide it is and even above the header" {
-  row = "P1,A1,sample,s1,1,2,F1,F1\n"
-  text = each(header + "  \n" + row, header + row + ",,\n", ",,,,,,,\n" + header + row)
-  expect plates_in(text) == plates_in(header + row)
-}
-
-test "other columns are ignored, even if two have the same name" {
-  expect plates_in("note,note,{header}cracked,dry,P1,A1,blank,,1,2,,")
-    == plates_in(header + "P1,A1,blank,,1,2,,")
-}
-
-test "a missing column is reported with the header's own line" {
-  expect complaint_about_parents("\n\nline,type\n") == `line 3: there's no column named "genotype"`
-}
-
-test "any kind of space around a name is trimmed" {
-  space = each("\t", "\u{a0}", "\u{202f}", "\u{3000}")
-  text = header + "P1,A1,blank,,1,2,,\n"
-  row = "P1,A2,sample,s1,3,4,Alba,\n"
-  expect plates_in(text + row.replace("P1", "P1{space}")) == plates_in(text + row)
-  expect plates_in((text + ",,\n" + row).replace(",", "{space},{space}")) == plates_in(text + row)
-  expect complaint_about_wells("{text}P1,A1{space},blank,,1,2,,")
-    == "line 3: well A1 of plate P1 is listed twice"
-}
-
-table BadWell | row: Str                   | message: Str {
-  no_plate    | ",A2,blank,,1,2,,"         | `the column "plate" is empty`
-  no_well     | "P1,,blank,,1,2,,"         | `the column "well" is empty`
-  repeated    | "P1,A1,sample,,1,2,,"      | "well A1 of plate P1 is listed twice"
-  role        | "P1,A2,ntc,,1,2,,"         | `the role "ntc" isn't sample, blank, AA, AB or BB`
-  huge        | "P1,A2,blank,,1,2e9,,"     | "fam and hex must be numbers between -1e9 and 1e9"
-  word        | "P1,A2,blank,,OVERFLW,2,," | `the column "fam" must be a number`
-  huge_word   | "P1,A2,blank,,2e9,n/a,,"   | `the column "hex" must be a number`
-  short       | "P1,A2,blank,,1,2,"        | "the row has a different number of cells than the header"
-  parent      | "P1,A2,sample,,1,2,,alba"  | `the parent "alba" isn't in the file of parent lines`
-}
-
-test "a bad well is refused with its line" {
-  bad = each(BadWell.all)
-  expect complaint_about_wells("{header}P1,A1,blank,,1,2,,\n{bad.row}") == "line 3: {bad.message}"
-}
-
-test "a level that isn't a number is refused, even if the other dye is missing" {
-  level = each("NaN", "inf", "1,5", "n/a", "-", "OVE", "OVER 9")
-  other = each("2", "", "OVER")
-  levels = each("{level},{other}", "{other},{level}")
-  expect complaint_about_wells("{header}P1,A1,blank,,{levels},,").contains("line 2")
-}
-
 test "a well is unread if either dye is empty or OVER, in any case and with any spaces" {
   missing = each("", " ", "OVER", "over", "\u{a0}oVeR ")
   levels = each("{missing},2", "1,{missing}", "{missing},{missing}")
@@ -120,41 +68,33 @@ test "a well is unread if either dye is empty or OVER, in any case and with any 
   ]
 }
 
-table BadUnread | row: Str                   | message: Str {
-  word          | "P1,A2,sample,,,n/a,,"     | `the column "hex" must be a number`
-  huge          | "P1,A2,sample,,OVER,2e9,," | "fam and hex must be numbers between -1e9 and 1e9"
-  negative      | "P1,A2,AA,,-2e9,,,"        | "fam and hex must be numbers between -1e9 and 1e9"
-  no_well       | "P1,,blank,,,,,"           | `the column "well" is empty`
-  repeated      | "P1,A1,sample,,1,2,,"      | "well A1 of plate P1 is listed twice"
-  role          | "P1,A2,ntc,,,,,"           | `the role "ntc" isn't sample, blank, AA, AB or BB`
-  parent        | "P1,A2,sample,,,,Al,"      | `the parent "Al" isn't in the file of parent lines`
+// What a spreadsheet adds
+
+test "a spreadsheet's export is read like a plain file" {
+  export = "\u{feff}Well, Plate,Role,Sample,HEX,FAM,Note,Mother,Father\r\n"
+    + "A1, P1 ,sample,s1, 2,1,\"cracked, dry\",F1 ,F1\r\n,,,,,,,,\r\n"
+  expect plates_in(export) == plates_in(header + "P1,A1,sample,s1,1,2,F1,F1")
 }
 
-test "the rest of an unread well's row is checked as any other's" {
-  bad = each(BadUnread.all)
-  expect complaint_about_wells("{header}P1,A1,blank,,,,,\n{bad.row}") == "line 3: {bad.message}"
+test "any kind of space around a name is trimmed" {
+  space = each("\t", "\u{a0}", "\u{202f}", "\u{3000}")
+  text = header + "P1,A1,blank,,1,2,,\n"
+  row = "P1,A2,sample,s1,3,4,Alba,\n"
+  expect plates_in(text + row.replace("P1", "P1{space}")) == plates_in(text + row)
+  expect plates_in((text + ",,\n" + row).replace(",", "{space},{space}")) == plates_in(text + row)
+  expect complaint("{text}P1,A1{space},blank,,1,2,,")
+    == "line 3: well A1 of plate P1 is listed twice"
 }
 
-test "a file needs its columns, even if it has no rows" {
-  expect plates_in(header).is_empty()
-  expect complaint_about_wells("") == "line 1: the file is empty"
-  expect complaint_about_wells(header.replace("mother", "dam"))
-    == `line 1: there's no column named "mother"`
+test "an empty row is ignored, however wide it is and even above the header" {
+  row = "P1,A1,sample,s1,1,2,F1,F1\n"
+  text = each(header + "  \n" + row, header + row + ",,\n", ",,,,,,,\n" + header + row)
+  expect plates_in(text) == plates_in(header + row)
 }
 
-test "a bad parent line is refused" {
-  expect complaint_about_parents(parents_file + "Alba,BB")
-    == `line 6: the parent "Alba" is listed twice`
-  expect complaint_about_parents(parents_file + "Cora,A")
-    == `line 6: the genotype "A" isn't AA, AB, BB or empty`
-  expect complaint_about_parents(parents_file + ",AA") == `line 6: the column "line" is empty`
-}
-
-test "damaged input is read or refused, and never crashes" (position: u16, new_byte: u8?) {
-  var bytes = concat([header, "P1,A1,sample,\"s 1\",1e3,-2.5,Alba,Wild\nP1,A2,BB,,1,2,,\n"])
-  index = Int(position) % bytes.size
-  if new_byte is some(byte) { bytes[index] = byte } else { bytes.truncate(index) }
-  _ = complaint_about_wells(bytes.utf8_lossy())
+test "other columns are ignored, even if two have the same name" {
+  expect plates_in("note,note,{header}cracked,dry,P1,A1,blank,,1,2,,")
+    == plates_in(header + "P1,A1,blank,,1,2,,")
 }
 
 // What a spreadsheet may put around the data. Positions wrap around.
@@ -192,6 +132,18 @@ test "no mix of empty rows and other columns changes what's read" (clutter: List
   expect read_parent_lines(cluttered(parents_file, clutter)) == read_parent_lines(parents_file)
 }
 
+// Mistakes
+
+test "a file needs its columns, even if it has no rows" {
+  expect plates_in(header).is_empty()
+  expect complaint("") == "line 1: the file is empty"
+  expect complaint(header.replace("mother", "dam")) == `line 1: there's no column named "mother"`
+}
+
+test "a missing column is reported with the header's own line" {
+  expect complaint(parents: "\n\nline,type\n") == `line 3: there's no column named "genotype"`
+}
+
 test "a row of the wrong width, or a needed column that's repeated, is refused" {
   text = each(
     header + "P1,A1,sample,s1,1,2,Alba",
@@ -199,20 +151,66 @@ test "a row of the wrong width, or a needed column that's repeated, is refused" 
     "\nFAM,{header}3,P1,A1,blank,,1,2,,",
   )
 
-  expect complaint_about_wells(text).contains("line 2")
+  expect complaint(text).contains("line 2")
 }
 
-const marked_parents = "line,marker,genotype\nAlba,M1,AA\nAlba,M2,BB\nDora,M1,BB\nWild,M3,\n"
-const marked_header = "plate,marker,well,role,sample,fam,hex,mother,father\n"
-
-fn marked_plates(rows: Str) -> List<Plate> {
-  read_wells(marked_header + rows, read_parent_lines(marked_parents)).plates
+table BadRow | row: Str                   | message: Str {
+  no_plate   | ",A2,blank,,1,2,,"         | `the column "plate" is empty`
+  no_well    | "P1,,blank,,1,2,,"         | `the column "well" is empty`
+  repeated   | "P1,A1,sample,,1,2,,"      | "well A1 of plate P1 is listed twice"
+  role       | "P1,A2,ntc,,1,2,,"         | `the role "ntc" isn't sample, blank, AA, AB or BB`
+  huge       | "P1,A2,blank,,1,2e9,,"     | "fam and hex must be numbers between -1e9 and 1e9"
+  huge_over  | "P1,A2,sample,,OVER,2e9,," | "fam and hex must be numbers between -1e9 and 1e9"
+  negative   | "P1,A2,AA,,-2e9,,,"        | "fam and hex must be numbers between -1e9 and 1e9"
+  word       | "P1,A2,blank,,OVERFLW,2,," | `the column "fam" must be a number`
+  huge_word  | "P1,A2,blank,,2e9,n/a,,"   | `the column "hex" must be a number`
+  empty_word | "P1,A2,sample,,,n/a,,"     | `the column "hex" must be a number`
+  short      | "P1,A2,blank,,1,2,"        | "the row has a different number of cells than the header"
+  father     | "P1,A2,sample,,1,2,,alba"  | `the parent "alba" isn't in the file of parent lines`
+  mother     | "P1,A2,sample,,1,2,Al,"    | `the parent "Al" isn't in the file of parent lines`
 }
 
-fn complaint_about_files(wells: Str, parents: Str) -> Text {
-  _ = read_wells(wells, read_parent_lines(parents)) catch e { return "{e}" }
-  "accepted"
+test "a bad row is refused with its line, whether or not its well or the one above is unread" {
+  bad = each(BadRow.all)
+  above = each("P1,A1,blank,,1,2,,", "P1,A1,blank,,,,,")
+  row = bad.row.replace(",1,2,", each(",1,2,", ",,,"))
+  expect complaint("{header}{above}\n{row}") == "line 3: {bad.message}"
 }
+
+// So a well is listed once on its whole plate, and not once for each marker.
+test "a bad row is refused with markers too, at the same marker as the row above or another" {
+  bad = each(BadRow.all)
+  rows = "M1,P1,A1,blank,,1,2,,\n{each("M1", "M2")},{bad.row}"
+  expect complaint("marker,{header}{rows}", marked_parents) == "line 3: {bad.message}"
+}
+
+test "a level that isn't a number is refused, even if the other dye is missing" {
+  level = each("NaN", "inf", "1,5", "n/a", "-", "OVE", "OVER 9")
+  other = each("2", "", "OVER")
+  levels = each("{level},{other}", "{other},{level}")
+  expect complaint("{header}P1,A1,blank,,{levels},,").contains("line 2")
+}
+
+test "a bad parent line is refused" {
+  expect complaint(parents: parents_file + "Alba,BB") == `line 6: the parent "Alba" is listed twice`
+  expect complaint(parents: parents_file + "Cora,A")
+    == `line 6: the genotype "A" isn't AA, AB, BB or empty`
+  expect complaint(parents: parents_file + ",AA") == `line 6: the column "line" is empty`
+}
+
+test "without markers, an empty file of parents lacks the parent and not the marker" {
+  expect complaint(header + "P1,A1,sample,,1,2,Alba,", "line,genotype")
+    == `line 2: the parent "Alba" isn't in the file of parent lines`
+}
+
+test "damaged input is read or refused, and never crashes" (position: u16, new_byte: u8?) {
+  var bytes = concat([header, "P1,A1,sample,\"s 1\",1e3,-2.5,Alba,Wild\nP1,A2,BB,,1,2,,\n"])
+  index = Int(position) % bytes.size
+  if new_byte is some(byte) { bytes[index] = byte } else { bytes.truncate(index) }
+  _ = complaint(bytes.utf8_lossy())
+}
+
+// Markers
 
 test "each marker's wells on a plate are a plate of their own" {
   plates = marked_plates("""
@@ -240,44 +238,34 @@ test "parents are looked up at the well's marker, and are unknown where they are
   ]
 }
 
+test "a well needs a marker, which has to be in the file of parents if it names a parent" {
+  above = "{marked_header}P1,M1,A1,blank,,1,2,,\n"
+  expect complaint("{above}P1, ,A2,blank,,1,2,,", marked_parents)
+    == `line 3: the column "marker" is empty`
+  expect complaint("{above}P1,m1,A2,sample,,1,2,{each(",Alba", "Al,")}", marked_parents)
+    == `line 3: the marker "m1" isn't in the file of parent lines`
+}
+
 test "a marker needn't be in the file of parents unless a sample names a parent" {
   expect marked_plates("P1,M9,A1,sample,s1,1,2,,\nP1,M9,A2,AA,,1,2,Alba,Dora").size == 1
 }
 
-table BadMarked | row: Str                     | message: Str {
-  no_marker     | "P1, ,A2,blank,,1,2,,"       | `the column "marker" is empty`
-  repeated      | "P1,M2,A1,blank,,1,2,,"      | "well A1 of plate P1 is listed twice"
-  parent        | "P1,M1,A2,sample,,1,2,Al,"   | `the parent "Al" isn't in the file of parent lines`
-  marker        | "P1,m1,A2,sample,,1,2,,Alba" | `the marker "m1" isn't in the file of parent lines`
-  both          | "P1,m1,A2,sample,,1,2,Al,"   | `the marker "m1" isn't in the file of parent lines`
-}
-
-test "a bad well in a file with markers is refused with its line" {
-  bad = each(BadMarked.all)
-  expect complaint_about_files("{marked_header}P1,M1,A1,blank,,1,2,,\n{bad.row}", marked_parents)
-    == "line 3: {bad.message}"
-}
-
 test "a parent line is listed at most once at a marker, which has to be named" {
-  expect complaint_about_parents(marked_parents + "Alba,M2,BB")
+  expect complaint(parents: marked_parents + "Alba,M2,BB")
     == `line 6: the parent "Alba" is listed twice at the marker "M2"`
-  expect complaint_about_parents(marked_parents + "Cora,,BB")
-    == `line 6: the column "marker" is empty`
+  expect complaint(parents: marked_parents + "Cora,,BB") == `line 6: the column "marker" is empty`
 }
 
 test "both files have one column of markers or neither has, even with no rows" {
-  expect complaint_about_files("\n" + marked_header, "line,genotype")
+  expect complaint("\n" + marked_header, "line,genotype")
     == `line 2: the file of parent lines needs a column named "marker" too`
-  expect complaint_about_files(header, "line, Marker ,genotype")
+  expect complaint(header, "line, Marker ,genotype")
     == `line 1: there's no column named "marker", though the file of parent lines has one`
-  expect complaint_about_parents("line,marker,genotype,MARKER")
+  expect complaint(parents: "line,marker,genotype,MARKER")
     == `line 1: two columns are named "marker"`
 }
 
-test "without markers, an empty file of parents lacks the parent and not the marker" {
-  expect complaint_about_files(header + "P1,A1,sample,,1,2,Alba,", "line,genotype")
-    == `line 2: the parent "Alba" isn't in the file of parent lines`
-}
+// Seeds
 
 fn read_by_seed(rows: Str) -> Wells {
   read_wells(marked_header + rows, read_parent_lines(marked_parents), by_seed: true)
