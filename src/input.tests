@@ -1,5 +1,7 @@
+import server/scenarios { run_command }
 import ./dyes { Reading }
 import ./fixtures { header, marked_header }
+import ./main { printed, with_files }
 
 const parents_file = "line,genotype\nAlba,AA\nBruna,BB\nF1,AB\nWild,\n"
 const marked_parents = "line,marker,genotype\nAlba,M1,AA\nAlba,M2,BB\nDora,M1,BB\nWild,M3,\n"
@@ -76,7 +78,29 @@ test "a spreadsheet's export is read like a plain file" {
   expect plates_in(export) == plates_in(header + "P1,A1,sample,s1,1,2,F1,F1")
 }
 
-test "any kind of space around a name is trimmed" {
+test "an export with a byte order mark and empty rows is called like a plain file" with scenarios {
+  rows = """
+    ,,,,,,,,
+    Well, Plate,Role,Sample,HEX,FAM,Note,Father,Mother
+    A1,P1,blank,,200,300,,,
+    A2,P1,AA,,400,4100,,,
+    A3, P1 ,AB,,2200,2.3e3,,,
+    ,,,,,,,,
+    A4,P1\u{a0},BB,,4000,500,,,
+    B1,P1,sample,s1,420,3900,"cracked, dry",Bruna ,Alba
+    """
+
+  expected = """
+    plate,well,sample,old,new,parents,contradicts,corrected_fam,corrected_hex
+    P1,B1,s1,AA,AA,AA x BB,both,3600,220
+    """
+
+  with_files("\u{feff}{rows}\n".replace("\n", "\r\n"), parents_file, () => {
+    expect run_command("--csv wells.csv parents.csv") == printed(expected)
+  })
+}
+
+test "white space around a name is trimmed, even a no-break space" {
   space = each("\t", "\u{a0}", "\u{202f}", "\u{3000}")
   text = header + "P1,A1,blank,,1,2,,\n"
   row = "P1,A2,sample,s1,3,4,Alba,\n"

@@ -48,6 +48,7 @@ test "bad input is reported with its file and line, and nothing is printed" with
     expect run_command("parents.csv wells.csv")
       == failure(1, `wells.csv: line 1: there's no column named "line"`)
     expect run_command("lost.csv parents.csv") == failure(2, "lost.csv: no such file or folder")
+    expect run_command("wells.csv lost.csv") == failure(2, "lost.csv: no such file or folder")
     expect run_command("wells.csv").exit_code == 2
   })
 }
@@ -66,6 +67,13 @@ test "a marker that the file of parents lacks is a mistake" with scenarios {
     write_file("parents.csv", "line,genotype\nAlba,AA\nBruna,BB\n")
     expect run_command("wells.csv parents.csv")
       == failure(1, `wells.csv: line 1: the file of parent lines needs a column named "marker" too`)
+  })
+}
+
+test "a well that's listed at two markers is a mistake" with scenarios {
+  with_markers("P1,M1,A1,blank,,300,200,,\nP1,M2,A1,blank,,300,200,,", () => {
+    expect run_command("--csv wells.csv parents.csv")
+      == failure(1, "wells.csv: line 3: well A1 of plate P1 is listed twice")
   })
 }
 

@@ -1,6 +1,6 @@
 // The report and --csv, as the whole command prints them.
 import server/scenarios { CommandResult, run_command }
-import ./fixtures { usual_controls, usual_plate, weak_hex_controls, weak_hex_plate }
+import ./fixtures { marked_header, usual_controls, usual_plate, weak_hex_controls, weak_hex_plate }
 import ./main { printed, with_files, with_markers, with_wells }
 
 const example_wells: [u8] = embed "../example/wells.csv"
@@ -46,6 +46,42 @@ test "--csv lists every sample, changed or not, and no name runs as a formula" w
     P,B1,"tall, early",AA,AA,AA x BB,both,1900.5,0
     "P","B2","","uncalled","faint","? x ?","neither","0","0"
     "P","B3","'=1+1","uncalled","BB","AA x ?","new","0","800"
+    """
+
+  with_wells(rows, () => {
+    expect run_command("--csv wells.csv parents.csv") == printed(expected)
+  })
+}
+
+test "a sample on the faint limit or the edge of a region is called" with scenarios {
+  rows = """
+    {usual_plate("P1")}
+    P1,B1,sample,s1,1300,200,Alba,Bruna
+    P1,B2,sample,s2,1299.999,200,Alba,Bruna
+    P1,B3,sample,s3,1299.9996,200,Alba,Bruna
+    P1,B4,sample,s4,3500,1000,Alba,Bruna
+    P1,B5,sample,s5,3499.6,1000.4,Alba,Bruna
+    P1,B6,sample,s6,2900,1600,Alba,Bruna
+    P1,B7,sample,s7,2900.4,1599.6,Alba,Bruna
+    P1,B8,sample,s8,1700,2800,Alba,Bruna
+    P1,B9,sample,s9,1699.6,2800.4,Alba,Bruna
+    P1,B10,sample,s10,1100,3400,Alba,Bruna
+    P1,B11,sample,s11,1100.4,3399.6,Alba,Bruna
+    """
+
+  expected = """
+    plate,well,sample,old,new,parents,contradicts,corrected_fam,corrected_hex
+    P1,B1,s1,AA,AA,AA x BB,both,1000,0
+    P1,B2,s2,uncalled,faint,AA x BB,neither,999.999,0
+    P1,B3,s3,AA,AA,AA x BB,both,1000,0
+    P1,B4,s4,AA,AA,AA x BB,both,3200,800
+    P1,B5,s5,AA,between,AA x BB,old,3199.6,800.4
+    P1,B6,s6,AB,AB,AA x BB,neither,2600,1400
+    P1,B7,s7,uncalled,between,AA x BB,neither,2600.4,1399.6
+    P1,B8,s8,AB,AB,AA x BB,neither,1400,2600
+    P1,B9,s9,uncalled,between,AA x BB,neither,1399.6,2600.4
+    P1,B10,s10,BB,BB,AA x BB,both,800,3200
+    P1,B11,s11,BB,between,AA x BB,old,800.4,3199.6
     """
 
   with_wells(rows, () => {
@@ -124,6 +160,26 @@ test "each marker on a plate has its own blanks, refusal and place in the order"
       "plate P2, marker M2: no new calls: it has no blanks",
       "Dora isn't listed at marker M2, so is unknown there",
     ])
+  })
+}
+
+test "a marker that's named marker is shown as any other is" with scenarios {
+  rows = """
+    {usual_plate("P1,marker")}
+    P1,marker,B1,sample,s1,2200,2250,Alba,Bruna
+    P2,marker,B1,sample,s2,3900,420,Alba,Bruna
+    """
+
+  expected = """
+    plate,marker,well,sample,old,new,parents,contradicts,corrected_fam,corrected_hex
+    P1,marker,B1,s1,AB,AB,AA x BB,neither,1900,2050
+    P2,marker,B1,s2,AA,bad plate,AA x BB,old,3900,420
+    """
+
+  parents = "line,marker,genotype\nAlba,marker,AA\nBruna,marker,BB\n"
+  with_files(marked_header + rows, parents, () => {
+    expect run_command("--csv wells.csv parents.csv")
+      == printed(expected, ["plate P2, marker marker: no new calls: it has no blanks"])
   })
 }
 

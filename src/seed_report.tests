@@ -115,8 +115,14 @@ test "--seeds works without the column of markers, and rounds hybrid% down" with
 }
 
 test "with no seeds, the tables are just titles and the CSV is just a header" with scenarios {
-  rows = each("", "P1,A1,AA,Alba,1,2,,")
-  warnings: List<Str> = if rows == "" { [] } else { ["plate P1: no new calls: it has no blanks"] }
+  no_blanks: Text = "P1,A1,AA,Alba,1,2,,"
+  rows = each("", usual_plate("P1"), no_blanks)
+  warnings: List<Str> = if rows == no_blanks {
+    ["plate P1: no new calls: it has no blanks"]
+  } else {
+    []
+  }
+
   with_wells(rows, () => {
     expect run_command("--seeds wells.csv parents.csv")
       == printed("Crosses: 0\n\nSeeds: 0", warnings)
