@@ -5,7 +5,8 @@ import ./plate { Blank, UnreadBlank }
 import ./regions { Overlap, Regions, Span, Spans }
 import ./rules
 
-pub data Control { genotype: Genotype, reading: Reading, signal: Signal }
+// A read control, with what's left of it once the background is removed.
+pub data CorrectedControl { genotype: Genotype, reading: Reading, signal: Signal }
 
 // Why a plate gets no new calls.
 pub type Refusal =
@@ -34,11 +35,18 @@ pub type Calibration {
 }
 
 // The unread blanks count only toward the dark level.
-pub fn calibrate(blanks: [Blank], controls: [Control], unread: [UnreadBlank] = []) -> Calibration {
-  claim succeeds == rules.is_sound(blanks, controls, unread)
+pub fn calibrate(
+  blanks: [Blank],
+  controls: [CorrectedControl],
+  unread_blanks: [UnreadBlank] = [],
+) -> Calibration {
+  claim succeeds == rules.is_sound(blanks, controls, unread_blanks)
   claim if succeeds { rules.is_drawn_from(result, blanks, controls) }
-  claim if succeeds { rules.is_dark_level(result.dark, blanks, controls, unread) }
-  claim if fails refusal { rules.is_reason(refusal, blanks, controls, unread) }
+  claim if succeeds {
+    rules.is_dark_level(result.dark, blanks, controls, unread_blanks)
+  }
+
+  claim if fails refusal { rules.is_reason(refusal, blanks, controls, unread_blanks) }
 
   // Each control that's bright enough would itself be called as what it is.
   claim if succeeds {
@@ -58,16 +66,17 @@ pub fn calibrate(blanks: [Blank], controls: [Control], unread: [UnreadBlank] = [
 
   // This uses raw readings. The correction subtracts the blanks themselves, so blanks that all
   // glow alike would look dark after it.
-  dark = darkest(blanks, bright, unread)
+  dark = darkest(blanks, bright, unread_blanks)
   prove every blank in blanks {
-    rules.glows(blank, blanks, controls, unread) == (blank.reading.total() - dark.total() >= limit)
+    rules.glows(blank, blanks, controls, unread_blanks)
+      == (blank.reading.total() - dark.total() >= limit)
   }
 
   if blanks.first_where(blank => blank.reading.total() - dark.total() >= limit) is some(blank) {
     fail Refusal.blank_glows(blank.well)
   }
 
-  prove every blank in blanks { not rules.glows(blank, blanks, controls, unread) }
+  prove every blank in blanks { not rules.glows(blank, blanks, controls, unread_blanks) }
   spans = Spans { aa: span_of(:aa, bright), ab: span_of(:ab, bright), bb: span_of(:bb, bright) }
   prove every genotype: Genotype { rules.has_genotype(bright, genotype) }
   regions = Regions.draw(spans) catch overlap {
@@ -94,7 +103,7 @@ pub fn Calibration.call(self, signal: Signal) -> Call {
 // Returns the least brightness that can be called: a quarter of the median control's. So that a
 // plate on which nothing amplified isn't called from its noise, it's at least a tenth of the
 // dimmest blank's raw reading. That's no help where the reader has subtracted a baseline.
-fn faint_limit(blanks: [Blank], controls: [Control]) -> FaintLimit {
+fn faint_limit(blanks: [Blank], controls: [CorrectedControl]) -> FaintLimit {
   require not blanks.is_empty() and not controls.is_empty()
   claim every level: Int {
     (level < result.units) == rules.is_too_faint(level, blanks, controls)
@@ -112,7 +121,7 @@ fn faint_limit(blanks: [Blank], controls: [Control]) -> FaintLimit {
 
 // If most controls failed, the median is one of those, and a limit that's drawn from it would let
 // an empty well be called. One bright control is enough to show it, as it may be all that worked.
-fn have_most_failed(controls: [Control]) -> Bool {
+fn have_most_failed(controls: [CorrectedControl]) -> Bool {
   require not controls.is_empty()
   claim result == rules.have_most_failed(controls)
 
@@ -121,7 +130,7 @@ fn have_most_failed(controls: [Control]) -> Bool {
 }
 
 // Of two in the middle this takes the brighter, since a control that fails is dim.
-fn median_brightness(controls: [Control]) -> Rfu {
+fn median_brightness(controls: [CorrectedControl]) -> Rfu {
   require not controls.is_empty()
   claim 2 * controls.count(each => rules.brightness(each.signal) >= result.units) >= controls.size
   claim 2 * controls.count(each => rules.brightness(each.signal) <= result.units) > controls.size
@@ -142,19 +151,19 @@ fn median_brightness(controls: [Control]) -> Rfu {
 
 // Returns the lowest raw level of each dye. An AA control makes little HEX and a BB control little
 // FAM, so this is near the true background even if every blank is contaminated.
-fn darkest(blanks: [Blank], bright: [Control], unread: [UnreadBlank]) -> Reading {
+fn darkest(blanks: [Blank], bright: [CorrectedControl], unread_blanks: [UnreadBlank]) -> Reading {
   require not blanks.is_empty()
-  claim every well in rules.references(blanks, bright, unread) {
+  claim every well in rules.references(blanks, bright, unread_blanks) {
     result.fam <= well.fam and result.hex <= well.hex
   }
 
-  claim any well in rules.references(blanks, bright, unread) { well.fam == result.fam }
-  claim any well in rules.references(blanks, bright, unread) { well.hex == result.hex }
+  claim any well in rules.references(blanks, bright, unread_blanks) { well.fam == result.fam }
+  claim any well in rules.references(blanks, bright, unread_blanks) { well.hex == result.hex }
 
   var dark = blanks[0].reading
   for blank in blanks { dark = darker(dark, blank.reading) }
   for control in bright { dark = darker(dark, control.reading) }
-  for blank in unread {
+  for blank in unread_blanks {
     if blank.cells.fam is :measured(fam) { dark.fam = min(dark.fam, fam) }
     if blank.cells.hex is :measured(hex) { dark.hex = min(dark.hex, hex) }
   }
@@ -166,7 +175,7 @@ fn darker(a: Reading, b: Reading) -> Reading {
   Reading { fam: min(a.fam, b.fam), hex: min(a.hex, b.hex) }
 }
 
-fn span_of(genotype: Genotype, bright: [Control]) -> Span {
+fn span_of(genotype: Genotype, bright: [CorrectedControl]) -> Span {
   require bright.all(control => control.signal.brightness() > 0)
   claim succeeds == rules.has_genotype(bright, genotype)
   claim if succeeds { rules.is_range_of(result, genotype, bright) }
@@ -179,11 +188,11 @@ fn span_of(genotype: Genotype, bright: [Control]) -> Span {
 // Whichever controls failed, a well isn't called if any control is over sixteen times as bright.
 pub proof fn a_dim_well_is_too_faint(
   blanks: [Blank],
-  controls: [Control],
-  unread: [UnreadBlank],
+  controls: [CorrectedControl],
+  unread_blanks: [UnreadBlank],
   level: Int,
 ) {
-  require rules.is_sound(blanks, controls, unread)
+  require rules.is_sound(blanks, controls, unread_blanks)
   require any control in controls { rules.brightness(control.signal) > 16 * level }
   claim rules.is_too_faint(level, blanks, controls)
 
@@ -203,12 +212,12 @@ pub proof fn a_dim_well_is_too_faint(
 // another has.
 pub proof fn unnoticed_glow_is_limited(
   blanks: [Blank],
-  controls: [Control],
-  unread: [UnreadBlank],
+  controls: [CorrectedControl],
+  unread_blanks: [UnreadBlank],
   background: Reading,
 ) {
   spec bright = rules.bright_controls(blanks, controls)
-  claim if calibrate(blanks, controls, unread) returns accepted {
+  claim if calibrate(blanks, controls, unread_blanks) returns accepted {
     every blank in blanks {
       every one in bright {
         every other in bright {
@@ -221,13 +230,17 @@ pub proof fn unnoticed_glow_is_limited(
     }
   }
 
-  wells = rules.references(blanks, bright, unread)
+  wells = rules.references(blanks, bright, unread_blanks)
   prove every at, control in bright { wells[blanks.size + at] == control.reading }
 }
 
 // Beside a blank that's clean, no glow that would be enough to call goes unnoticed.
-pub proof fn a_clean_blank_shows_glow(blanks: [Blank], controls: [Control], unread: [UnreadBlank]) {
-  claim if calibrate(blanks, controls, unread) returns accepted {
+pub proof fn a_clean_blank_shows_glow(
+  blanks: [Blank],
+  controls: [CorrectedControl],
+  unread_blanks: [UnreadBlank],
+) {
+  claim if calibrate(blanks, controls, unread_blanks) returns accepted {
     every blank in blanks {
       every clean in blanks {
         rules.raw_sum(blank.reading) - rules.raw_sum(clean.reading) < accepted.faint_limit.units
@@ -240,15 +253,19 @@ pub proof fn a_clean_blank_shows_glow(blanks: [Blank], controls: [Control], unre
 // below the background.
 pub proof fn reported_glow_is_real(
   blanks: [Blank],
-  controls: [Control],
-  unread: [UnreadBlank],
+  controls: [CorrectedControl],
+  unread_blanks: [UnreadBlank],
   background: Reading,
 ) {
-  require every well in rules.references(blanks, rules.bright_controls(blanks, controls), unread) {
+  require every well in rules.references(
+    blanks,
+    rules.bright_controls(blanks, controls),
+    unread_blanks,
+  ) {
     well.fam >= background.fam and well.hex >= background.hex
   }
 
-  claim if calibrate(blanks, controls, unread) fails :blank_glows(well) {
+  claim if calibrate(blanks, controls, unread_blanks) fails :blank_glows(well) {
     any blank in blanks {
       blank.well == well
         and not rules.is_too_faint(
@@ -264,7 +281,7 @@ pub proof fn reported_glow_is_real(
 pub proof fn call_matches_nearest_control(
   accepted: Calibration,
   blanks: [Blank],
-  controls: [Control],
+  controls: [CorrectedControl],
   signal: Signal,
   genotype: Genotype,
 ) {

@@ -1,14 +1,14 @@
 // Some tests give calibrate its signals. Those that need the correction call a whole plate.
 import ./dyes { Level, RawLevel }
-import ./methods { Verdict, called, calls_on, weak_hex_wells }
+import ./methods { Decision, called, calls_on, weak_hex_wells }
 
 fn blank(well: Str, fam: RawLevel, hex: RawLevel) -> Blank {
   Blank { well, reading: Reading { fam, hex } }
 }
 
 // A control whose signal stands above a background of 200 in each dye.
-fn control(genotype: Genotype, fam: Level, hex: Level) -> Control {
-  Control {
+fn control(genotype: Genotype, fam: Level, hex: Level) -> CorrectedControl {
+  CorrectedControl {
     genotype,
     reading: Reading { fam: fam + 200, hex: hex + 200 },
     signal: Signal { fam, hex },
@@ -18,7 +18,7 @@ fn control(genotype: Genotype, fam: Level, hex: Level) -> Control {
 fn dark_blanks() -> List<Blank> { [blank("H11", 200, 200), blank("H12", 200, 200)] }
 
 // These are at 10%, 40% and 85%, and each has a brightness of 2000.
-fn good_controls() -> List<Control> {
+fn good_controls() -> List<CorrectedControl> {
   [control(:aa, 1800, 200), control(:ab, 1200, 800), control(:bb, 300, 1700)]
 }
 
@@ -59,7 +59,7 @@ test "a plate where nothing amplified is refused, though its noise is in the rig
 test "a plate that reads zero everywhere is refused" {
   zero = Reading { fam: 0, hex: 0 }
   controls = Genotype.all.map(genotype => {
-    Control { genotype, reading: zero, signal: Signal { fam: 0, hex: 0 } }
+    CorrectedControl { genotype, reading: zero, signal: Signal { fam: 0, hex: 0 } }
   })
 
   expect calibrate([blank("A1", 0, 0)], controls) fails :no_bright_control(:aa)
@@ -71,10 +71,10 @@ test "a plate that reads zero everywhere is refused" {
 // the other dye.
 pub const leaky_controls = "P,A1,AA,,4200,700,,\nP,A2,AB,,2400,2400,,\nP,A3,BB,,700,4200,,"
 
-fn verdict_with_blanks(first: Str, second: Str) -> Verdict {
+fn decision_with_blanks(first: Str, second: Str) -> Decision {
   called(
     "P,H11,blank,,{first},{first},,\nP,H12,blank,,{second},{second},,\n{leaky_controls}"
-  ).verdict
+  ).decision
 }
 
 test "one blank that's bright enough to be called refuses the plate" {
@@ -91,27 +91,27 @@ test "blanks that all glow alike refuse the plate" {
 
 test "blanks that glow alike are caught, though the correction subtracts them" {
   plate = called("P,H11,blank,,900,700,,\nP,H12,blank,,900,700,,\n{weak_hex_wells}")
-  expect plate.verdict == :refused(:blank_glows("H11"))
+  expect plate.decision == :refused(:blank_glows("H11"))
   expect plate.outcomes.map(outcome => outcome.new_call) == List.filled(5, Call.plate_refused)
 }
 
 test "blanks that glow alike are caught only once they're a faint limit above the controls" {
-  expect verdict_with_blanks("900", "900") is :accepted(accepted) and accepted.faint_limit == 825
-  expect verdict_with_blanks("1088.888", "1088.888") is :accepted(_)
-  expect verdict_with_blanks("1088.889", "1088.889") == :refused(:blank_glows("H11"))
+  expect decision_with_blanks("900", "900") is :accepted(accepted) and accepted.faint_limit == 825
+  expect decision_with_blanks("1088.888", "1088.888") is :accepted(_)
+  expect decision_with_blanks("1088.889", "1088.889") == :refused(:blank_glows("H11"))
 }
 
 test "one clean blank shows glow that the controls can't" {
-  expect verdict_with_blanks("300", "900") == :refused(:blank_glows("H12"))
+  expect decision_with_blanks("300", "900") == :refused(:blank_glows("H12"))
 }
 
 test "a blank that was never filled makes a clean one seem to glow" {
-  expect verdict_with_blanks("700", "700") is :accepted(_)
-  expect verdict_with_blanks("0", "700") == :refused(:blank_glows("H12"))
+  expect decision_with_blanks("700", "700") is :accepted(_)
+  expect decision_with_blanks("0", "700") == :refused(:blank_glows("H12"))
 }
 
 test "a control well that was never filled doesn't make the blanks look as if they glow" {
-  unfilled = Control {
+  unfilled = CorrectedControl {
     genotype: :aa,
     reading: Reading { fam: 0, hex: 0 },
     signal: Signal { fam: 0, hex: 0 },
@@ -205,7 +205,7 @@ test "an empty well isn't called on a plate where most controls failed" {
     P,B1,sample,empty,0,1,,
     """)
 
-  expect plate.verdict == :refused(:most_controls_failed)
+  expect plate.decision == :refused(:most_controls_failed)
   expect calls_on(plate) == [(none, :plate_refused)]
 }
 
@@ -222,7 +222,7 @@ test "nothing is called on a plate where just one of three controls worked" {
     """)
 
   expect calls_on(plate) == [(none, :plate_refused), (:ab, :plate_refused)]
-  expect plate.verdict == :refused(:most_controls_failed)
+  expect plate.decision == :refused(:most_controls_failed)
 }
 
 // README.md lists this wrong call among the limits, and the lab has accepted it.

@@ -3,7 +3,7 @@ fn possible_seeds(mother: Genotype?, father: Genotype?) -> Text {
   Genotype.all.filter(seed => not parents.contradict(seed)).map(seed => seed.label).join(" ")
 }
 
-table Cross   | one: Genotype? | other: Genotype? | seeds: Str {
+table Mating  | one: Genotype? | other: Genotype? | seeds: Str {
   pure_a      | :aa            | :aa              | "AA"
   pure_b      | :bb            | :bb              | "BB"
   f1          | :aa            | :bb              | "AB"
@@ -17,7 +17,7 @@ table Cross   | one: Genotype? | other: Genotype? | seeds: Str {
 }
 
 test "each cross gives the seeds in the textbook, whichever parent is the mother" {
-  cross = each(Cross.all)
+  cross = each(Mating.all)
   expect possible_seeds(cross.one, cross.other) == cross.seeds
   expect possible_seeds(cross.other, cross.one) == cross.seeds
 }

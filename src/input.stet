@@ -14,10 +14,10 @@ pub data ParentLines {
 }
 
 // What the file of wells holds. Each list is in the order of first appearance.
-pub data Wells {
+pub data WellsFile {
   plates: List<Plate>,
   markers: List<Text>,
-  seeds: Map<Text, Cross>,  // This is empty unless the file was read by seed.
+  crosses: Map<Text, Cross>,  // each seed's, by its name, if the file was read by seed
   unlisted: Set<Unlisted>,
 }
 
@@ -103,10 +103,10 @@ pub fn read_parent_lines(text: Str) -> ParentLines {
 
 // A plate's rows needn't be together. With by_seed, each sample has to name a seed, whose wells all
 // have the same parents.
-pub fn read_wells(text: Str, lines: ParentLines, by_seed: Bool = false) -> Wells {
+pub fn read_wells(text: Str, lines: ParentLines, by_seed: Bool = false) -> WellsFile {
   // No sample is left out of the seeds.
   claim if succeeds and by_seed {
-    every plate in result.plates { are_seeds(plate.samples, result.seeds) }
+    every plate in result.plates { are_seeds(plate.samples, result.crosses) }
   }
 
   var sheet = Sheet.open(text, well_columns)
@@ -114,32 +114,32 @@ pub fn read_wells(text: Str, lines: ParentLines, by_seed: Bool = false) -> Wells
   if lines.has_markers and not sheet.has_markers() { fail sheet.invalid(:markers_only_in_parents) }
 
   var plates = Map<(Text, Text), Plate>(), seen = Set<(Text, Text)>()
-  var seeds = Map<Text, Cross>(), unlisted = Set<Unlisted>()
+  var crosses = Map<Text, Cross>(), unlisted = Set<Unlisted>()
   sheet.each_row(row => {
     invariant if by_seed {
-      every _, plate in plates { are_seeds(plate.samples, seeds) }
+      every _, plate in plates { are_seeds(plate.samples, crosses) }
     }
 
     name = row.filled("plate")
     well = row.filled("well")
     if not seen.add((name, well)) { fail Problem.repeated_well(name, well) }
-    if by_seed and row.cell("role") == "sample" { add_seed(edit seeds, row) }
+    if by_seed and row.cell("role") == "sample" { add_seed(edit crosses, row) }
     add_to_plate(edit plates, edit unlisted, row, lines)
   })
 
   markers = Set.of(plates.map((_, plate) => plate.marker)).keys()
-  Wells {
+  WellsFile {
     plates: plates.values(),
     markers: if lines.has_markers { markers } else { [sole_marker] },
-    seeds,
+    crosses,
     unlisted,
   }
 }
 
-fn add_seed(edit seeds: Map<Text, Cross>, row: Row) {
+fn add_seed(edit crosses: Map<Text, Cross>, row: Row) {
   name = row.filled("sample")
   cross = Cross { mother: row.cell("mother"), father: row.cell("father") }
-  if seeds.get_or_insert(name, cross) != cross { fail Problem.other_cross(name) }
+  if crosses.get_or_insert(name, cross) != cross { fail Problem.other_cross(name) }
 }
 
 fn add_to_plate(
@@ -170,7 +170,7 @@ fn add_well(
 ) {
   cells = row.dyes()
   reading = cells.reading()
-  if reading is none { plate.unread.push(well) }
+  if reading is none { plate.unread_wells.push(well) }
   role = row.cell("role")
   match role {
     "blank" => if reading is some(levels) {
@@ -197,8 +197,8 @@ fn add_well(
   }
 }
 
-spec fn are_seeds(samples: [Sample], seeds: Map<Text, Cross>) -> Bool {
-  every sample in samples { seeds.has(sample.name) }
+spec fn are_seeds(samples: [Sample], crosses: Map<Text, Cross>) -> Bool {
+  every sample in samples { crosses.has(sample.name) }
 }
 
 // A parent or a marker that's listed nowhere is refused, since a misspelling would hide

@@ -58,7 +58,7 @@ test "a well is unread if either dye is empty or OVER, in any case and with any 
   levels = each("{missing},2", "1,{missing}", "{missing},{missing}")
   rows = "P1,A1,blank,,{levels},,\nP1,A2,AB,,{levels},,\nP1,A3,sample,s1,{levels},Alba,"
   [plate] = plates_in(header + rows) else panic("there's one plate")
-  expect plate.unread == ["A1", "A2", "A3"]
+  expect plate.unread_wells == ["A1", "A2", "A3"]
   expect plate.blanks.is_empty() and plate.controls.is_empty()
   expect plate.samples == [
     Sample {
@@ -291,12 +291,12 @@ test "both files have one column of markers or neither has, even with no rows" {
 
 // Seeds
 
-fn read_by_seed(rows: Str) -> Wells {
+fn read_by_seed(rows: Str) -> WellsFile {
   read_wells(marked_header + rows, read_parent_lines(marked_parents), by_seed: true)
 }
 
 test "seeds and markers are in the file's order, and only samples are seeds" {
-  wells = read_by_seed("""
+  file = read_by_seed("""
     P1,M2,A1,AA,s1,1,2,Dora,Dora
     P2,M9,A1,blank,,1,2,,
     P2,M1,A2,sample,s3,1,2,Alba,
@@ -305,8 +305,8 @@ test "seeds and markers are in the file's order, and only samples are seeds" {
     P1,M2,A3,sample, s3 ,1,2,Alba ,
     """)
 
-  expect wells.markers == ["M2", "M9", "M1"]
-  expect wells.seeds.map((name, cross) => "{name} {cross.mother}/{cross.father}")
+  expect file.markers == ["M2", "M9", "M1"]
+  expect file.crosses.map((name, cross) => "{name} {cross.mother}/{cross.father}")
     == ["s3 Alba/", "s2 Dora/Alba", "s1 Alba/Dora"]
 }
 

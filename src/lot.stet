@@ -13,7 +13,11 @@ pub data Seed {
 }
 
 // Returns the seeds in the order of `crosses`, which has each one's cross by its name.
-pub fn judge(plates: [CalledPlate], crosses: Map<Text, Cross>, markers: [Text]) -> List<Seed> {
+pub fn judge_seeds(
+  plates: [CalledPlate],
+  crosses: Map<Text, Cross>,
+  markers: [Text],
+) -> List<Seed> {
   // Each seed is listed once, in order, and is judged by all of its own wells and no others.
   claim result.map(judged => judged.name) == crosses.keys()
   claim every at, judged in result {
@@ -39,8 +43,8 @@ fn judge_seed(name: Str, cross: Cross, wells: [Well], markers: [Text]) -> Seed {
   Seed {
     name,
     cross,
-    verdict: seed.judge(wells, :plate_controls),
-    old_verdict: seed.judge(wells, :fixed_cutoffs),
+    verdict: seed.verdict(wells, :plate_controls),
+    old_verdict: seed.verdict(wells, :fixed_cutoffs),
     findings: seed.findings(wells, markers),
   }
 }

@@ -44,9 +44,9 @@ fn run(options: Options) {
   claim before report.every_sample(called, _) { has_every_sample_read(called) }
 
   // So are the seeds, and they're reported just as they were judged.
-  claim before lot.judge(called, crosses, markers) {
+  claim before lot.judge_seeds(called, crosses, markers) {
     has_every_sample_read(called) and any input.read_wells(_, _, by_seed) returned file {
-      by_seed and identical(crosses, file.seeds) and markers == file.markers
+      by_seed and identical(crosses, file.crosses) and markers == file.markers
     }
   }
 
@@ -64,12 +64,12 @@ fn run(options: Options) {
   }
 
   wells_text = read_file(options.wells)
-  wells = input.read_wells(wells_text, lines, options.by_seed) catch e {
+  file = input.read_wells(wells_text, lines, options.by_seed) catch e {
     fail Failure { stage: :parsing, message: "{options.wells.text()}: {e}" }
   }
 
   // On their own, the plates are freed once they're called.
-  input.Wells { plates, markers, seeds: crosses, unlisted } = take wells
+  input.WellsFile { plates, markers, crosses, unlisted } = take file
   called = call_plates(plates, lines.has_markers)
 
   // Warnings come before the output, so that they're given even if its reader stops early.
@@ -79,7 +79,7 @@ fn run(options: Options) {
   }
 
   output = if options.by_seed {
-    seeds = lot.judge(called, crosses, markers)
+    seeds = lot.judge_seeds(called, crosses, markers)
     if options.as_csv {
       seed_report.sheet(seeds, markers)
     } else {
@@ -116,7 +116,7 @@ fn warn_of_refusals(plates: [CalledPlate], has_markers: Bool) {
   claim were_refusals_named(plates)
 
   for plate in plates {
-    if plate.verdict is :refused(refusal) {
+    if plate.decision is :refused(refusal) {
       warn_of_refusal(plate.name, plate.marker, refusal, has_markers)
     }
   }
@@ -134,20 +134,20 @@ fn warn(message: Str) { Log.line("seedcalls: {system.unquoted_line(message)}") }
 
 spec fn were_refusals_named(plates: [CalledPlate]) -> Bool {
   every plate in plates {
-    if plate.verdict is :refused(refusal) {
+    if plate.decision is :refused(refusal) {
       warn_of_refusal(plate.name, plate.marker, refusal, _) called
     }
   }
 }
 
 spec fn has_every_sample_read(called: [CalledPlate]) -> Bool {
-  any input.read_wells(_, _, _) returned wells {
-    has_same_samples(called, wells.plates) and are_calls_of(called, wells.plates)
+  any input.read_wells(_, _, _) returned file {
+    has_same_samples(called, file.plates) and are_calls_of(called, file.plates)
   }
 }
 
 spec fn are_as_judged(seeds: [lot.Seed], markers: [Text]) -> Bool {
-  any lot.judge(_, _, given) returned judged { judged == seeds and given == markers }
+  any lot.judge_seeds(_, _, given) returned judged { judged == seeds and given == markers }
 }
 
 // Each plate was called just as it was read, and its calls haven't been changed since.

@@ -1,5 +1,5 @@
 // Runs the old method and the new one on each plate.
-import ./calibration { Calibration, Call, Control, Refusal }
+import ./calibration { Calibration, Call, CorrectedControl, Refusal }
 import ./dyes { Dye, RawLevel, Reading, Signal }
 import ./genotype { Genotype }
 import ./legacy { Corrected }
@@ -23,41 +23,43 @@ pub fn Outcome.is_changed(self) -> Bool {
   @old_call != @new_call.genotype()
 }
 
-pub type Verdict = accepted(Calibration) | refused(Refusal)
+pub type Decision = accepted(Calibration) | refused(Refusal)
 
 pub data CalledPlate {
   name: Text,
   marker: Text,
-  verdict: Verdict,
+  decision: Decision,
   outcomes: List<Outcome>,
-  unread: List<Text>,
+  unread_wells: List<Text>,
 }
 
 pub fn call_plate(plate: Plate) -> CalledPlate {
   claim if fails { legacy.correct failed _ }
   claim if succeeds {
-    result.name == plate.name and result.marker == plate.marker and result.unread == plate.unread
+    result.name == plate.name
+      and result.marker == plate.marker
+      and result.unread_wells == plate.unread_wells
   }
 
-  // The verdict is the one that this plate's own blanks and controls call for. If they pass,
+  // The decision is the one that this plate's own blanks and controls call for. If they pass,
   // it's refused just when its unread ones give a reason. Either reason is then explained.
   claim if succeeds {
     any legacy.correct(readings, blanks) returned corrected {
       readings == plate.controls.map(control => control.reading)
         and blanks == plate.blanks.map(blank => blank.reading)
         and ((any reasons.explain(found, _) returned _ {
-          is_verdict_on(:refused(found), plate, corrected)
-            and result.verdict == :refused(reasons.explain(found, plate))
+          is_decision_on(:refused(found), plate, corrected)
+            and result.decision == :refused(reasons.explain(found, plate))
         })
           or any unread.objection(given, accepted, answers) returned reason {
             given == plate
               and answers == answers_in(result.outcomes)
-              and is_verdict_on(:accepted(accepted), plate, corrected)
-              and result.verdict
+              and is_decision_on(:accepted(accepted), plate, corrected)
+              and result.decision
                 == if reason is some(refusal) {
-                  Verdict.refused(reasons.explain(refusal, plate))
+                  Decision.refused(reasons.explain(refusal, plate))
                 } else {
-                  Verdict.accepted(accepted)
+                  Decision.accepted(accepted)
                 }
           })
     }
@@ -74,17 +76,17 @@ pub fn call_plate(plate: Plate) -> CalledPlate {
   }
 
   // No plate is called if one of its blanks was too bright to measure.
-  claim if succeeds and result.verdict is :accepted(_) {
+  claim if succeeds and result.decision is :accepted(_) {
     every blank in plate.unread_blanks { blank.cells.fam != :over and blank.cells.hex != :over }
   }
 
   // Nor if one blank is a faint limit or more above another, in a dye that was measured in both.
-  claim if succeeds and result.verdict is :accepted(accepted) {
+  claim if succeeds and result.decision is :accepted(accepted) {
     unread_rules.are_blanks_within(accepted.faint_limit.units, plate)
   }
 
   // The lab is never sent after a missing or dim well when the trouble is one that's too bright.
-  claim if succeeds and result.verdict is :refused(reason) {
+  claim if succeeds and result.decision is :refused(reason) {
     not reason_rules.misleads(reason, plate)
   }
 
@@ -95,7 +97,7 @@ pub fn call_plate(plate: Plate) -> CalledPlate {
   }
 
   claim if succeeds {
-    every outcome in result.outcomes { is_called_by(result.verdict, outcome) }
+    every outcome in result.outcomes { is_called_by(result.decision, outcome) }
   }
 
   // An unread sample is never given a genotype, by either method.
@@ -110,23 +112,29 @@ pub fn call_plate(plate: Plate) -> CalledPlate {
   blanks = plate.blanks.map(blank => blank.reading)
   controls = legacy.correct(plate.controls.map(control => control.reading), blanks)
   samples = legacy.correct(plate.samples.filter_map(sample => sample.reading), blanks)
-  var verdict = judge(plate, controls)
-  proof blanks_are_alike(verdict, plate, controls)
-  if verdict is :accepted(accepted)
+  var decision = decide(plate, controls)
+  proof blanks_are_alike(decision, plate, controls)
+  if decision is :accepted(accepted)
       and unread.objection(plate, accepted, samples) is some(refusal) {
-    verdict = :refused(refusal)
+    decision = :refused(refusal)
   }
 
-  if verdict is :refused(found) { verdict = :refused(reasons.explain(found, plate)) }
-  outcomes = call_samples(plate.samples, samples, verdict)
-  CalledPlate { name: plate.name, marker: plate.marker, verdict, outcomes, unread: plate.unread }
+  if decision is :refused(found) { decision = :refused(reasons.explain(found, plate)) }
+  outcomes = call_samples(plate.samples, samples, decision)
+  CalledPlate {
+    name: plate.name,
+    marker: plate.marker,
+    decision: decision,
+    outcomes,
+    unread_wells: plate.unread_wells,
+  }
 }
 
 // There's an answer for each sample that has a reading, in the same order.
-fn call_samples(samples: [Sample], answers: [Corrected], verdict: Verdict) -> List<Outcome> {
+fn call_samples(samples: [Sample], answers: [Corrected], decision: Decision) -> List<Outcome> {
   proved require answers.size == samples.filter_map(sample => sample.reading).size
   claim result.size == samples.size and every at, outcome in result {
-    outcome.sample == samples[at] and is_called_by(verdict, outcome)
+    outcome.sample == samples[at] and is_called_by(decision, outcome)
   }
 
   claim answers_in(result) == answers
@@ -141,7 +149,7 @@ fn call_samples(samples: [Sample], answers: [Corrected], verdict: Verdict) -> Li
       outcomes.push(Outcome { sample, signal: none, old_call: none, new_call: :unread })
     } else {
       Corrected { signal, old_call } = answers[next]
-      outcomes.push(Outcome { sample, signal, old_call, new_call: verdict.call(signal) })
+      outcomes.push(Outcome { sample, signal, old_call, new_call: decision.call(signal) })
       next += 1
     }
   }
@@ -149,11 +157,11 @@ fn call_samples(samples: [Sample], answers: [Corrected], verdict: Verdict) -> Li
   outcomes
 }
 
-fn judge(plate: Plate, corrected: [Corrected]) -> Verdict {
+fn decide(plate: Plate, corrected: [Corrected]) -> Decision {
   require corrected.size == plate.controls.size
-  claim is_verdict_on(result, plate, corrected)
+  claim is_decision_on(result, plate, corrected)
 
-  controls = List.filled_by(corrected.size, at => Control {
+  controls = List.filled_by(corrected.size, at => CorrectedControl {
     genotype: plate.controls[at].genotype,
     reading: plate.controls[at].reading,
     signal: corrected[at].signal,
@@ -165,7 +173,7 @@ fn judge(plate: Plate, corrected: [Corrected]) -> Verdict {
   })
 }
 
-fn Verdict.call(self, signal: Signal) -> Call {
+fn Decision.call(self, signal: Signal) -> Call {
   match self {
     :accepted(accepted) => accepted.call(signal)
     :refused(_) => :plate_refused
@@ -179,21 +187,21 @@ spec fn answers_in(outcomes: [Outcome]) -> [Corrected] {
   })
 }
 
-spec fn is_called_by(verdict: Verdict, outcome: Outcome) -> Bool {
+spec fn is_called_by(decision: Decision, outcome: Outcome) -> Bool {
   if outcome.sample.reading is none {
     return outcome.signal is none and outcome.old_call is none and outcome.new_call == :unread
   }
 
-  outcome.signal is some(signal) and match verdict {
+  outcome.signal is some(signal) and match decision {
     :accepted(accepted) => outcome.new_call == accepted.call(signal)
     :refused(_) => outcome.new_call == :plate_refused
   }
 }
 
-spec fn is_verdict_on(verdict: Verdict, plate: Plate, corrected: [Corrected]) -> Bool {
+spec fn is_decision_on(decision: Decision, plate: Plate, corrected: [Corrected]) -> Bool {
   if corrected.size != plate.controls.size { return false }
   controls = paired(plate, corrected)
-  match verdict {
+  match decision {
     :accepted(accepted) => rules.is_sound(plate.blanks, controls, plate.unread_blanks)
       and rules.is_drawn_from(accepted, plate.blanks, controls)
       and rules.is_dark_level(accepted.dark, plate.blanks, controls, plate.unread_blanks)
@@ -202,10 +210,10 @@ spec fn is_verdict_on(verdict: Verdict, plate: Plate, corrected: [Corrected]) ->
   }
 }
 
-spec fn paired(plate: Plate, corrected: [Corrected]) -> [Control] {
+spec fn paired(plate: Plate, corrected: [Corrected]) -> [CorrectedControl] {
   require corrected.size == plate.controls.size
 
-  range_list(0, corrected.size).map(at => Control {
+  range_list(0, corrected.size).map(at => CorrectedControl {
     genotype: plate.controls[at].genotype,
     reading: plate.controls[at].reading,
     signal: corrected[at].signal,
@@ -213,13 +221,13 @@ spec fn paired(plate: Plate, corrected: [Corrected]) -> [Control] {
 }
 
 // No blank is below the dark level or a faint limit above it, so none is that far above another.
-proof fn blanks_are_alike(verdict: Verdict, plate: Plate, corrected: [Corrected]) {
-  require is_verdict_on(verdict, plate, corrected)
-  claim if verdict is :accepted(accepted) and not unread_rules.has_glow(plate, accepted) {
+proof fn blanks_are_alike(decision: Decision, plate: Plate, corrected: [Corrected]) {
+  require is_decision_on(decision, plate, corrected)
+  claim if decision is :accepted(accepted) and not unread_rules.has_glow(plate, accepted) {
     unread_rules.are_blanks_within(accepted.faint_limit.units, plate)
   }
 
-  :accepted(calibrated) = verdict else return
+  :accepted(calibrated) = decision else return
   dark = calibrated.dark
   bright = rules.bright_controls(plate.blanks, paired(plate, corrected))
   wells = rules.references(plate.blanks, bright, plate.unread_blanks)

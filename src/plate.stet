@@ -30,5 +30,5 @@ pub data Plate {
   samples: List<Sample> = [],
   unread_blanks: List<UnreadBlank> = [],
   unread_controls: List<UnreadControl> = [],
-  unread: List<Text> = [],  // the names of its unread wells, whatever their roles
+  unread_wells: List<Text> = [],  // the names of its unread wells, whatever their roles
 }

@@ -5,7 +5,7 @@ import ./calibration { Call, Refusal }
 import ./comparison { Method, new_calls, old_calls }
 import ./dyes { Rfu, Share, Signal }
 import ./genotype { Genotype }
-import ./methods { CalledPlate, Outcome, Verdict }
+import ./methods { CalledPlate, Outcome, Decision }
 
 pub fn summary(plates: [CalledPlate], has_markers: Bool) -> Text {
   // The table counts every plate's samples, once each.
@@ -39,15 +39,16 @@ fn levels(signal: Signal?) -> List<Text> {
 
 fn plate_list(plates: [CalledPlate], has_markers: Bool) -> Text {
   rows = plates.map(plate => {
-    unread = if plate.unread.is_empty() { "" } else { "; unread: {plate.unread.join(" ")}" }
-    with_marker([plate.name, describe(plate.verdict) + unread], plate.marker, has_markers)
+    wells = plate.unread_wells
+    note = if wells.is_empty() { "" } else { "; unread: {wells.join(" ")}" }
+    with_marker([plate.name, describe(plate.decision) + note], plate.marker, has_markers)
   })
 
   "Plates, with each region as HEX's share of the brightness\n" + unicode.format_table(rows, [])
 }
 
-fn describe(verdict: Verdict) -> Text {
-  match verdict {
+fn describe(decision: Decision) -> Text {
+  match decision {
     :refused(refusal) => describe_refusal(refusal)
     :accepted(accepted) => {
       regions = Genotype.all.map(genotype => {

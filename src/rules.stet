@@ -2,7 +2,7 @@
 //
 // They name no faint limit or dark level, and call none of the code that they judge, so a slip
 // there can't change them too. Levels are in thousandths of a unit.
-import ./calibration { Calibration, Control, Refusal }
+import ./calibration { Calibration, CorrectedControl, Refusal }
 import ./dyes { Dye, RawLevel, Reading, Signal }
 import ./genotype { Genotype }
 import ./plate { Blank, UnreadBlank }
@@ -19,21 +19,28 @@ pub spec fn distance(a: Signal, b: Signal) -> Int { max(share(a) - share(b), sha
 
 // A level is too faint if it's nothing, if it's under a tenth of every blank, or if at least half
 // of the controls are more than four times as bright.
-pub spec fn is_too_faint(level: Int, blanks: [Blank], controls: [Control]) -> Bool {
+pub spec fn is_too_faint(level: Int, blanks: [Blank], controls: [CorrectedControl]) -> Bool {
   level <= 0
     or (every blank in blanks { 10 * level < raw_sum(blank.reading) })
     or 2 * controls.count(control => brightness(control.signal) > 4 * level) >= controls.size
 }
 
-pub spec fn bright_controls(blanks: [Blank], controls: [Control]) -> [Control] {
+pub spec fn bright_controls(blanks: [Blank], controls: [CorrectedControl]) -> [CorrectedControl] {
   controls.filter(control => not is_too_faint(brightness(control.signal), blanks, controls))
 }
 
 // The raw readings that a blank is compared with.
-pub spec fn references(blanks: [Blank], bright: [Control], unread: [UnreadBlank]) -> [Reading] {
+pub spec fn references(
+  blanks: [Blank],
+  bright: [CorrectedControl],
+  unread_blanks: [UnreadBlank],
+) -> [Reading] {
   blanks.map(blank => blank.reading)
     + bright.map(control => control.reading)
-    + unread.map(blank => Reading { fam: at_most(blank.cells.fam), hex: at_most(blank.cells.hex) })
+    + unread_blanks.map(blank => Reading {
+      fam: at_most(blank.cells.fam),
+      hex: at_most(blank.cells.hex),
+    })
 }
 
 // A dye that wasn't measured could be as high as any, so no blank is above it.
@@ -44,10 +51,10 @@ spec fn at_most(dye: Dye) -> RawLevel {
 pub spec fn is_dark_level(
   dark: Reading,
   blanks: [Blank],
-  controls: [Control],
-  unread: [UnreadBlank],
+  controls: [CorrectedControl],
+  unread_blanks: [UnreadBlank],
 ) -> Bool {
-  wells = references(blanks, bright_controls(blanks, controls), unread)
+  wells = references(blanks, bright_controls(blanks, controls), unread_blanks)
   (every well in wells { dark.fam <= well.fam and dark.hex <= well.hex })
     and (any well in wells { well.fam == dark.fam })
     and any well in wells { well.hex == dark.hex }
@@ -57,10 +64,10 @@ pub spec fn is_dark_level(
 pub spec fn glows(
   blank: Blank,
   blanks: [Blank],
-  controls: [Control],
-  unread: [UnreadBlank],
+  controls: [CorrectedControl],
+  unread_blanks: [UnreadBlank],
 ) -> Bool {
-  wells = references(blanks, bright_controls(blanks, controls), unread)
+  wells = references(blanks, bright_controls(blanks, controls), unread_blanks)
   any one in wells {
     any other in wells {
       not is_too_faint(raw_sum(blank.reading) - one.fam.units - other.hex.units, blanks, controls)
@@ -68,11 +75,11 @@ pub spec fn glows(
   }
 }
 
-pub spec fn has_genotype(controls: [Control], genotype: Genotype) -> Bool {
+pub spec fn has_genotype(controls: [CorrectedControl], genotype: Genotype) -> Bool {
   any control in controls { control.genotype == genotype }
 }
 
-pub spec fn are_apart(controls: [Control]) -> Bool {
+pub spec fn are_apart(controls: [CorrectedControl]) -> Bool {
   every lower in controls {
     every upper in controls {
       if lower.genotype.b_copies < upper.genotype.b_copies {
@@ -82,20 +89,24 @@ pub spec fn are_apart(controls: [Control]) -> Bool {
   }
 }
 
-pub spec fn outshines_most(control: Control, controls: [Control]) -> Bool {
+pub spec fn outshines_most(control: CorrectedControl, controls: [CorrectedControl]) -> Bool {
   2 * controls.count(other => 4 * brightness(other.signal) < brightness(control.signal))
     > controls.size
 }
 
-pub spec fn have_most_failed(controls: [Control]) -> Bool {
+pub spec fn have_most_failed(controls: [CorrectedControl]) -> Bool {
   any control in controls { outshines_most(control, controls) }
 }
 
 // What a plate needs in order to be called.
-pub spec fn is_sound(blanks: [Blank], controls: [Control], unread: [UnreadBlank]) -> Bool {
+pub spec fn is_sound(
+  blanks: [Blank],
+  controls: [CorrectedControl],
+  unread_blanks: [UnreadBlank],
+) -> Bool {
   bright = bright_controls(blanks, controls)
   blanks.size > 0
-    and (every blank in blanks { not glows(blank, blanks, controls, unread) })
+    and (every blank in blanks { not glows(blank, blanks, controls, unread_blanks) })
     and (every genotype: Genotype { has_genotype(bright, genotype) })
     and are_apart(bright)
     and not have_most_failed(controls)
@@ -105,18 +116,19 @@ pub spec fn is_sound(blanks: [Blank], controls: [Control], unread: [UnreadBlank]
 pub spec fn is_reason(
   refusal: Refusal,
   blanks: [Blank],
-  controls: [Control],
-  unread: [UnreadBlank],
+  controls: [CorrectedControl],
+  unread_blanks: [UnreadBlank],
 ) -> Bool {
   bright = bright_controls(blanks, controls)
   has_wells = blanks.size > 0 and controls.size > 0
-  is_dark = has_wells and every blank in blanks { not glows(blank, blanks, controls, unread) }
+  is_dark = has_wells
+    and every blank in blanks { not glows(blank, blanks, controls, unread_blanks) }
   is_complete = is_dark and every genotype: Genotype { has_genotype(bright, genotype) }
   match refusal {
     :no_blanks => blanks.size == 0
     :no_controls => blanks.size > 0 and controls.size == 0
     :blank_glows(well) => has_wells and any blank in blanks {
-      blank.well == well and glows(blank, blanks, controls, unread)
+      blank.well == well and glows(blank, blanks, controls, unread_blanks)
     }
     :no_bright_control(genotype) => is_dark and not has_genotype(bright, genotype)
     :controls_overlap(pair) => is_complete and overlap(pair.lower, pair.upper, bright)
@@ -125,7 +137,7 @@ pub spec fn is_reason(
   }
 }
 
-pub spec fn overlap(lower: Genotype, upper: Genotype, controls: [Control]) -> Bool {
+pub spec fn overlap(lower: Genotype, upper: Genotype, controls: [CorrectedControl]) -> Bool {
   lower.b_copies < upper.b_copies and any one in controls {
     any other in controls {
       one.genotype == lower
@@ -137,7 +149,11 @@ pub spec fn overlap(lower: Genotype, upper: Genotype, controls: [Control]) -> Bo
 
 // Whether the faint limit is the plate's own, and the regions are drawn from exactly the range of
 // each genotype's bright controls.
-pub spec fn is_drawn_from(calibration: Calibration, blanks: [Blank], controls: [Control]) -> Bool {
+pub spec fn is_drawn_from(
+  calibration: Calibration,
+  blanks: [Blank],
+  controls: [CorrectedControl],
+) -> Bool {
   bright = bright_controls(blanks, controls)
   (every level: Int {
     (level < calibration.faint_limit.units) == is_too_faint(level, blanks, controls)
@@ -148,7 +164,7 @@ pub spec fn is_drawn_from(calibration: Calibration, blanks: [Blank], controls: [
 }
 
 // Whether a span runs from the lowest share among a genotype's controls to the highest.
-pub spec fn is_range_of(span: Span, genotype: Genotype, controls: [Control]) -> Bool {
+pub spec fn is_range_of(span: Span, genotype: Genotype, controls: [CorrectedControl]) -> Bool {
   has_control_at(span.low, genotype, controls)
     and has_control_at(span.high, genotype, controls)
     and every control in controls {
@@ -156,6 +172,6 @@ pub spec fn is_range_of(span: Span, genotype: Genotype, controls: [Control]) -> 
     }
 }
 
-spec fn has_control_at(at: Int, genotype: Genotype, controls: [Control]) -> Bool {
+spec fn has_control_at(at: Int, genotype: Genotype, controls: [CorrectedControl]) -> Bool {
   any control in controls { control.genotype == genotype and share(control.signal) == at }
 }

@@ -48,7 +48,7 @@ fn finding(replicates: [Well]) -> Finding {
   Finding { result: found, is_mismatch: found is :agreed(_) and contradicts }
 }
 
-pub fn judge(wells: [Well], method: Method) -> Verdict {
+pub fn verdict(wells: [Well], method: Method) -> Verdict {
   claim result == seed_rules.verdict_on(wells, method)
   claim if method is :plate_controls and result is :hybrid { seed_rules.shows_a_true_cross(wells) }
 

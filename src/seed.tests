@@ -40,12 +40,12 @@ table Example            | wells: Str                              | verdict: Ve
 test "a seed gets the first verdict that applies, whatever the order of its wells" {
   example = each(Example.all)
   wells = wells_of(example.wells)
-  expect judge(wells, :plate_controls) == example.verdict
-  expect judge(wells.reversed(), :plate_controls) == example.verdict
+  expect verdict(wells, :plate_controls) == example.verdict
+  expect verdict(wells.reversed(), :plate_controls) == example.verdict
 }
 
 test "the old verdict comes from the old calls" {
-  expect judge(wells_of("M1 AA BB AB, M1 AA BB BB"), :fixed_cutoffs) == :selfed
+  expect verdict(wells_of("M1 AA BB AB, M1 AA BB BB"), :fixed_cutoffs) == :selfed
 }
 
 test "a marker is a mismatch only if its wells agree on a genotype" {
