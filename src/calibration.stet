@@ -8,16 +8,14 @@ import ./rules
 // A read control, with what's left of it once the background is removed.
 pub data CorrectedControl { genotype: Genotype, reading: Reading, signal: Signal }
 
-// Why a plate gets no new calls.
-pub type Refusal =
+// The checks that a plate can fail, in the order in which calibrate makes them.
+pub type Fault =
   | no_blanks
   | no_controls
   | blank_glows(well: Text)
   | no_bright_control(Genotype)
   | controls_overlap(Overlap)
   | most_controls_failed
-  | control_too_bright(well: Text)
-  | blank_outshines_controls(well: Text)
 
 pub type Call = called(Genotype) | too_faint | between_regions | plate_refused | unread
 
@@ -38,7 +36,7 @@ pub type Calibration {
 pub fn calibrate(
   blanks: [Blank],
   controls: [CorrectedControl],
-  unread_blanks: [UnreadBlank] = [],
+  unread_blanks: [UnreadBlank],
 ) -> Calibration {
   claim succeeds == rules.is_sound(blanks, controls, unread_blanks)
   claim if succeeds { rules.is_drawn_from(result, blanks, controls) }
@@ -46,7 +44,7 @@ pub fn calibrate(
     rules.is_dark_level(result.dark, blanks, controls, unread_blanks)
   }
 
-  claim if fails refusal { rules.is_reason(refusal, blanks, controls, unread_blanks) }
+  claim if fails fault { rules.is_first_fault(fault, blanks, controls, unread_blanks) }
 
   // Each control that's bright enough would itself be called as what it is.
   claim if succeeds {
@@ -55,8 +53,8 @@ pub fn calibrate(
     }
   }
 
-  if blanks.is_empty() { fail Refusal.no_blanks }
-  if controls.is_empty() { fail Refusal.no_controls }
+  if blanks.is_empty() { fail Fault.no_blanks }
+  if controls.is_empty() { fail Fault.no_controls }
 
   // A faint control says nothing about where its genotype lies. Nor does it show the background,
   // since a well that was never filled reads far below that.
@@ -73,7 +71,7 @@ pub fn calibrate(
   }
 
   if blanks.first_where(blank => blank.reading.total() - dark.total() >= limit) is some(blank) {
-    fail Refusal.blank_glows(blank.well)
+    fail Fault.blank_glows(blank.well)
   }
 
   prove every blank in blanks { not rules.glows(blank, blanks, controls, unread_blanks) }
@@ -81,11 +79,11 @@ pub fn calibrate(
   prove every genotype: Genotype { rules.has_genotype(bright, genotype) }
   regions = Regions.draw(spans) catch overlap {
     prove rules.overlap(overlap.lower, overlap.upper, bright)
-    fail Refusal.controls_overlap(overlap)
+    fail Fault.controls_overlap(overlap)
   }
 
   prove rules.are_apart(bright)
-  if have_most_failed(controls) { fail Refusal.most_controls_failed }
+  if have_most_failed(controls) { fail Fault.most_controls_failed }
   Calibration { faint_limit: limit, dark, regions }
 }
 
@@ -182,7 +180,7 @@ fn span_of(genotype: Genotype, bright: [CorrectedControl]) -> Span {
 
   own = bright.filter(control => control.genotype == genotype)
   Span.around(own.map(control => control.signal.hex_share()))
-    else fail Refusal.no_bright_control(genotype)
+    else fail Fault.no_bright_control(genotype)
 }
 
 // Whichever controls failed, a well isn't called if any control is over sixteen times as bright.

@@ -25,7 +25,7 @@ fn good_controls() -> List<CorrectedControl> {
 // Calling a sample
 
 test "samples are called by the plate's controls" {
-  calibration = calibrate(dark_blanks(), good_controls())
+  calibration = calibrate(dark_blanks(), good_controls(), [])
   expect calibration.call(Signal { fam: 900, hex: 0 }) == :called(:aa)
   expect calibration.call(Signal { fam: 700, hex: 300 }) == :called(:ab)
   expect calibration.call(Signal { fam: 300, hex: 700 }) == :called(:bb)
@@ -34,7 +34,7 @@ test "samples are called by the plate's controls" {
 }
 
 test "a sample under a quarter of the median control is too faint" {
-  calibration = calibrate(dark_blanks(), good_controls())
+  calibration = calibrate(dark_blanks(), good_controls(), [])
   expect calibration.call(Signal { fam: 500, hex: 0 }) == :called(:aa)
   expect calibration.call(Signal { fam: each(0, 499.999), hex: 0 }) == :too_faint
 }
@@ -42,18 +42,18 @@ test "a sample under a quarter of the median control is too faint" {
 // Missing and faint wells
 
 test "a plate needs a blank, and a bright control of each genotype" {
-  expect calibrate([], good_controls()) fails :no_blanks
-  expect calibrate(dark_blanks(), []) fails :no_controls
+  expect calibrate([], good_controls(), []) fails :no_blanks
+  expect calibrate(dark_blanks(), [], []) fails :no_controls
 
   var controls = good_controls()
   controls[1] = control(:ab, 300, 199)
-  expect calibrate(dark_blanks(), controls) fails :no_bright_control(:ab)
-  expect calibrate(dark_blanks(), controls[..1]) fails :no_bright_control(:ab)
+  expect calibrate(dark_blanks(), controls, []) fails :no_bright_control(:ab)
+  expect calibrate(dark_blanks(), controls[..1], []) fails :no_bright_control(:ab)
 }
 
 test "a plate where nothing amplified is refused, though its noise is in the right order" {
   noise = [control(:aa, 20, 0), control(:ab, 10, 10), control(:bb, 0, 20)]
-  expect calibrate(dark_blanks(), noise) fails :no_bright_control(:aa)
+  expect calibrate(dark_blanks(), noise, []) fails :no_bright_control(:aa)
 }
 
 test "a plate that reads zero everywhere is refused" {
@@ -62,7 +62,7 @@ test "a plate that reads zero everywhere is refused" {
     CorrectedControl { genotype, reading: zero, signal: Signal { fam: 0, hex: 0 } }
   })
 
-  expect calibrate([blank("A1", 0, 0)], controls) fails :no_bright_control(:aa)
+  expect calibrate([blank("A1", 0, 0)], controls, []) fails :no_bright_control(:aa)
 }
 
 // Glow
@@ -78,36 +78,36 @@ fn decision_with_blanks(first: Str, second: Str) -> Decision {
 }
 
 test "one blank that's bright enough to be called refuses the plate" {
-  _ = calibrate(dark_blanks() + [blank("A1", 450, 449.999)], good_controls())
-  expect calibrate(dark_blanks() + [blank("A1", 450, 450)], good_controls()) fails :blank_glows(
+  _ = calibrate(dark_blanks() + [blank("A1", 450, 449.999)], good_controls(), [])
+  expect calibrate(dark_blanks() + [blank("A1", 450, 450)], good_controls(), []) fails :blank_glows(
     "A1"
   )
 }
 
 test "blanks that all glow alike refuse the plate" {
   blanks = [blank("H11", 800, 800), blank("H12", 800, 800)]
-  expect calibrate(blanks, good_controls()) fails :blank_glows("H11")
+  expect calibrate(blanks, good_controls(), []) fails :blank_glows("H11")
 }
 
 test "blanks that glow alike are caught, though the correction subtracts them" {
   plate = called("P,H11,blank,,900,700,,\nP,H12,blank,,900,700,,\n{weak_hex_wells}")
-  expect plate.decision == :refused(:blank_glows("H11"))
+  expect plate.decision == :refused(:fault(:blank_glows("H11")))
   expect plate.outcomes.map(outcome => outcome.new_call) == List.filled(5, Call.plate_refused)
 }
 
 test "blanks that glow alike are caught only once they're a faint limit above the controls" {
   expect decision_with_blanks("900", "900") is :accepted(accepted) and accepted.faint_limit == 825
   expect decision_with_blanks("1088.888", "1088.888") is :accepted(_)
-  expect decision_with_blanks("1088.889", "1088.889") == :refused(:blank_glows("H11"))
+  expect decision_with_blanks("1088.889", "1088.889") == :refused(:fault(:blank_glows("H11")))
 }
 
 test "one clean blank shows glow that the controls can't" {
-  expect decision_with_blanks("300", "900") == :refused(:blank_glows("H12"))
+  expect decision_with_blanks("300", "900") == :refused(:fault(:blank_glows("H12")))
 }
 
 test "a blank that was never filled makes a clean one seem to glow" {
   expect decision_with_blanks("700", "700") is :accepted(_)
-  expect decision_with_blanks("0", "700") == :refused(:blank_glows("H12"))
+  expect decision_with_blanks("0", "700") == :refused(:fault(:blank_glows("H12")))
 }
 
 test "a control well that was never filled doesn't make the blanks look as if they glow" {
@@ -118,7 +118,8 @@ test "a control well that was never filled doesn't make the blanks look as if th
   }
 
   blanks = [blank("H12", 300, 300)]
-  expect calibrate(blanks, good_controls() + [unfilled]) == calibrate(blanks, good_controls())
+  expect calibrate(blanks, good_controls() + [unfilled], [])
+    == calibrate(blanks, good_controls(), [])
 }
 
 // README.md lists this wrong call among the limits, and the lab has accepted it.
@@ -140,6 +141,7 @@ test "one control among another genotype's refuses the plate" {
   expect calibrate(
     dark_blanks(),
     good_controls() + [control(:bb, 1200, 800)],
+    [],
   ) fails :controls_overlap(Overlap { lower: :ab, upper: :bb })
 }
 
@@ -160,8 +162,8 @@ test "a genotype's only control is believed, even if it's nearly the same as ano
 
 test "failed controls are left out, even if half of them failed" {
   failed = [control(:aa, 0, 9), control(:ab, 0, 0), control(:bb, 9, 0)]
-  calibration = calibrate(dark_blanks(), failed + good_controls())
-  expect calibration == calibrate(dark_blanks(), good_controls())
+  calibration = calibrate(dark_blanks(), failed + good_controls(), [])
+  expect calibration == calibrate(dark_blanks(), good_controls(), [])
 }
 
 test "a plate is refused if most controls failed, even if their noise is in the right order" {
@@ -172,23 +174,23 @@ test "a plate is refused if most controls failed, even if their noise is in the 
     control(:bb, 0, noise),
     control(:bb, 0, noise),
   ]
-  expect calibrate(dark_blanks(), failed + good_controls()) fails :most_controls_failed
+  expect calibrate(dark_blanks(), failed + good_controls(), []) fails :most_controls_failed
 }
 
 test "most controls have failed if any is over four times as bright" {
   weak = List.filled(4, control(:aa, 500, 0))
-  expect calibrate(dark_blanks(), weak + good_controls()).faint_limit == 125
+  expect calibrate(dark_blanks(), weak + good_controls(), []).faint_limit == 125
 
   weaker = List.filled(4, control(:aa, 499.999, 0))
-  expect calibrate(dark_blanks(), weaker + good_controls()) fails :most_controls_failed
+  expect calibrate(dark_blanks(), weaker + good_controls(), []) fails :most_controls_failed
 }
 
 test "one very bright control changes nothing, until it could be the only one that worked" {
-  expect calibrate(dark_blanks(), good_controls() + [control(:aa, 7200, 800)])
-    == calibrate(dark_blanks(), good_controls())
+  expect calibrate(dark_blanks(), good_controls() + [control(:aa, 7200, 800)], [])
+    == calibrate(dark_blanks(), good_controls(), [])
 
   brighter = each(control(:aa, 7200.001, 800), control(:aa, 90_000, 10_000))
-  expect calibrate(dark_blanks(), good_controls() + [brighter]) fails :most_controls_failed
+  expect calibrate(dark_blanks(), good_controls() + [brighter], []) fails :most_controls_failed
 }
 
 // The faint limit here would be 0.001, and the empty well would be called BB.
@@ -205,7 +207,7 @@ test "an empty well isn't called on a plate where most controls failed" {
     P,B1,sample,empty,0,1,,
     """)
 
-  expect plate.decision == :refused(:most_controls_failed)
+  expect plate.decision == :refused(:fault(:most_controls_failed))
   expect calls_on(plate) == [(none, :plate_refused)]
 }
 
@@ -222,7 +224,7 @@ test "nothing is called on a plate where just one of three controls worked" {
     """)
 
   expect calls_on(plate) == [(none, :plate_refused), (:ab, :plate_refused)]
-  expect plate.decision == :refused(:most_controls_failed)
+  expect plate.decision == :refused(:fault(:most_controls_failed))
 }
 
 // README.md lists this wrong call among the limits, and the lab has accepted it.

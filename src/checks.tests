@@ -6,14 +6,14 @@ import ./main { printed, with_wells }
 import ./methods { called }
 
 test "a plate that its other wells refuse keeps their reason, unless a blank has an OVER" {
-  expect called("P,H1,blank,,9000,,,\n{leaky_controls}").decision == :refused(:no_blanks)
+  expect called("P,H1,blank,,9000,,,\n{leaky_controls}").decision == :refused(:fault(:no_blanks))
   expect called("P,H1,blank,,OVER,OVER,,\n{leaky_controls}").decision
-    == :refused(:blank_glows("H1"))
+    == :refused(:fault(:blank_glows("H1")))
 }
 
 test "the first blank with an OVER is named, even after another that glows" {
   rows = "P,H1,blank,,{each("1500,", "1500,200")},,\nP,H3,blank,,,OVER,,\nP,H2,blank,,OVER,200,,"
-  expect called("{usual_plate("P")}\n{rows}").decision == :refused(:blank_glows("H3"))
+  expect called("{usual_plate("P")}\n{rows}").decision == :refused(:fault(:blank_glows("H3")))
 }
 
 test "controls pass at five points apart and four times the median, and no further" with scenarios {

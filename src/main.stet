@@ -5,11 +5,11 @@
 import cli
 import io
 import system
-import ./calibration { Refusal }
 import ./input
 import ./lot
 import ./methods { CalledPlate }
 import ./plate { Plate }
+import ./reasons { Refusal }
 import ./report
 import ./seed_report
 

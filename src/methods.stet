@@ -1,11 +1,11 @@
 // Runs the old method and the new one on each plate.
-import ./calibration { Calibration, Call, CorrectedControl, Refusal }
+import ./calibration { Calibration, Call, CorrectedControl }
 import ./dyes { Dye, RawLevel, Reading, Signal }
 import ./genotype { Genotype }
 import ./legacy { Corrected }
 import ./plate { Blank, Plate, Sample }
 import ./reason_rules
-import ./reasons
+import ./reasons { Refusal }
 import ./rules
 import ./unread
 import ./unread_rules
@@ -48,7 +48,7 @@ pub fn call_plate(plate: Plate) -> CalledPlate {
       readings == plate.controls.map(control => control.reading)
         and blanks == plate.blanks.map(blank => blank.reading)
         and ((any reasons.explain(found, _) returned _ {
-          is_decision_on(:refused(found), plate, corrected)
+          is_decision_on(:refused(:fault(found)), plate, corrected)
             and result.decision == :refused(reasons.explain(found, plate))
         })
           or any unread.objection(given, accepted, answers) returned reason {
@@ -116,10 +116,10 @@ pub fn call_plate(plate: Plate) -> CalledPlate {
   proof blanks_are_alike(decision, plate, controls)
   if decision is :accepted(accepted)
       and unread.objection(plate, accepted, samples) is some(refusal) {
-    decision = :refused(refusal)
+    decision = :refused(:fault(refusal))
   }
 
-  if decision is :refused(found) { decision = :refused(reasons.explain(found, plate)) }
+  if decision is :refused(:fault(found)) { decision = :refused(reasons.explain(found, plate)) }
   outcomes = call_samples(plate.samples, samples, decision)
   CalledPlate {
     name: plate.name,
@@ -169,7 +169,7 @@ fn decide(plate: Plate, corrected: [Corrected]) -> Decision {
 
   prove controls == paired(plate, corrected)
   :accepted(calibration.calibrate(plate.blanks, controls, plate.unread_blanks) catch refusal {
-    return :refused(refusal)
+    return :refused(:fault(refusal))
   })
 }
 
@@ -206,7 +206,8 @@ spec fn is_decision_on(decision: Decision, plate: Plate, corrected: [Corrected])
       and rules.is_drawn_from(accepted, plate.blanks, controls)
       and rules.is_dark_level(accepted.dark, plate.blanks, controls, plate.unread_blanks)
     :refused(refusal) => not rules.is_sound(plate.blanks, controls, plate.unread_blanks)
-      and rules.is_reason(refusal, plate.blanks, controls, plate.unread_blanks)
+      and refusal is :fault(fault)
+      and rules.is_first_fault(fault, plate.blanks, controls, plate.unread_blanks)
   }
 }
 

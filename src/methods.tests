@@ -38,6 +38,6 @@ test "the new method follows a plate's controls where the old one can't" {
 
 test "a plate with nothing but samples keeps its old calls" {
   plate = called("P,A1,sample,,2000,0,,")
-  expect plate.decision == :refused(:no_blanks)
+  expect plate.decision == :refused(:fault(:no_blanks))
   expect calls_on(plate) == [(:aa, :plate_refused)]
 }

@@ -1,21 +1,22 @@
 // README.md's rules for the reason that a refused plate is given, stated for use in claims.
-import ./calibration { Refusal }
+import ./calibration { Fault }
 import ./dyes { Cells }
 import ./plate { Blank, Plate, UnreadControl }
+import ./reasons { Refusal }
 import ./rules
 
 // Whether a reason names the first well that's too bright, of the first kind that applies, or is
 // the one that was found if there's none.
-pub spec fn is_explanation(reason: Refusal, found: Refusal, plate: Plate) -> Bool {
+pub spec fn is_explanation(reason: Refusal, found: Fault, plate: Plate) -> Bool {
   if plate.unread_blanks.find_where(blank => is_saturated(blank.cells)) is some(at) {
-    reason == :blank_glows(plate.unread_blanks[at].well)
+    reason == :fault(:blank_glows(plate.unread_blanks[at].well))
   } else if plate.unread_controls.find_where(control => would_explain(control, found)) is some(at) {
     reason == :control_too_bright(plate.unread_controls[at].well)
   } else if (found is :no_controls | :no_bright_control(_))
       and plate.blanks.find_where(blank => outshines_controls(blank, plate)) is some(at) {
     reason == :blank_outshines_controls(plate.blanks[at].well)
   } else {
-    reason == found
+    reason == :fault(found)
   }
 }
 
@@ -24,20 +25,21 @@ pub spec fn is_explanation(reason: Refusal, found: Refusal, plate: Plate) -> Boo
 pub spec fn misleads(reason: Refusal, plate: Plate) -> Bool {
   if any blank in plate.unread_blanks { is_saturated(blank.cells) } {
     return not any blank in plate.unread_blanks {
-      is_saturated(blank.cells) and reason is :blank_glows(well) and well == blank.well
+      is_saturated(blank.cells) and reason is :fault(:blank_glows(well)) and well == blank.well
     }
   }
 
-  (reason is :no_controls | :no_bright_control(_))
-    and ((any control in plate.unread_controls { would_explain(control, reason) })
+  :fault(fault) = reason else return false
+  (fault is :no_controls | :no_bright_control(_))
+    and ((any control in plate.unread_controls { would_explain(control, fault) })
       or any blank in plate.blanks { outshines_controls(blank, plate) })
 }
 
 spec fn is_saturated(cells: Cells) -> Bool { cells.fam == :over or cells.hex == :over }
 
-spec fn would_explain(control: UnreadControl, reason: Refusal) -> Bool {
+spec fn would_explain(control: UnreadControl, fault: Fault) -> Bool {
   is_saturated(control.cells)
-    and (reason == :no_controls or reason == :no_bright_control(control.genotype))
+    and (fault == :no_controls or fault == :no_bright_control(control.genotype))
 }
 
 spec fn outshines_controls(blank: Blank, plate: Plate) -> Bool {

@@ -1,25 +1,32 @@
 // Chooses the reason that a refused plate is given. It has no part in whether a plate is refused.
-import ./calibration { Refusal }
+import ./calibration { Fault }
 import ./plate { Plate }
 import ./reason_rules
 
+// Why a plate gets no new calls: the check that it failed, or the well that made it fail.
+pub type Refusal =
+  | fault(Fault)
+  | control_too_bright(well: Text)
+  | blank_outshines_controls(well: Text)
+
 // A well that's too bright can make a blank or a control seem to be missing or dim. This returns a
 // reason that names such a well, or else the one that the checks found.
-pub fn explain(found: Refusal, plate: Plate) -> Refusal {
+pub fn explain(found: Fault, plate: Plate) -> Refusal {
   claim reason_rules.is_explanation(result, found, plate)
 
   if plate.unread_blanks.first_where(blank => blank.cells.has_over()) is some(blank) {
-    return :blank_glows(blank.well)
+    return :fault(:blank_glows(blank.well))
   }
 
-  if found is not :no_controls | :no_bright_control(_) { return found }
+  if found is not :no_controls | :no_bright_control(_) { return :fault(found) }
   saturated = plate.unread_controls.first_where(control => {
     control.cells.has_over()
       and (found == :no_controls or found == :no_bright_control(control.genotype))
   })
 
   if saturated is some(control) { return :control_too_bright(control.well) }
-  brightest = plate.controls.map(control => control.reading.total()).max() else return found
-  brighter = plate.blanks.first_where(blank => blank.reading.total() > brightest) else return found
+  brightest = plate.controls.map(control => control.reading.total()).max() else return :fault(found)
+  brighter =
+    plate.blanks.first_where(blank => blank.reading.total() > brightest) else return :fault(found)
   :blank_outshines_controls(brighter.well)
 }

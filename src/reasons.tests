@@ -6,20 +6,20 @@ import ./methods { called }
 test "a saturated control is named only in place of a lack of its own genotype" {
   blank = "P,A1,blank,,300,200,,"
   saturated = "P,H3,BB,,500,OVER,,\nP,H2,AB,,OVER,,,\nP,H1,AB,,OVER,OVER,,"
-  expect called(saturated).decision == :refused(:no_blanks)
+  expect called(saturated).decision == :refused(:fault(:no_blanks))
   expect called("{blank}\n{saturated}").decision == :refused(:control_too_bright("H3"))
   expect called("{blank}\nP,A2,AA,,4100,400,,\n{saturated}").decision
     == :refused(:control_too_bright("H2"))
   expect called("{blank}\nP,A4,BB,,500,4000,,\n{saturated}").decision
-    == :refused(:no_bright_control(:aa))
+    == :refused(:fault(:no_bright_control(:aa)))
 }
 
 test "the first blank whose raw sum is above every read control's is named" {
   rows = "P,A2,AA,,300,200,,\nP,H1,blank,,300,200,,"
-  expect called(rows).decision == :refused(:no_bright_control(:aa))
+  expect called(rows).decision == :refused(:fault(:no_bright_control(:aa)))
   expect called("{rows}\nP,H3,blank,,300,200.001,,\nP,H2,blank,,310,210,,").decision
     == :refused(:blank_outshines_controls("H3"))
-  expect called("P,A1,blank,,4100,4000,,").decision == :refused(:no_controls)
+  expect called("P,A1,blank,,4100,4000,,").decision == :refused(:fault(:no_controls))
 }
 
 test "a reason names the well that's too bright, and not one that seems to be missing"

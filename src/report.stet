@@ -1,11 +1,12 @@
 // Writes the comparison as a summary, or as a spreadsheet of every sample.
 import csv
 import unicode { Align }
-import ./calibration { Call, Refusal }
+import ./calibration { Call, Fault }
 import ./comparison { Method, new_calls, old_calls }
 import ./dyes { Rfu, Share, Signal }
 import ./genotype { Genotype }
 import ./methods { CalledPlate, Outcome, Decision }
+import ./reasons { Refusal }
 
 pub fn summary(plates: [CalledPlate], has_markers: Bool) -> Text {
   // The table counts every plate's samples, once each.
@@ -61,10 +62,18 @@ fn describe(decision: Decision) -> Text {
   }
 }
 
-pub fn describe_refusal(refusal: Refusal) -> Text { "no new calls: {reason(refusal)}" }
+pub fn describe_refusal(refusal: Refusal) -> Text {
+  reason: Text = match refusal {
+    :fault(fault) => describe_fault(fault)
+    :control_too_bright(well) => "the control in {well} is too bright to read"
+    :blank_outshines_controls(well) => "the blank in {well} is brighter than every read control"
+  }
 
-fn reason(refusal: Refusal) -> Text {
-  match refusal {
+  "no new calls: {reason}"
+}
+
+fn describe_fault(fault: Fault) -> Text {
+  match fault {
     :no_blanks => "it has no blanks"
     :no_controls => "it has no controls"
     :blank_glows(well) => "the blank in {well} glows"
@@ -72,8 +81,6 @@ fn reason(refusal: Refusal) -> Text {
     :controls_overlap(pair) =>
       "the {pair.lower.label} and {pair.upper.label} controls overlap or are out of order"
     :most_controls_failed => "most of its controls failed"
-    :control_too_bright(well) => "the control in {well} is too bright to read"
-    :blank_outshines_controls(well) => "the blank in {well} is brighter than every read control"
   }
 }
 

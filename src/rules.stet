@@ -2,7 +2,7 @@
 //
 // They name no faint limit or dark level, and call none of the code that they judge, so a slip
 // there can't change them too. Levels are in thousandths of a unit.
-import ./calibration { Calibration, CorrectedControl, Refusal }
+import ./calibration { Calibration, CorrectedControl, Fault }
 import ./dyes { Dye, RawLevel, Reading, Signal }
 import ./genotype { Genotype }
 import ./plate { Blank, UnreadBlank }
@@ -112,9 +112,9 @@ pub spec fn is_sound(
     and not have_most_failed(controls)
 }
 
-// Whether a refusal is true of the plate, and no reason that's listed before it is.
-pub spec fn is_reason(
-  refusal: Refusal,
+// Whether the plate has a fault, and none that's listed before it.
+pub spec fn is_first_fault(
+  fault: Fault,
   blanks: [Blank],
   controls: [CorrectedControl],
   unread_blanks: [UnreadBlank],
@@ -124,7 +124,7 @@ pub spec fn is_reason(
   is_dark = has_wells
     and every blank in blanks { not glows(blank, blanks, controls, unread_blanks) }
   is_complete = is_dark and every genotype: Genotype { has_genotype(bright, genotype) }
-  match refusal {
+  match fault {
     :no_blanks => blanks.size == 0
     :no_controls => blanks.size > 0 and controls.size == 0
     :blank_glows(well) => has_wells and any blank in blanks {
@@ -133,7 +133,6 @@ pub spec fn is_reason(
     :no_bright_control(genotype) => is_dark and not has_genotype(bright, genotype)
     :controls_overlap(pair) => is_complete and overlap(pair.lower, pair.upper, bright)
     :most_controls_failed => is_complete and are_apart(bright) and have_most_failed(controls)
-    :control_too_bright(_) | :blank_outshines_controls(_) => false  // See reason_rules.stet.
   }
 }
 

@@ -1,6 +1,6 @@
 // An unread blank or control is skipped, but what's left of its row can still show that its plate
 // is bad. These are the checks for that, on a plate whose other wells were accepted.
-import ./calibration { Calibration, Refusal }
+import ./calibration { Calibration, Fault }
 import ./dyes { Cells, Dye, RawLevel, Reading, Signal }
 import ./legacy { Corrected }
 import ./plate { Plate, UnreadControl }
@@ -8,7 +8,7 @@ import ./regions { Overlap, min_gap }
 import ./unread_rules
 
 // Returns why the plate can't be called after all, if there's a reason.
-pub fn objection(plate: Plate, accepted: Calibration, samples: [Corrected]) -> Refusal? {
+pub fn objection(plate: Plate, accepted: Calibration, samples: [Corrected]) -> Fault? {
   claim if fails { legacy.correct failed _ }
   claim if succeeds {
     if plate.unread_controls.is_empty() or unread_rules.has_glow(plate, accepted) {

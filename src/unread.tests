@@ -19,7 +19,7 @@ test "an unread blank that neither glows nor lowers the dark level is skipped" {
 test "an unread blank that shows glow still costs its plate" {
   levels = each("OVER,OVER", "OVER,", ",OVER", "OVER,200", "300,OVER", "1300,", ",1200")
   plate = called("{usual_plate("P")}\nP,H1,blank,,{levels},,\nP,B1,sample,,2200,2250,,")
-  expect plate.decision == :refused(:blank_glows("H1"))
+  expect plate.decision == :refused(:fault(:blank_glows("H1")))
   expect calls_on(plate) == [(:ab, :plate_refused)]
 }
 
@@ -27,24 +27,24 @@ test "a very dark unread blank costs its plate only if it makes another seem to 
   rows = "{usual_plate("P")}\nP,B1,sample,,2200,2250,,"
   expect called("P,H1,blank,,{each(",0", "-699.999,")},,\n{rows}").outcomes == called(rows).outcomes
   expect called("P,H1,blank,,{each("-700,", "-5000,")},,\n{rows}").decision
-    == :refused(:blank_glows("A1"))
+    == :refused(:fault(:blank_glows("A1")))
 }
 
 test "a half-read blank shows another's glow" {
   (clean, glowing) = each(("300,", "1200,200"), (",200", "300,1100"))
   plate = called_with_blanks(clean, glowing, sample: "1100,1000")
-  expect plate.decision == :refused(:blank_glows("A5"))
+  expect plate.decision == :refused(:fault(:blank_glows("A5")))
   expect calls_on(plate) == [(none, :plate_refused)]
 }
 
 test "one half-read blank shows the glow in another" {
   plate = called("{usual_plate("P")}\nP,H1,blank,,299,,,\nP,H2,blank,,1299,,,")
-  expect plate.decision == :refused(:blank_glows("H2"))
+  expect plate.decision == :refused(:fault(:blank_glows("H2")))
 }
 
 test "a half-read blank has no part in the background or the faint limit" {
   expect called_with_blanks("425,", "1200,200", sample: "2300,2200").decision
-    == :refused(:blank_glows("A5"))
+    == :refused(:fault(:blank_glows("A5")))
 
   plate = called_with_blanks("426,", "1200,200", sample: "2300,2200")
   expect plate.decision is :accepted(accepted) and accepted.faint_limit == 775
@@ -81,8 +81,8 @@ test "a control that only saturates doesn't cost a good plate" {
 
 // The read controls' shares are 5%, 50% and 95%, and an OVER is at least 3800 once it's corrected.
 test "an unread control that overlaps whatever it read still costs its plate" {
-  lower = Decision.refused(:controls_overlap(Overlap { lower: :aa, upper: :ab }))
-  upper = Decision.refused(:controls_overlap(Overlap { lower: :ab, upper: :bb }))
+  lower = Decision.refused(:fault(:controls_overlap(Overlap { lower: :aa, upper: :ab })))
+  upper = Decision.refused(:fault(:controls_overlap(Overlap { lower: :ab, upper: :bb })))
   expect decision_with_control("AA,,400,OVER") == lower
   expect decision_with_control("AB,,OVER,400") == lower
   expect decision_with_control("AB,,500,OVER") == upper
@@ -95,7 +95,7 @@ test "a bright unread control costs its plate only if it outshines a call sixtee
     "{usual_plate("P")}\nP,B1,sample,,1300,1200,,\nP,B2,sample,,310,200,,\nP,B3,sample,,1100,500,,"
   expect calls_on(called("{rows}\nP,H1,AA,,32300,,,"))
     == [(:ab, :called(:ab)), (none, :too_faint), (none, :between_regions)]
-  expect called("{rows}\nP,H1,AA,,32300.001,,,").decision == :refused(:most_controls_failed)
+  expect called("{rows}\nP,H1,AA,,32300.001,,,").decision == :refused(:fault(:most_controls_failed))
 }
 
 // The dim sample's brightness is 1100, and sixteen times that is 17600.
@@ -103,7 +103,8 @@ test "an unread control is only as bright as its brighter dye" {
   rows = "{usual_plate("P")}\nP,A5,AB,,OVER,OVER,,\nP,B2,sample,,850,750,,"
   (level, above) = each(("17900,600", "17901,600"), ("600,17800", "600,17800.001"))
   expect calls_on(called("{rows}\nP,B1,sample,,{level},,"))[0] == (:ab, :called(:ab))
-  expect called("{rows}\nP,B1,sample,,{above},,").decision == :refused(:most_controls_failed)
+  expect called("{rows}\nP,B1,sample,,{above},,").decision
+    == :refused(:fault(:most_controls_failed))
 }
 
 // As in the test in calibration.tests where just one of three controls worked, but there's a
@@ -120,5 +121,5 @@ test "an empty well isn't called because the one control that worked is unread" 
     """)
 
   expect calls_on(plate) == [(none, :plate_refused), (:ab, :plate_refused)]
-  expect plate.decision == :refused(:most_controls_failed)
+  expect plate.decision == :refused(:fault(:most_controls_failed))
 }

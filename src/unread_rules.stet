@@ -2,7 +2,7 @@
 // no part in them.
 //
 // Of the code that they judge, they call only Calibration.call, which has its own claims.
-import ./calibration { Calibration, Refusal }
+import ./calibration { Calibration, Fault }
 import ./dyes { Cells, Dye, RawLevel, Reading, Signal }
 import ./legacy { Corrected }
 import ./plate { Plate, UnreadBlank, UnreadControl }
@@ -11,7 +11,7 @@ import ./rules
 
 // `least` has the least signal that each unread control can have had.
 pub spec fn is_objection(
-  reason: Refusal?,
+  reason: Fault?,
   plate: Plate,
   accepted: Calibration,
   samples: [Corrected],
