@@ -1,6 +1,7 @@
 // Some tests give calibrate its signals. Those that need the correction call a whole plate.
+import ./checks { Decision }
 import ./dyes { Level, RawLevel }
-import ./methods { Decision, called, calls_on, weak_hex_wells }
+import ./methods { called, calls_on, weak_hex_wells }
 
 fn blank(well: Str, fam: RawLevel, hex: RawLevel) -> Blank {
   Blank { well, reading: Reading { fam, hex } }

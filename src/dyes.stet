@@ -4,7 +4,8 @@
 pub type Rfu = Decimal(3)
 
 // Some plate readers subtract a baseline, so a raw level may be negative.
-pub type RawLevel = Rfu where -1_000_000_000 <= it <= 1_000_000_000
+pub const min_raw_level: Rfu = -1_000_000_000
+pub type RawLevel = Rfu where min_raw_level <= it <= 1_000_000_000
 pub type Level = Rfu where 0 <= it <= 2_000_000_000
 
 // What the plate reader measured.

@@ -6,17 +6,15 @@ import ./reasons { Refusal }
 import ./rules
 
 // Whether a reason names the first well that's too bright, of the first kind that applies, or is
-// the one that was found if there's none.
-pub spec fn is_explanation(reason: Refusal, found: Fault, plate: Plate) -> Bool {
-  if plate.unread_blanks.find_where(blank => is_saturated(blank.cells)) is some(at) {
-    reason == :fault(:blank_glows(plate.unread_blanks[at].well))
-  } else if plate.unread_controls.find_where(control => would_explain(control, found)) is some(at) {
+// just the fault if there's none.
+pub spec fn is_explanation(reason: Refusal, fault: Fault, plate: Plate) -> Bool {
+  if plate.unread_controls.find_where(control => would_explain(control, fault)) is some(at) {
     reason == :control_too_bright(plate.unread_controls[at].well)
-  } else if (found is :no_controls | :no_bright_control(_))
+  } else if (fault is :no_controls | :no_bright_control(_))
       and plate.blanks.find_where(blank => outshines_controls(blank, plate)) is some(at) {
     reason == :blank_outshines_controls(plate.blanks[at].well)
   } else {
-    reason == :fault(found)
+    reason == :fault(fault)
   }
 }
 
@@ -35,7 +33,7 @@ pub spec fn misleads(reason: Refusal, plate: Plate) -> Bool {
       or any blank in plate.blanks { outshines_controls(blank, plate) })
 }
 
-spec fn is_saturated(cells: Cells) -> Bool { cells.fam == :over or cells.hex == :over }
+pub spec fn is_saturated(cells: Cells) -> Bool { cells.fam == :over or cells.hex == :over }
 
 spec fn would_explain(control: UnreadControl, fault: Fault) -> Bool {
   is_saturated(control.cells)

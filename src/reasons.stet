@@ -9,24 +9,20 @@ pub type Refusal =
   | control_too_bright(well: Text)
   | blank_outshines_controls(well: Text)
 
-// A well that's too bright can make a blank or a control seem to be missing or dim. This returns a
-// reason that names such a well, or else the one that the checks found.
-pub fn explain(found: Fault, plate: Plate) -> Refusal {
-  claim reason_rules.is_explanation(result, found, plate)
+// A well that's too bright can make a control seem to be missing or dim. This returns a reason that
+// names such a well, or else just the fault.
+pub fn explain(fault: Fault, plate: Plate) -> Refusal {
+  claim reason_rules.is_explanation(result, fault, plate)
 
-  if plate.unread_blanks.first_where(blank => blank.cells.has_over()) is some(blank) {
-    return :fault(:blank_glows(blank.well))
-  }
-
-  if found is not :no_controls | :no_bright_control(_) { return :fault(found) }
+  if fault is not :no_controls | :no_bright_control(_) { return :fault(fault) }
   saturated = plate.unread_controls.first_where(control => {
     control.cells.has_over()
-      and (found == :no_controls or found == :no_bright_control(control.genotype))
+      and (fault == :no_controls or fault == :no_bright_control(control.genotype))
   })
 
   if saturated is some(control) { return :control_too_bright(control.well) }
-  brightest = plate.controls.map(control => control.reading.total()).max() else return :fault(found)
+  brightest = plate.controls.map(control => control.reading.total()).max() else return :fault(fault)
   brighter =
-    plate.blanks.first_where(blank => blank.reading.total() > brightest) else return :fault(found)
+    plate.blanks.first_where(blank => blank.reading.total() > brightest) else return :fault(fault)
   :blank_outshines_controls(brighter.well)
 }

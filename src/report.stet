@@ -2,10 +2,11 @@
 import csv
 import unicode { Align }
 import ./calibration { Call, Fault }
+import ./checks { Decision }
 import ./comparison { Method, new_calls, old_calls }
 import ./dyes { Rfu, Share, Signal }
 import ./genotype { Genotype }
-import ./methods { CalledPlate, Outcome, Decision }
+import ./methods { CalledPlate, Outcome }
 import ./reasons { Refusal }
 
 pub fn summary(plates: [CalledPlate], has_markers: Bool) -> Text {

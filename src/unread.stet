@@ -1,56 +1,40 @@
 // An unread blank or control is skipped, but what's left of its row can still show that its plate
-// is bad. These are the checks for that, on a plate whose other wells were accepted.
-import ./calibration { Calibration, Fault }
-import ./dyes { Cells, Dye, RawLevel, Reading, Signal }
+// is bad. These are the checks for that, which checks.decide makes once the read wells have passed.
+import ./calibration { Calibration }
+import ./dyes { Dye, RawLevel, Reading, Signal, min_raw_level }
 import ./legacy { Corrected }
-import ./plate { Plate, UnreadControl }
+import ./plate { Plate, UnreadBlank, UnreadControl }
 import ./regions { Overlap, min_gap }
 import ./unread_rules
 
-// Returns why the plate can't be called after all, if there's a reason.
-pub fn objection(plate: Plate, accepted: Calibration, samples: [Corrected]) -> Fault? {
+// A read blank glows if its two dyes together are a faint limit above the dark level. An unread one
+// has at most one measured dye, and glows if that's so far above on its own. The missing dye can't
+// make up for it: had it been measured, it would have counted toward the dark level, and so
+// couldn't be below that.
+pub fn glows(blank: UnreadBlank, accepted: Calibration) -> Bool {
+  match (blank.cells.fam, blank.cells.hex) {
+    (:measured(fam), _) => fam - accepted.dark.fam >= accepted.faint_limit
+    (_, :measured(hex)) => hex - accepted.dark.hex >= accepted.faint_limit
+    else => false
+  }
+}
+
+// Returns the least signal that each unread control can have had.
+pub fn least_signals(plate: Plate) -> List<Signal> {
+  require not plate.blanks.is_empty()
   claim if fails { legacy.correct failed _ }
-  claim if succeeds {
-    if plate.unread_controls.is_empty() or unread_rules.has_glow(plate, accepted) {
-      unread_rules.is_objection(result, plate, accepted, samples, [])
-    } else {
-      any legacy.correct(readings, blanks) returned least {
-        unread_rules.are_least(readings, plate)
-          and blanks == plate.blanks.map(blank => blank.reading)
-          and least.size == plate.unread_controls.size
-          and unread_rules.is_objection(result, plate, accepted, samples, least)
-      }
+  claim if succeeds { result.size == plate.unread_controls.size }
+  claim if succeeds and not plate.unread_controls.is_empty() {
+    any legacy.correct(readings, blanks) returned answers {
+      unread_rules.are_least(readings, plate)
+        and blanks == plate.blanks.map(blank => blank.reading)
+        and result == answers.map(answer => answer.signal)
     }
   }
 
-  if plate.unread_blanks.first_where(blank => glows(blank.cells, accepted)) is some(blank) {
-    return :blank_glows(blank.well)
-  }
-
-  if plate.unread_controls.is_empty() { return none }
-  least = legacy.correct(least_readings(plate), plate.blanks.map(blank => blank.reading))
-  for at, control in plate.unread_controls {
-    if overlap(control, least[at].signal, accepted) is some(pair) { return :controls_overlap(pair) }
-  }
-
-  // Just the brighter dye counts, since two OVERs may take their levels from different wells.
-  brightest = try least.map(control => max(control.signal.fam, control.signal.hex)).max()
-  is_outshone = samples.any(sample => {
-    accepted.call(sample.signal) is :called(_) and brightest > sample.signal.brightness() * 16
-  })
-
-  if is_outshone { :most_controls_failed } else { none }
-}
-
-// An empty dye is never below the dark level, since that's the lowest among all the blanks. So it
-// can't make up for glow in the other.
-fn glows(blank: Cells, accepted: Calibration) -> Bool {
-  match (blank.fam, blank.hex) {
-    (:over, _) | (_, :over) => true
-    (:measured(fam), _) => fam - accepted.dark.fam >= accepted.faint_limit
-    (_, :measured(hex)) => hex - accepted.dark.hex >= accepted.faint_limit
-    (:empty, :empty) => false
-  }
+  if plate.unread_controls.is_empty() { return [] }
+  blanks = plate.blanks.map(blank => blank.reading)
+  legacy.correct(least_readings(plate), blanks).map(answer => answer.signal)
 }
 
 // Returns the least that each unread control can have read.
@@ -61,21 +45,41 @@ fn least_readings(plate: Plate) -> List<Reading> {
     + plate.controls.map(control => control.reading)
     + plate.samples.filter_map(sample => sample.reading)
 
-  top_fam = readings.map(reading => reading.fam).max() else panic("an accepted plate has wells")
-  top_hex = readings.map(reading => reading.hex).max() else panic("an accepted plate has wells")
+  top_fam = readings.map(reading => reading.fam).max() else panic("there's a blank")
+  top_hex = readings.map(reading => reading.hex).max() else panic("there's a blank")
   plate.unread_controls.map(control => Reading {
     fam: least_level(control.cells.fam, top_fam),
     hex: least_level(control.cells.hex, top_hex),
   })
 }
 
-// A dye that was too bright to measure is no dimmer than the brightest that was measured.
+// A dye that was too bright to measure is no dimmer than the brightest that was measured. An empty
+// one could be anything, so it's the lowest level there is, which any background corrects to zero.
 fn least_level(dye: Dye, top: RawLevel) -> RawLevel {
   match dye {
     :measured(level) => level
     :over => top
-    :empty => -1_000_000_000
+    :empty => min_raw_level
   }
+}
+
+pub fn first_overlap(
+  controls: [UnreadControl],
+  least: [Signal],
+  accepted: Calibration,
+) -> Overlap? {
+  require least.size == controls.size
+  claim if result is some(pair) {
+    any at, control in controls { unread_rules.overlaps(pair, control, least[at], accepted) }
+  } else {
+    not unread_rules.has_overlap(controls, least, accepted)
+  }
+
+  for at, control in controls {
+    if overlap(control, least[at], accepted) is some(pair) { return pair }
+  }
+
+  none
 }
 
 const neighbors = [Overlap { lower: :aa, upper: :ab }, Overlap { lower: :ab, upper: :bb }]
@@ -98,5 +102,16 @@ fn overlap(control: UnreadControl, least: Signal, accepted: Calibration) -> Over
     (_, :measured(_)) =>
       control.genotype == pair.upper and share - spans.of(pair.lower).high < min_gap
     else => false
+  })
+}
+
+// Whether an unread control is over sixteen times as bright as a sample that would be called. Just
+// its brighter dye counts, since two OVERs may take their levels from different wells.
+pub fn outshine_a_call(least: [Signal], samples: [Corrected], accepted: Calibration) -> Bool {
+  claim result == unread_rules.outshine_a_call(least, samples, accepted)
+
+  brightest = least.map(signal => max(signal.fam, signal.hex)).max() else return false
+  samples.any(sample => {
+    accepted.call(sample.signal) is :called(_) and brightest > sample.signal.brightness() * 16
   })
 }

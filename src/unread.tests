@@ -1,5 +1,6 @@
+import ./checks { Decision }
 import ./fixtures { usual_controls, usual_plate }
-import ./methods { CalledPlate, Decision, called, calls_on }
+import ./methods { CalledPlate, called, calls_on }
 
 // Unread blanks
 

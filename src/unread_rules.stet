@@ -2,40 +2,50 @@
 // no part in them.
 //
 // Of the code that they judge, they call only Calibration.call, which has its own claims.
-import ./calibration { Calibration, Fault }
+import ./calibration { Calibration }
+import ./checks { Decision }
 import ./dyes { Cells, Dye, RawLevel, Reading, Signal }
 import ./legacy { Corrected }
 import ./plate { Plate, UnreadBlank, UnreadControl }
 import ./regions { Overlap }
 import ./rules
+import ./unread
 
-// `least` has the least signal that each unread control can have had.
-pub spec fn is_objection(
-  reason: Fault?,
+// The decision on a plate whose read wells were accepted, and whose blanks have no OVER.
+pub spec fn is_decision(
+  decision: Decision,
   plate: Plate,
   accepted: Calibration,
   samples: [Corrected],
-  least: [Corrected],
 ) -> Bool {
-  require least.size <= plate.unread_controls.size
-
-  is_dark = not has_glow(plate, accepted)
-  are_apart = is_dark and every at, control in least {
-    every pair: Overlap {
-      not overlaps(pair, plate.unread_controls[at], control.signal, accepted)
+  if has_glow(plate, accepted) {
+    any blank in plate.unread_blanks {
+      glows(blank, accepted) and decision == :refused(:fault(:blank_glows(blank.well)))
+    }
+  } else {
+    any unread.least_signals(given) returned least {
+      given == plate
+        and is_decision_on_controls(decision, plate.unread_controls, least, accepted, samples)
     }
   }
+}
 
-  match reason {
-    some(:blank_glows(well)) => any blank in plate.unread_blanks {
-      blank.well == well and glows(blank, accepted)
-    }
-    some(:controls_overlap(pair)) => is_dark and any at, control in least {
-      overlaps(pair, plate.unread_controls[at], control.signal, accepted)
-    }
-    some(:most_controls_failed) => are_apart and outshine_a_call(least, samples, accepted)
-    some(_) => false
-    none => are_apart and not outshine_a_call(least, samples, accepted)
+// `least` has the least signal that each unread control can have had.
+spec fn is_decision_on_controls(
+  decision: Decision,
+  controls: [UnreadControl],
+  least: [Signal],
+  accepted: Calibration,
+  samples: [Corrected],
+) -> Bool {
+  if least.size != controls.size { return false }
+  if has_overlap(controls, least, accepted) {
+    decision is :refused(:fault(:controls_overlap(pair)))
+      and any at, control in controls { overlaps(pair, control, least[at], accepted) }
+  } else if outshine_a_call(least, samples, accepted) {
+    decision == :refused(:fault(:most_controls_failed))
+  } else {
+    decision == :accepted(accepted)
   }
 }
 
@@ -47,12 +57,8 @@ spec fn glows(blank: UnreadBlank, accepted: Calibration) -> Bool {
   fam = blank.cells.fam
   hex = blank.cells.hex
   limit = accepted.faint_limit.units
-  fam is :over
-    or hex is :over
-    or (fam is :measured(level) and level.units >= accepted.dark.fam.units + limit)
-    or (fam is :empty
-      and hex is :measured(other)
-      and other.units >= accepted.dark.hex.units + limit)
+  (fam is :measured(level) and level.units >= accepted.dark.fam.units + limit)
+    or (hex is :measured(other) and other.units >= accepted.dark.hex.units + limit)
 }
 
 // Whether every two blanks, read or unread, are less than this far apart in each dye that both
@@ -79,6 +85,14 @@ spec fn is_within(limit: Int, one: Dye, other: Dye) -> Bool {
   high.units - low.units < limit
 }
 
+pub spec fn has_overlap(controls: [UnreadControl], least: [Signal], accepted: Calibration) -> Bool {
+  require least.size == controls.size
+
+  any at, control in controls {
+    any pair: Overlap { overlaps(pair, control, least[at], accepted) }
+  }
+}
+
 pub spec fn overlaps(
   pair: Overlap,
   control: UnreadControl,
@@ -97,12 +111,11 @@ pub spec fn overlaps(
     }
 }
 
-spec fn outshine_a_call(least: [Corrected], samples: [Corrected], accepted: Calibration) -> Bool {
-  any control in least {
+pub spec fn outshine_a_call(least: [Signal], samples: [Corrected], accepted: Calibration) -> Bool {
+  any signal in least {
     any sample in samples {
       accepted.call(sample.signal) is :called(_)
-        and max(control.signal.fam.units, control.signal.hex.units)
-          > 16 * rules.brightness(sample.signal)
+        and max(signal.fam.units, signal.hex.units) > 16 * rules.brightness(sample.signal)
     }
   }
 }
