@@ -3,20 +3,20 @@ import csv
 import unicode
 import ./dyes { Cells, Dye }
 import ./genotype { Genotype, Parents }
-import ./plate { Blank, Control, Cross, Plate, Sample, UnreadBlank, UnreadControl, sole_marker }
+import ./plate { Blank, Control, Cross, Marker, Plate, Sample, UnreadBlank, UnreadControl }
 
 pub data ParentLines {
-  has_markers: Bool = false,  // whether the file has that column
+  has_marker_column: Bool = false,
   names: Set<Text> = Set(),
 
   // By marker, and then by line. A genotype is none where it hasn't been tested.
-  genotypes: Map<Text, Map<Text, Genotype?>> = Map(),
+  genotypes: Map<Marker, Map<Text, Genotype?>> = Map(),
 }
 
 // What the file of wells holds. Each list is in the order of first appearance.
 pub data WellsFile {
   plates: List<Plate>,
-  markers: List<Text>,
+  markers: List<Marker>,      // The unnamed one is listed even if there are no wells.
   crosses: Map<Text, Cross>,  // each seed's, by its name, if the file was read by seed
   unlisted: Set<Unlisted>,
 }
@@ -81,13 +81,13 @@ const well_columns: List<Text> = [
 
 pub fn read_parent_lines(text: Str) -> ParentLines {
   var sheet = Sheet.open(text, parent_columns)
-  var lines = ParentLines { has_markers: sheet.has_markers() }
+  var lines = ParentLines { has_marker_column: sheet.has_marker_column() }
   sheet.each_row(row => {
     name = row.filled("line")
     marker = row.marker()
     edit genotypes = lines.genotypes.get_or_insert(marker, Map())
     if genotypes.has(name) {
-      if lines.has_markers { fail Problem.repeated_at_marker(name, marker) }
+      if marker is :named(label) { fail Problem.repeated_at_marker(name, label) }
       fail Problem.repeated_parent(name)
     }
 
@@ -110,10 +110,13 @@ pub fn read_wells(text: Str, lines: ParentLines, by_seed: Bool = false) -> Wells
   }
 
   var sheet = Sheet.open(text, well_columns)
-  if sheet.has_markers() and not lines.has_markers { fail sheet.invalid(:markers_only_in_wells) }
-  if lines.has_markers and not sheet.has_markers() { fail sheet.invalid(:markers_only_in_parents) }
+  if sheet.has_marker_column() != lines.has_marker_column {
+    fail sheet.invalid(
+      if sheet.has_marker_column() { :markers_only_in_wells } else { :markers_only_in_parents }
+    )
+  }
 
-  var plates = Map<(Text, Text), Plate>(), seen = Set<(Text, Text)>()
+  var plates = Map<(Text, Marker), Plate>(), seen = Set<(Text, Text)>()
   var crosses = Map<Text, Cross>(), unlisted = Set<Unlisted>()
   sheet.each_row(row => {
     invariant if by_seed {
@@ -130,7 +133,7 @@ pub fn read_wells(text: Str, lines: ParentLines, by_seed: Bool = false) -> Wells
   markers = Set.of(plates.map((_, plate) => plate.marker)).keys()
   WellsFile {
     plates: plates.values(),
-    markers: if lines.has_markers { markers } else { [sole_marker] },
+    markers: if sheet.has_marker_column() { markers } else { [:unnamed] },
     crosses,
     unlisted,
   }
@@ -143,15 +146,15 @@ fn add_seed(edit crosses: Map<Text, Cross>, row: Row) {
 }
 
 fn add_to_plate(
-  edit plates: Map<(Text, Text), Plate>,
+  edit plates: Map<(Text, Marker), Plate>,
   edit unlisted: Set<Unlisted>,
   row: Row,
   lines: ParentLines,
 ) {
   // A row never changes a plate of another marker.
   claim if row.headings.has("marker") {
-    every key: (Text, Text) {
-      key.1 == row.cell("marker") or plates.get(key) == (old plates).get(key)
+    every key: (Text, Marker) {
+      key.1 == :named(row.cell("marker")) or plates.get(key) == (old plates).get(key)
     }
   }
 
@@ -204,15 +207,15 @@ spec fn are_seeds(samples: [Sample], crosses: Map<Text, Cross>) -> Bool {
 // A parent or a marker that's listed nowhere is refused, since a misspelling would hide
 // contradictions. A parent that's only listed at other markers is unknown at this one. That may
 // be a misspelling too, so it's added to `unlisted`.
-fn ParentLines.find(self, name: Str, marker: Str, edit unlisted: Set<Unlisted>) -> Genotype? {
+fn ParentLines.find(self, name: Str, marker: Marker, edit unlisted: Set<Unlisted>) -> Genotype? {
   if name.is_empty() { return none }
-  if @has_markers and not @genotypes.has(marker) { fail Problem.unknown_marker(marker) }
+  if marker is :named(label) and not @genotypes.has(marker) { fail Problem.unknown_marker(label) }
   if not @names.has(name) { fail Problem.unknown_parent(name) }
   if @genotypes.get(marker) is some(listed) and listed.get(name) is some(genotype) {
     return genotype
   }
 
-  unlisted.add(Unlisted { parent: name, marker })
+  if marker is :named(label) { unlisted.add(Unlisted { parent: name, marker: label }) }
   none
 }
 
@@ -229,8 +232,8 @@ fn Row.filled(self, column: Str) -> Str {
   cell
 }
 
-fn Row.marker(self) -> Str {
-  if @headings.has("marker") { @filled("marker") } else { sole_marker }
+fn Row.marker(self) -> Marker {
+  if @headings.has("marker") { :named(@filled("marker")) } else { :unnamed }
 }
 
 // Text in either cell is reported before a number that's out of range.
@@ -257,7 +260,7 @@ fn Sheet.open(text: Str, columns: [Text]) -> Sheet {
   headings = reader.row.map(cell => unicode.trim(cell).lower_ascii())
   sheet = Sheet { reader, headings }
   for column in columns { sheet.check_column(column) }
-  if sheet.has_markers() { sheet.check_column("marker") }
+  if sheet.has_marker_column() { sheet.check_column("marker") }
   sheet
 }
 
@@ -267,7 +270,7 @@ fn Sheet.check_column(self, column: Str) {
   if count > 1 { fail @invalid(:repeated_column(column)) }
 }
 
-fn Sheet.has_markers(self) -> Bool { @headings.has("marker") }
+fn Sheet.has_marker_column(self) -> Bool { @headings.has("marker") }
 fn Sheet.invalid(self, take problem: Problem) -> Invalid { Invalid { line: @reader.line, problem } }
 
 fn Sheet.each_row(edit self, handle: fn(Row) fails Problem) {

@@ -244,8 +244,11 @@ test "each marker's wells on a plate are a plate of their own" {
     P1,M2,A3,blank,,1,2,,
     """)
 
-  expect plates.map(p => "{p.name} {p.marker} {p.blanks.map(blank => blank.well).join(" ")}")
-    == ["P1 M2 A1 A3", "P2 M2 A1", "P1 M1 A2"]
+  expect plates.map(plate => (plate.name, plate.marker, plate.blanks.map(blank => blank.well))) == [
+    ("P1", :named("M2"), ["A1", "A3"]),
+    ("P2", :named("M2"), ["A1"]),
+    ("P1", :named("M1"), ["A2"]),
+  ]
 }
 
 test "parents are looked up at the well's marker, and are unknown where they aren't listed" {
@@ -305,7 +308,7 @@ test "seeds and markers are in the file's order, and only samples are seeds" {
     P1,M2,A3,sample, s3 ,1,2,Alba ,
     """)
 
-  expect file.markers == ["M2", "M9", "M1"]
+  expect file.markers == [:named("M2"), :named("M9"), :named("M1")]
   expect file.crosses.map((name, cross) => "{name} {cross.mother}/{cross.father}")
     == ["s3 Alba/", "s2 Dora/Alba", "s1 Alba/Dora"]
 }

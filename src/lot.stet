@@ -1,6 +1,6 @@
 // Gathers a run's wells into seeds, judges each one, and counts them by cross.
 import ./methods { CalledPlate }
-import ./plate { Cross }
+import ./plate { Cross, Marker }
 import ./seed { Finding, Verdict, Well }
 import ./seed_rules
 
@@ -16,7 +16,7 @@ pub data Seed {
 pub fn judge_seeds(
   plates: [CalledPlate],
   crosses: Map<Text, Cross>,
-  markers: [Text],
+  markers: [Marker],
 ) -> List<Seed> {
   // Each seed is listed once, in order, and is judged by all of its own wells and no others.
   claim result.map(judged => judged.name) == crosses.keys()
@@ -37,7 +37,7 @@ pub fn judge_seeds(
   })
 }
 
-fn judge_seed(name: Str, cross: Cross, wells: [Well], markers: [Text]) -> Seed {
+fn judge_seed(name: Str, cross: Cross, wells: [Well], markers: [Marker]) -> Seed {
   claim result.name == name and result.cross == cross and is_judged_by(result, wells, markers)
 
   Seed {
@@ -101,7 +101,7 @@ spec fn wells_named(name: Text, plates: [CalledPlate]) -> [Well] {
     .filter(well => well.outcome.sample.name == name)
 }
 
-spec fn is_judged_by(judged: Seed, wells: [Well], markers: [Text]) -> Bool {
+spec fn is_judged_by(judged: Seed, wells: [Well], markers: [Marker]) -> Bool {
   judged.verdict == seed_rules.verdict_on(wells, :plate_controls)
     and judged.old_verdict == seed_rules.verdict_on(wells, :fixed_cutoffs)
     and seed_rules.are_findings(judged.findings, wells, markers)

@@ -8,7 +8,7 @@ import system
 import ./input
 import ./lot
 import ./methods { CalledPlate }
-import ./plate { Plate }
+import ./plate { Marker, Plate }
 import ./reasons { Refusal }
 import ./report
 import ./seed_report
@@ -55,7 +55,7 @@ fn run(options: Options) {
 
   // An output that doesn't list the plates is never printed until each refused one has been named.
   claim before io.write_stdout(_) {
-    report.summary called or any call_plates(_, _) returned called { were_refusals_named(called) }
+    report.summary called or any call_plates(_) returned called { were_refusals_named(called) }
   }
 
   parents_text = read_file(options.parents)
@@ -70,10 +70,10 @@ fn run(options: Options) {
 
   // On their own, the plates are freed once they're called.
   input.WellsFile { plates, markers, crosses, unlisted } = take file
-  called = call_plates(plates, lines.has_markers)
+  called = call_plates(plates)
 
   // Warnings come before the output, so that they're given even if its reader stops early.
-  if options.by_seed or options.as_csv { warn_of_refusals(called, lines.has_markers) }
+  if options.by_seed or options.as_csv { warn_of_refusals(called) }
   for pair in unlisted {
     warn("{pair.parent} isn't listed at marker {pair.marker}, so is unknown there")
   }
@@ -86,9 +86,9 @@ fn run(options: Options) {
       seed_report.tables(seeds, markers)
     }
   } else if options.as_csv {
-    report.every_sample(called, lines.has_markers)
+    report.every_sample(called, markers)
   } else {
-    report.summary(called, lines.has_markers)
+    report.summary(called, markers)
   }
 
   io.write_stdout(output) catch e {
@@ -96,7 +96,7 @@ fn run(options: Options) {
   }
 }
 
-fn call_plates(plates: [Plate], has_markers: Bool) -> List<CalledPlate> {
+fn call_plates(plates: [Plate]) -> List<CalledPlate> {
   claim if succeeds {
     has_same_samples(result, plates) and are_calls_of(result, plates)
   }
@@ -104,7 +104,7 @@ fn call_plates(plates: [Plate], has_markers: Bool) -> List<CalledPlate> {
   var called = List<CalledPlate>()
   for plate in plates {
     called.push(methods.call_plate(plate) catch e {
-      place = plate_label(plate.name, plate.marker, has_markers)
+      place = plate_label(plate.name, plate.marker)
       fail Failure { stage: :python, message: "{place}: {e}" }
     })
   }
@@ -112,22 +112,20 @@ fn call_plates(plates: [Plate], has_markers: Bool) -> List<CalledPlate> {
   called
 }
 
-fn warn_of_refusals(plates: [CalledPlate], has_markers: Bool) {
+fn warn_of_refusals(plates: [CalledPlate]) {
   claim were_refusals_named(plates)
 
   for plate in plates {
-    if plate.decision is :refused(refusal) {
-      warn_of_refusal(plate.name, plate.marker, refusal, has_markers)
-    }
+    if plate.decision is :refused(refusal) { warn_of_refusal(plate.name, plate.marker, refusal) }
   }
 }
 
-fn warn_of_refusal(name: Str, marker: Str, refusal: Refusal, has_markers: Bool) {
-  warn("{plate_label(name, marker, has_markers)}: {report.describe_refusal(refusal)}")
+fn warn_of_refusal(name: Str, marker: Marker, refusal: Refusal) {
+  warn("{plate_label(name, marker)}: {report.describe_refusal(refusal)}")
 }
 
-fn plate_label(name: Str, marker: Str, has_markers: Bool) -> Text {
-  if has_markers { "plate {name}, marker {marker}" } else { "plate {name}" }
+fn plate_label(name: Str, marker: Marker) -> Text {
+  if marker is :named(label) { "plate {name}, marker {label}" } else { "plate {name}" }
 }
 
 fn warn(message: Str) { Log.line("seedcalls: {system.unquoted_line(message)}") }
@@ -135,7 +133,7 @@ fn warn(message: Str) { Log.line("seedcalls: {system.unquoted_line(message)}") }
 spec fn were_refusals_named(plates: [CalledPlate]) -> Bool {
   every plate in plates {
     if plate.decision is :refused(refusal) {
-      warn_of_refusal(plate.name, plate.marker, refusal, _) called
+      warn_of_refusal(plate.name, plate.marker, refusal) called
     }
   }
 }
@@ -146,7 +144,7 @@ spec fn has_every_sample_read(called: [CalledPlate]) -> Bool {
   }
 }
 
-spec fn are_as_judged(seeds: [lot.Seed], markers: [Text]) -> Bool {
+spec fn are_as_judged(seeds: [lot.Seed], markers: [Marker]) -> Bool {
   any lot.judge_seeds(_, _, given) returned judged { judged == seeds and given == markers }
 }
 

@@ -4,7 +4,7 @@ import ./checks { Decision }
 import ./dyes { Reading, Signal }
 import ./genotype { Genotype }
 import ./legacy { Corrected }
-import ./plate { Plate, Sample }
+import ./plate { Marker, Plate, Sample }
 
 // An unread sample has no signal.
 pub data Outcome { sample: Sample, signal: Signal?, old_call: Genotype?, new_call: Call }
@@ -21,7 +21,7 @@ pub fn Outcome.is_changed(self) -> Bool {
 
 pub data CalledPlate {
   name: Text,
-  marker: Text,
+  marker: Marker,
   decision: Decision,
   outcomes: List<Outcome>,
   unread_wells: List<Text>,

@@ -18,13 +18,13 @@ pub data Sample { well: Text, name: Text, reading: Reading?, parents: Parents }
 // A mother and a father, by name. A name is empty if it wasn't recorded.
 pub data Cross { mother: Text, father: Text }
 
-// The name of the one marker in files that have no column for it.
-pub const sole_marker = "marker"
+// Files that have no column for markers have just one, which is unnamed.
+pub type Marker = unnamed | named(Text)
 
 // One marker's wells on a plate. Both methods treat them as a plate of their own.
 pub data Plate {
   name: Text,
-  marker: Text = sole_marker,
+  marker: Marker = :unnamed,
   blanks: List<Blank> = [],
   controls: List<Control> = [],
   samples: List<Sample> = [],

@@ -7,28 +7,26 @@ import ./comparison { Method, new_calls, old_calls }
 import ./dyes { Rfu, Share, Signal }
 import ./genotype { Genotype }
 import ./methods { CalledPlate, Outcome }
+import ./plate { Marker }
 import ./reasons { Refusal }
 
-pub fn summary(plates: [CalledPlate], has_markers: Bool) -> Text {
+pub fn summary(plates: [CalledPlate], markers: [Marker]) -> Text {
   // The table counts every plate's samples, once each.
   claim comparison.tabulate.calls.size == 1
   claim before comparison.tabulate(counted) { counted == plates.flat_map(plate => plate.outcomes) }
 
   outcomes = plates.flat_map(plate => plate.outcomes)
-  [
-    plate_list(plates, has_markers),
-    comparison_table(outcomes),
-    scores(outcomes),
-    changes(plates, has_markers),
-  ].join("\n")
+  [plate_list(plates), comparison_table(outcomes), scores(outcomes), changes(plates, markers)].join(
+    "\n"
+  )
 }
 
-pub fn every_sample(plates: [CalledPlate], has_markers: Bool) -> Text {
+pub fn every_sample(plates: [CalledPlate], markers: [Marker]) -> Text {
   var sheet = csv.Writer.for_people(',', line_ending: :lf)
-  sheet.write_row(sample_header(has_markers) + ["corrected_fam", "corrected_hex"])
+  sheet.write_row(sample_header(markers) + ["corrected_fam", "corrected_hex"])
   for plate in plates {
     for outcome in plate.outcomes {
-      sheet.write_row(sample_row(plate, outcome, has_markers) + levels(outcome.signal))
+      sheet.write_row(sample_row(plate, outcome) + levels(outcome.signal))
     }
   }
 
@@ -39,11 +37,11 @@ fn levels(signal: Signal?) -> List<Text> {
   if signal is some(known) { [rfu(known.fam), rfu(known.hex)] } else { ["", ""] }
 }
 
-fn plate_list(plates: [CalledPlate], has_markers: Bool) -> Text {
+fn plate_list(plates: [CalledPlate]) -> Text {
   rows = plates.map(plate => {
     wells = plate.unread_wells
     note = if wells.is_empty() { "" } else { "; unread: {wells.join(" ")}" }
-    with_marker([plate.name, describe(plate.decision) + note], plate.marker, has_markers)
+    with_marker([plate.name, describe(plate.decision) + note], plate.marker)
   })
 
   "Plates, with each region as HEX's share of the brightness\n" + unicode.format_table(rows, [])
@@ -121,11 +119,11 @@ fn scores(outcomes: [Outcome]) -> Text {
   "Calls against the recorded parents\n" + number_table(rows)
 }
 
-fn changes(plates: [CalledPlate], has_markers: Bool) -> Text {
-  var rows: List<List<Text>> = [sample_header(has_markers)]
+fn changes(plates: [CalledPlate], markers: [Marker]) -> Text {
+  var rows: List<List<Text>> = [sample_header(markers)]
   for plate in plates {
     for outcome in plate.outcomes {
-      if outcome.is_changed() { rows.push(sample_row(plate, outcome, has_markers)) }
+      if outcome.is_changed() { rows.push(sample_row(plate, outcome)) }
     }
   }
 
@@ -133,12 +131,12 @@ fn changes(plates: [CalledPlate], has_markers: Bool) -> Text {
   "Changed calls: {rows.size - 1}\n" + unicode.format_table(rows, [])
 }
 
-fn sample_header(has_markers: Bool) -> List<Text> {
-  headings: List<Text> = ["plate", "well", "sample", "old", "new", "parents", "contradicts"]
-  with_marker(headings, "marker", has_markers)
+fn sample_header(markers: [Marker]) -> List<Text> {
+  place: List<Text> = if markers is [:unnamed] { ["plate"] } else { ["plate", "marker"] }
+  place + ["well", "sample", "old", "new", "parents", "contradicts"]
 }
 
-fn sample_row(plate: CalledPlate, outcome: Outcome, has_markers: Bool) -> List<Text> {
+fn sample_row(plate: CalledPlate, outcome: Outcome) -> List<Text> {
   sample = outcome.sample
   parents = "{sample.parents.mother?.label else "?"} x {sample.parents.father?.label else "?"}"
   cells: List<Text> = [
@@ -151,12 +149,12 @@ fn sample_row(plate: CalledPlate, outcome: Outcome, has_markers: Bool) -> List<T
     contradicting_methods(outcome),
   ]
 
-  with_marker(cells, plate.marker, has_markers)
+  with_marker(cells, plate.marker)
 }
 
-// If the files have markers, that column comes after the first, which is the plate's.
-fn with_marker(take cells: List<Text>, marker: Str, has_markers: Bool) -> List<Text> {
-  if has_markers { cells.insert(1, marker) }
+// A marker that has a name comes after the first cell, which is the plate's.
+fn with_marker(take cells: List<Text>, marker: Marker) -> List<Text> {
+  if marker is :named(name) { cells.insert(1, name) }
   cells
 }
 

@@ -2,10 +2,11 @@
 import ./comparison { Method }
 import ./genotype { Genotype, Parents }
 import ./methods { Outcome }
+import ./plate { Marker }
 import ./seed_rules
 
 // A sample well of the seed.
-pub data Well { marker: Text, outcome: Outcome }
+pub data Well { marker: Marker, outcome: Outcome }
 
 fn Well.call(self, method: Method) -> Genotype? { method.call(@outcome) }
 fn Well.parents(self) -> Parents { @outcome.sample.parents }
@@ -25,7 +26,7 @@ pub table Verdict | label: Str {
 }
 
 // Returns what the new calls say at each of the markers.
-pub fn findings(wells: [Well], markers: [Text]) -> List<Finding> {
+pub fn findings(wells: [Well], markers: [Marker]) -> List<Finding> {
   claim seed_rules.are_findings(result, wells, markers)
 
   by_marker = wells.group_by(well => well.marker)
@@ -39,7 +40,7 @@ pub fn findings(wells: [Well], markers: [Text]) -> List<Finding> {
 }
 
 fn finding(replicates: [Well]) -> Finding {
-  claim every wells: [Well], marker: Text {
+  claim every wells: [Well], marker: Marker {
     if are_replicates(replicates, wells, marker) { seed_rules.is_finding(result, wells, marker) }
   }
 
@@ -80,7 +81,7 @@ pub fn verdict(wells: [Well], method: Method) -> Verdict {
 
 // The replicates are a seed's wells at one marker.
 fn result_of(replicates: [Well], method: Method) -> Result {
-  claim every wells: [Well], marker: Text {
+  claim every wells: [Well], marker: Marker {
     if are_replicates(replicates, wells, marker) {
       seed_rules.is_result(result, wells, method, marker)
     }
@@ -91,7 +92,7 @@ fn result_of(replicates: [Well], method: Method) -> Result {
   if calls.all(call => call == first) { :agreed(first) } else { :conflict }
 }
 
-spec fn are_replicates(replicates: [Well], wells: [Well], marker: Text) -> Bool {
+spec fn are_replicates(replicates: [Well], wells: [Well], marker: Marker) -> Bool {
   replicates.size > 0
     and (every well in replicates { well.marker == marker and wells.has(well) })
     and every well in wells { well.marker != marker or replicates.has(well) }

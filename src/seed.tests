@@ -16,7 +16,7 @@ fn wells_of(text: Str) -> List<Well> {
 
     new_call = Genotype.from_label(call).map(genotype => Call.called(genotype)) else :too_faint
     signal = Signal { fam: 0, hex: 0 }
-    Well { marker, outcome: Outcome { sample, signal, old_call: :aa, new_call } }
+    Well { marker: :named(marker), outcome: Outcome { sample, signal, old_call: :aa, new_call } }
   })
 }
 
@@ -50,7 +50,8 @@ test "the old verdict comes from the old calls" {
 
 test "a marker is a mismatch only if its wells agree on a genotype" {
   wells = wells_of("M1 AA BB AA, M2 AA BB AA, M3 AA BB ?, M1 AA BB ?, M2 AA BB BB, M5 AA BB AB")
-  expect findings(wells, ["M5", "M4", "M3", "M2", "M1"]) == [
+  markers = ["M5", "M4", "M3", "M2", "M1"].map(name => Marker.named(name))
+  expect findings(wells, markers) == [
     Finding { result: :agreed(:ab) },
     Finding { result: :untested },
     Finding { result: :uncalled },

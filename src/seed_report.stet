@@ -2,10 +2,10 @@
 import csv
 import unicode { Align }
 import ./lot { Seed, Tally }
-import ./plate { Cross }
+import ./plate { Cross, Marker }
 import ./seed { Result, Verdict }
 
-pub fn tables(seeds: [Seed], markers: [Text]) -> Text {
+pub fn tables(seeds: [Seed], markers: [Marker]) -> Text {
   // The table of crosses counts just the seeds that are listed.
   claim lot.tally.calls.size == 1
   claim before lot.tally(counted) { counted == seeds }
@@ -13,7 +13,7 @@ pub fn tables(seeds: [Seed], markers: [Text]) -> Text {
   cross_table(seeds) + "\n" + titled("Seeds", seed_rows(seeds, markers), [])
 }
 
-pub fn sheet(seeds: [Seed], markers: [Text]) -> Text {
+pub fn sheet(seeds: [Seed], markers: [Marker]) -> Text {
   var writer = csv.Writer.for_people(',', line_ending: :lf)
   for row in seed_rows(seeds, markers) { writer.write_row(row) }
   writer.take_text()
@@ -43,17 +43,17 @@ fn cross_row(cross: Cross, counts: Tally) -> List<Text> {
   cells
 }
 
-fn seed_rows(seeds: [Seed], markers: [Text]) -> List<List<Text>> {
+fn seed_rows(seeds: [Seed], markers: [Marker]) -> List<List<Text>> {
   header: List<Text> = ["sample", "mother", "father", "verdict", "old_verdict", "mismatches"]
-  var rows: List<List<Text>> = [header + markers]
+  var rows: List<List<Text>> = [header + markers.map(marker => marker_label(marker))]
   for judged in seeds { rows.push(seed_row(judged, markers)) }
   rows
 }
 
-fn seed_row(judged: Seed, markers: [Text]) -> List<Text> {
+fn seed_row(judged: Seed, markers: [Marker]) -> List<Text> {
   var mismatches = List<Text>()
   for at, finding in judged.findings {
-    if finding.is_mismatch { mismatches.push(markers[at]) }
+    if finding.is_mismatch { mismatches.push(marker_label(markers[at])) }
   }
 
   cells: List<Text> = [
@@ -66,6 +66,10 @@ fn seed_row(judged: Seed, markers: [Text]) -> List<Text> {
   ]
 
   cells + judged.findings.map(finding => result_label(finding.result))
+}
+
+fn marker_label(marker: Marker) -> Text {
+  if marker is :named(name) { name } else { "marker" }
 }
 
 fn parent_label(name: Str) -> Text {

@@ -3,6 +3,7 @@
 // Of the code that they judge, they call only Parents.contradict, which has its own claim.
 import ./comparison { Method }
 import ./genotype { Genotype, Parents }
+import ./plate { Marker }
 import ./seed { Finding, Result, Verdict, Well }
 
 pub spec fn call(well: Well, method: Method) -> Genotype? {
@@ -10,14 +11,14 @@ pub spec fn call(well: Well, method: Method) -> Genotype? {
   if well.outcome.new_call is :called(genotype) { genotype } else { none }
 }
 
-pub spec fn agree_on(genotype: Genotype, wells: [Well], method: Method, marker: Text) -> Bool {
+pub spec fn agree_on(genotype: Genotype, wells: [Well], method: Method, marker: Marker) -> Bool {
   (any well in wells { well.marker == marker and call(well, method) == genotype })
     and every well in wells {
       well.marker != marker or call(well, method) is none or call(well, method) == genotype
     }
 }
 
-pub spec fn disagree(wells: [Well], method: Method, marker: Text) -> Bool {
+pub spec fn disagree(wells: [Well], method: Method, marker: Marker) -> Bool {
   any one in wells {
     any other in wells {
       one.marker == marker
@@ -60,7 +61,7 @@ pub spec fn verdict_on(wells: [Well], method: Method) -> Verdict {
   if has_one_if_selfed { :hybrid } else { :unproven }
 }
 
-pub spec fn is_result(result: Result, wells: [Well], method: Method, marker: Text) -> Bool {
+pub spec fn is_result(result: Result, wells: [Well], method: Method, marker: Marker) -> Bool {
   is_tested = any well in wells { well.marker == marker }
   match result {
     :agreed(genotype) => agree_on(genotype, wells, method, marker)
@@ -71,14 +72,14 @@ pub spec fn is_result(result: Result, wells: [Well], method: Method, marker: Tex
   }
 }
 
-pub spec fn is_finding(finding: Finding, wells: [Well], marker: Text) -> Bool {
+pub spec fn is_finding(finding: Finding, wells: [Well], marker: Marker) -> Bool {
   is_result(finding.result, wells, :plate_controls, marker)
     and finding.is_mismatch == any well in wells {
       well.marker == marker and is_mismatch(well, parents_of(well), wells, :plate_controls)
     }
 }
 
-pub spec fn are_findings(findings: [Finding], wells: [Well], markers: [Text]) -> Bool {
+pub spec fn are_findings(findings: [Finding], wells: [Well], markers: [Marker]) -> Bool {
   findings.size == markers.size
     and every at, marker in markers { is_finding(findings[at], wells, marker) }
 }
