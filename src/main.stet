@@ -7,9 +7,9 @@ import io
 import system
 import ./input
 import ./lot
+import ./messages
 import ./methods { CalledPlate }
 import ./plate { Marker, Plate }
-import ./reasons { Refusal }
 import ./report
 import ./seed_report
 
@@ -55,7 +55,8 @@ fn run(options: Options) {
 
   // An output that doesn't list the plates is never printed until each refused one has been named.
   claim before io.write_stdout(_) {
-    report.summary called or any call_plates(_) returned called { were_refusals_named(called) }
+    report.summary called
+      or any call_plates(_) returned called { messages.were_refusals_named(called) }
   }
 
   parents_text = read_file(options.parents)
@@ -73,10 +74,8 @@ fn run(options: Options) {
   called = call_plates(plates)
 
   // Warnings come before the output, so that they're given even if its reader stops early.
-  if options.by_seed or options.as_csv { warn_of_refusals(called) }
-  for pair in unlisted {
-    warn("{pair.parent} isn't listed at marker {pair.marker}, so is unknown there")
-  }
+  if options.by_seed or options.as_csv { messages.warn_of_refusals(called) }
+  messages.warn_of_unlisted(unlisted)
 
   output = if options.by_seed {
     seeds = lot.judge_seeds(called, crosses, markers)
@@ -104,38 +103,12 @@ fn call_plates(plates: [Plate]) -> List<CalledPlate> {
   var called = List<CalledPlate>()
   for plate in plates {
     called.push(methods.call_plate(plate) catch e {
-      place = plate_label(plate.name, plate.marker)
+      place = messages.plate_label(plate.name, plate.marker)
       fail Failure { stage: :python, message: "{place}: {e}" }
     })
   }
 
   called
-}
-
-fn warn_of_refusals(plates: [CalledPlate]) {
-  claim were_refusals_named(plates)
-
-  for plate in plates {
-    if plate.decision is :refused(refusal) { warn_of_refusal(plate.name, plate.marker, refusal) }
-  }
-}
-
-fn warn_of_refusal(name: Str, marker: Marker, refusal: Refusal) {
-  warn("{plate_label(name, marker)}: {report.describe_refusal(refusal)}")
-}
-
-fn plate_label(name: Str, marker: Marker) -> Text {
-  if marker is :named(label) { "plate {name}, marker {label}" } else { "plate {name}" }
-}
-
-fn warn(message: Str) { Log.line("seedcalls: {system.unquoted_line(message)}") }
-
-spec fn were_refusals_named(plates: [CalledPlate]) -> Bool {
-  every plate in plates {
-    if plate.decision is :refused(refusal) {
-      warn_of_refusal(plate.name, plate.marker, refusal) called
-    }
-  }
 }
 
 spec fn has_every_sample_read(called: [CalledPlate]) -> Bool {
