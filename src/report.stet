@@ -1,6 +1,5 @@
 // Writes the comparison as a summary, or as a spreadsheet of every sample.
 import csv
-import unicode { Align }
 import ./calibration { Call, Fault }
 import ./checks { Decision }
 import ./comparison { Method, new_calls, old_calls }
@@ -9,6 +8,7 @@ import ./genotype { Genotype }
 import ./methods { CalledPlate, Outcome }
 import ./plate { Marker }
 import ./reasons { Refusal }
+import ./text_table
 
 pub fn summary(plates: [CalledPlate], markers: [Marker]) -> Text {
   // The table counts every plate's samples, once each.
@@ -44,7 +44,7 @@ fn plate_list(plates: [CalledPlate]) -> Text {
     with_marker([plate.name, describe(plate.decision) + note], plate.marker)
   })
 
-  "Plates, with each region as HEX's share of the brightness\n" + unicode.format_table(rows, [])
+  text_table.titled("Plates, with each region as HEX's share of the brightness", rows)
 }
 
 fn describe(decision: Decision) -> Text {
@@ -97,7 +97,7 @@ fn comparison_table(outcomes: [Outcome]) -> Text {
 
   totals = List.filled_by(width, column => cells.sum(row => row[column]))
   rows.push(counts_with_total("total", totals))
-  "Old calls (rows) against new calls (columns)\n" + number_table(rows)
+  text_table.titled("Old calls (rows) against new calls (columns)", rows, numbers_from: 1)
 }
 
 fn counts_with_total(label: Str, counts: [Int]) -> List<Text> {
@@ -116,7 +116,7 @@ fn scores(outcomes: [Outcome]) -> Text {
     row_of("  and contradict the parents", shared.map(score => "{score.contradictions}")),
   ]
 
-  "Calls against the recorded parents\n" + number_table(rows)
+  text_table.titled("Calls against the recorded parents", rows, numbers_from: 1)
 }
 
 fn changes(plates: [CalledPlate], markers: [Marker]) -> Text {
@@ -127,8 +127,7 @@ fn changes(plates: [CalledPlate], markers: [Marker]) -> Text {
     }
   }
 
-  if rows.size == 1 { return "Changed calls: 0\n" }
-  "Changed calls: {rows.size - 1}\n" + unicode.format_table(rows, [])
+  text_table.counted("Changed calls", rows)
 }
 
 fn sample_header(markers: [Marker]) -> List<Text> {
@@ -184,10 +183,4 @@ fn percent(share: Share) -> Text { "{share / 100}.{(share % 100).zero_pad(2)}" }
 fn row_of(label: Str, take cells: List<Text>) -> List<Text> {
   cells.insert(0, label)
   cells
-}
-
-// The first column has labels, and the rest have numbers.
-fn number_table(rows: [List<Text>]) -> Text {
-  alignments = List.filled_by(rows[0].size, at => if at == 0 { Align.left } else { Align.right })
-  unicode.format_table(rows, alignments)
 }

@@ -1,16 +1,16 @@
 // Writes what --seeds prints, as tables or as a spreadsheet.
 import csv
-import unicode { Align }
 import ./lot { Seed, Tally }
 import ./plate { Cross, Marker }
 import ./seed { Result, Verdict }
+import ./text_table
 
 pub fn tables(seeds: [Seed], markers: [Marker]) -> Text {
   // The table of crosses counts just the seeds that are listed.
   claim lot.tally.calls.size == 1
   claim before lot.tally(counted) { counted == seeds }
 
-  cross_table(seeds) + "\n" + titled("Seeds", seed_rows(seeds, markers), [])
+  cross_table(seeds) + "\n" + text_table.counted("Seeds", seed_rows(seeds, markers))
 }
 
 pub fn sheet(seeds: [Seed], markers: [Marker]) -> Text {
@@ -19,21 +19,14 @@ pub fn sheet(seeds: [Seed], markers: [Marker]) -> Text {
   writer.take_text()
 }
 
-// The first row is the header, which is left out if it's the only one.
-fn titled(title: Str, rows: [List<Text>], alignments: [Align]) -> Text {
-  body = if rows.size == 1 { "" } else { unicode.format_table(rows, alignments) }
-  "{title}: {rows.size - 1}\n{body}"
-}
-
 fn cross_table(seeds: [Seed]) -> Text {
   var header: List<Text> = ["mother", "father", "seeds"]
   for verdict in Verdict.all { header.push(verdict.label) }
   header.push("hybrid%")
 
-  alignments = List.filled_by(header.size, at => if at < 2 { Align.left } else { Align.right })
   var rows: List<List<Text>> = [header]
   for cross, counts in lot.tally(seeds) { rows.push(cross_row(cross, counts)) }
-  titled("Crosses", rows, alignments)
+  text_table.counted("Crosses", rows, numbers_from: 2)
 }
 
 fn cross_row(cross: Cross, counts: Tally) -> List<Text> {
