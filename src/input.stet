@@ -127,7 +127,9 @@ pub fn read_wells(text: Str, lines: ParentLines, by_seed: Bool = false) -> Wells
     well = row.filled("well")
     if not seen.add((name, well)) { fail Problem.repeated_well(name, well) }
     if by_seed and row.cell("role") == "sample" { add_seed(edit crosses, row) }
-    add_to_plate(edit plates, edit unlisted, row, lines)
+    entry = row.entry(lines)
+    add_well(edit plates, name, well, entry)
+    if entry.role is :sample(_, _) { add_unlisted(edit unlisted, row, entry.marker, lines) }
   })
 
   markers = Set.of(plates.map((_, plate) => plate.marker)).keys()
@@ -145,58 +147,39 @@ fn add_seed(edit crosses: Map<Text, Cross>, row: Row) {
   if crosses.get_or_insert(name, cross) != cross { fail Problem.other_cross(name) }
 }
 
-fn add_to_plate(
-  edit plates: Map<(Text, Marker), Plate>,
-  edit unlisted: Set<Unlisted>,
-  row: Row,
-  lines: ParentLines,
-) {
+// Puts a well on the plate with this name and the well's marker, which is added if it's new.
+fn add_well(edit plates: Map<(Text, Marker), Plate>, name: Str, well: Str, entry: Entry) {
   // A row never changes a plate of another marker.
-  claim if row.headings.has("marker") {
-    every key: (Text, Marker) {
-      key.1 == :named(row.cell("marker")) or plates.get(key) == (old plates).get(key)
-    }
+  claim every key: (Text, Marker) {
+    key.1 == entry.marker or plates.get(key) == (old plates).get(key)
   }
 
-  name = row.cell("plate")
-  marker = row.marker()
-  edit plate = plates.get_or_insert((name, marker), Plate { name, marker })
-  add_well(edit plate, edit unlisted, row.cell("well"), row, lines)
+  Entry { marker, cells, role } = entry
+  edit plate = plates.get_or_insert_by((name, marker), () => Plate { name, marker })
+  if cells.reading() is some(reading) {
+    match role {
+      :blank => plate.blanks.push(Blank { well, reading })
+      :control(genotype) => plate.controls.push(Control { genotype, reading })
+      :sample(seed, parents) => plate.samples.push(Sample { well, name: seed, reading, parents })
+    }
+  } else {
+    plate.unread_wells.push(well)
+    match role {
+      :blank => plate.unread_blanks.push(UnreadBlank { well, cells })
+      :control(genotype) => plate.unread_controls.push(UnreadControl { well, genotype, cells })
+      :sample(seed, parents) =>
+        plate.samples.push(Sample { well, name: seed, reading: none, parents })
+    }
+  }
 }
 
-fn add_well(
-  edit plate: Plate,
-  edit unlisted: Set<Unlisted>,
-  well: Str,
-  row: Row,
-  lines: ParentLines,
-) {
-  cells = row.dyes()
-  reading = cells.reading()
-  if reading is none { plate.unread_wells.push(well) }
-  role = row.cell("role")
-  match role {
-    "blank" => if reading is some(levels) {
-      plate.blanks.push(Blank { well, reading: levels })
-    } else {
-      plate.unread_blanks.push(UnreadBlank { well, cells })
-    }
-    "sample" => {
-      parents = Parents {
-        mother: lines.find(row.cell("mother"), plate.marker, edit unlisted),
-        father: lines.find(row.cell("father"), plate.marker, edit unlisted),
-      }
-
-      plate.samples.push(Sample { well, name: row.cell("sample"), reading, parents })
-    }
-    else => {
-      genotype = Genotype.from_label(role) else fail Problem.bad_role(role)
-      if reading is some(levels) {
-        plate.controls.push(Control { genotype, reading: levels })
-      } else {
-        plate.unread_controls.push(UnreadControl { well, genotype, cells })
-      }
-    }
+// A sample's parent that's only listed at other markers may be a misspelling, so it gets a warning.
+fn add_unlisted(edit unlisted: Set<Unlisted>, row: Row, marker: Marker, lines: ParentLines) {
+  :named(label) = marker else return
+  listed = lines.genotypes.get(marker) else return
+  for parent in [row.cell("mother"), row.cell("father")] {
+    if parent.is_empty() or listed.has(parent) { continue }
+    unlisted.add(Unlisted { parent, marker: label })
   }
 }
 
@@ -204,18 +187,14 @@ spec fn are_seeds(samples: [Sample], crosses: Map<Text, Cross>) -> Bool {
   every sample in samples { crosses.has(sample.name) }
 }
 
-// A parent or a marker that's listed nowhere is refused, since a misspelling would hide
-// contradictions. A parent that's only listed at other markers is unknown at this one. That may
-// be a misspelling too, so it's added to `unlisted`.
-fn ParentLines.find(self, name: Str, marker: Marker, edit unlisted: Set<Unlisted>) -> Genotype? {
+// A parent that's only listed at other markers is unknown at this one. A parent or a marker that's
+// listed nowhere is refused, since a misspelling would hide contradictions.
+fn ParentLines.find(self, name: Str, marker: Marker) -> Genotype? {
   if name.is_empty() { return none }
-  if marker is :named(label) and not @genotypes.has(marker) { fail Problem.unknown_marker(label) }
+  listed = @genotypes.get(marker)
+  if listed is some(genotypes) and genotypes.get(name) is some(genotype) { return genotype }
+  if listed is none and marker is :named(label) { fail Problem.unknown_marker(label) }
   if not @names.has(name) { fail Problem.unknown_parent(name) }
-  if @genotypes.get(marker) is some(listed) and listed.get(name) is some(genotype) {
-    return genotype
-  }
-
-  if marker is :named(label) { unlisted.add(Unlisted { parent: name, marker: label }) }
   none
 }
 
@@ -234,6 +213,33 @@ fn Row.filled(self, column: Str) -> Str {
 
 fn Row.marker(self) -> Marker {
   if @headings.has("marker") { :named(@filled("marker")) } else { :unnamed }
+}
+
+// What a row of the file of wells says about its well.
+type Entry { marker: Marker, cells: Cells, role: Role }
+type Role = blank | control(Genotype) | sample(name: Str, Parents)
+
+fn Row.entry(self, lines: ParentLines) -> Entry {
+  claim if succeeds and @headings.has("marker") { result.marker == :named(@cell("marker")) }
+
+  marker = @marker()
+  cells = @dyes()
+  role = @role(marker, lines)
+  Entry { marker, cells, role }
+}
+
+fn Row.role(self, marker: Marker, lines: ParentLines) -> Role {
+  from self
+
+  label = @cell("role")
+  match label {
+    "blank" => :blank
+    "sample" => :sample(@cell("sample"), Parents {
+      mother: lines.find(@cell("mother"), marker),
+      father: lines.find(@cell("father"), marker),
+    })
+    else => :control(Genotype.from_label(label) else fail Problem.bad_role(label))
+  }
 }
 
 // Text in either cell is reported before a number that's out of range.
