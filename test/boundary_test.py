@@ -1,5 +1,5 @@
 #!/usr/bin/env python3
-"""Compares the built program, $PROGRAM, with model_test.py's model on each rule's boundary.
+"""Compares the built program, $PROGRAM, with model.py on each rule's boundary.
 
 Every plate is made three times: on a boundary, and a step to each side. So is every sample. A step
 is a thousandth of a unit, or for a gap between controls, a hundredth of a percent.
@@ -12,8 +12,9 @@ from collections import defaultdict
 
 sys.dont_write_bytecode = True
 
-import model_test as model
-from model_test import GENOTYPES, LINES, Well
+import model
+from compare import check_plates
+from lab import GENOTYPES, LINES, Well, is_unread
 
 STEPS = [-1, 0, 1]
 
@@ -54,7 +55,7 @@ class Plate:
         return middles
 
     def read(self):
-        return [well for well in self.wells if not model.is_unread(well)]
+        return [well for well in self.wells if not is_unread(well)]
 
     def signals(self):
         return model.old_method(self.read())[0]
@@ -64,16 +65,16 @@ class Plate:
 
     def add_samples(self):
         """Adds three samples on each boundary, which are named after it."""
-        [verdict] = model.model(self.wells)[0].values()
+        [decision] = model.call_plates(self.wells)[0].values()
         for step in STEPS:
             self.add("sample", (1_000_000 + step, 0), "old limit")
             for cutoff in 2500, 3500, 6500, 7500:
                 self.add("sample", signal_at(cutoff, 2_000_000, step), f"old {cutoff}")
-            if isinstance(verdict, str):
+            if isinstance(decision, str):
                 continue
 
-            self.add("sample", signal_at(self.rng.randrange(10001), verdict.limit + step), "limit")
-            (_, aa_high), (ab_low, ab_high), (bb_low, _) = model.regions(verdict)
+            self.add("sample", signal_at(self.rng.randrange(10001), decision.limit + step), "limit")
+            (_, aa_high), (ab_low, ab_high), (bb_low, _) = model.regions(decision)
             for number, share in enumerate([aa_high + 1, ab_low, ab_high + 1, bb_low]):
                 self.add("sample", signal_at(share, self.brightness, step), f"edge {number}")
 
@@ -152,12 +153,12 @@ KINDS = [
 ]
 
 
-def check_boundaries_were_crossed(verdicts, outcomes):
+def check_boundaries_were_crossed(decisions, outcomes):
     """Fails if the generators drift off a boundary, so that a step no longer changes the answer."""
     answers = defaultdict(set)
-    for (name,), verdict in verdicts.items():
+    for (name,), decision in decisions.items():
         kind, seed, _ = name.split("/")
-        answers[kind, seed].add(isinstance(verdict, str))
+        answers[kind, seed].add(isinstance(decision, str))
     for well, _, old, new in outcomes:
         answers[well.sample, well.plate].add(old if well.sample.startswith("old") else new)
 
@@ -178,7 +179,7 @@ def main():
                 plate.add_samples()
                 wells += plate.wells
     random.Random(1).shuffle(wells)
-    check_boundaries_were_crossed(*model.check_program(wells))
+    check_boundaries_were_crossed(*check_plates(wells))
 
 
 if __name__ == "__main__":

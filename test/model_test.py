@@ -1,401 +1,16 @@
 #!/usr/bin/env python3
-"""Compares the built program, $PROGRAM, with a plain model of README.md on generated plates.
+"""Compares the built program, $PROGRAM, with model.py on generated plates.
 
-The model shares no code with the program or the old module, and every printed cell is compared.
 Pass a number to choose how many 96-well plates have whole readings. Half as many have decimals.
 """
 
-import csv
-import os
 import random
-import re
-import subprocess
 import sys
-from collections import Counter, namedtuple
-from decimal import Decimal
-from fractions import Fraction
-from itertools import product, zip_longest
-from math import ceil
-from statistics import median, median_high
 
-GENOTYPES = ["AA", "AB", "BB"]
-NEW_CALLS = GENOTYPES + ["faint", "between", "bad plate"]
-SAMPLE_HEADER = ["well", "sample", "old", "new", "parents", "contradicts"]
-LINES = {"Alba": "AA", "F1": "AB", "Bruna": "BB", "Wild": ""}
+sys.dont_write_bytecode = True
 
-# The lines' genotypes at each marker. The marker is None in files that have no such column.
-PARENTS = {
-    None: LINES,
-    "snp9": LINES,
-    "snp10": {"Alba": "BB", "F1": "AB", "Bruna": "AA"},
-    "Rht": {"Alba": "AA", "F1": "AA", "Bruna": "AA", "Wild": "BB"},
-    "Lr 34": {"Bruna": "BB", "Wild": "AB", "F1": ""},
-}
-MARKERS = [marker for marker in PARENTS if marker]
-
-Well = namedtuple("Well", "plate well role sample fam hex mother father marker", defaults=[None])
-Calibration = namedtuple("Calibration", "limit shares")
-Outcome = namedtuple("Outcome", "well signal old new")
-
-
-def generate_plate(name, places, rng):
-    """Makes a plate with its own gains and background, and sometimes a fault."""
-    gain, hex_gain = rng.choice([20, 900, 4000, 4000]), rng.uniform(0.3, 1.5)
-    background, noise = rng.choice([0, 300, 800]), rng.choice([0.01, 0.04, 0.15])
-    contamination = rng.choice([0, 0, 0, 0.2, 0.6])
-    roles = [role for role in ["blank"] + GENOTYPES for _ in range(rng.choice([0] + [1, 2, 3] * 6))]
-    roles += ["sample"] * (96 - len(roles))
-    for number, role in enumerate(roles):
-        share = {"AA": 0.05, "AB": 0.5, "BB": 0.95}.get(role, rng.random())
-        amount = contamination if role == "blank" else rng.choice([1] * 8 + [rng.random(), 0])
-        fam = background + gain * (amount * (1 - share) + rng.gauss(0, noise))
-        hex_ = background + gain * hex_gain * (amount * share + rng.gauss(0, noise))
-        mother, father = rng.choices([*LINES, ""], k=2)
-        fam, hex_ = (f"{level:.{places}f}" for level in (fam, hex_))
-        yield Well(name, f"W{number}", role, f"s{number}", fam, hex_, mother, father)
-
-
-def thousandths(text):
-    """Rounds a level as it's written, with a tie going to the even side."""
-    return round(Decimal(text) * 1000)
-
-
-def raw(well):
-    return thousandths(well.fam), thousandths(well.hex)
-
-
-def is_missing(cell):
-    return str(cell).strip().upper() in ("", "OVER")
-
-
-def is_over(cell):
-    return str(cell).strip().upper() == "OVER"
-
-
-def is_unread(well):
-    return is_missing(well.fam) or is_missing(well.hex)
-
-
-def corrected(wells, number):
-    """Returns each well's signal in whole units, as a float or a Fraction."""
-    readings = [[number(level) / 1000 for level in raw(well)] for well in wells]
-    blanks = [reading for well, reading in zip(wells, readings) if well.role == "blank"]
-    background = [median([blank[dye] for blank in blanks] or [0]) for dye in (0, 1)]
-    return [[max(reading[dye] - background[dye], 0) for dye in (0, 1)] for reading in readings]
-
-
-def old_call(signal, number):
-    if sum(signal) < 1000:
-        return "uncalled"
-    share = signal[1] / sum(signal)
-    for genotype, low, high in [("AA", 0, 25), ("AB", 35, 65), ("BB", 75, 100)]:
-        if number(low) / 100 <= share <= number(high) / 100:
-            return genotype
-    return "uncalled"
-
-
-def old_method(wells):
-    """Returns each well's signal in thousandths, and its old call.
-
-    The old module works in floats, so they decide a tie. Anything else has to be the exact answer.
-    """
-    signals, calls = {}, {}
-    for well, floats, exact in zip(wells, corrected(wells, float), corrected(wells, Fraction)):
-        signals[well] = [thousandths(repr(level)) for level in floats]
-        calls[well] = old_call(floats, float)
-        for rounded, level in zip(signals[well], exact):
-            assert 2 * abs(rounded - level * 1000) <= 1, well
-        if calls[well] != old_call(exact, Fraction):
-            assert sum(exact) == 1000 or 100 * exact[1] / sum(exact) in (25, 35, 65, 75), well
-    return signals, calls
-
-
-def hex_share(signal):
-    return 10000 * signal[1] // sum(signal)
-
-
-def faint_limit(wells, signals):
-    typical = median_high(sum(signals[well]) for well in wells if well.role in GENOTYPES)
-    background = min(sum(raw(well)) for well in wells if well.role == "blank")
-    return ceil(max(Fraction(typical, 4), Fraction(background, 10), 1))
-
-
-def dark_level(wells, unread, signals, limit):
-    blanks = [well for well in wells + unread if well.role == "blank"]
-    bright = [well for well in wells if well.role in GENOTYPES and sum(signals[well]) >= limit]
-    dyes = zip(*((well.fam, well.hex) for well in blanks + bright))
-    return [min(thousandths(cell) for cell in dye if not is_missing(cell)) for dye in dyes]
-
-
-def calibrate(wells, unread, signals):
-    """Returns the faint limit and each genotype's control shares, or why the plate is refused."""
-    blanks = [well for well in wells if well.role == "blank"]
-    controls = [well for well in wells if well.role in GENOTYPES]
-    saturated = [well for well in unread if is_over(well.fam) or is_over(well.hex)]
-
-    def too_bright(genotypes):
-        for well in saturated:
-            if well.role in genotypes:
-                return f"the control in {well.well} is too bright to read"
-        for blank in blanks:
-            if controls and all(sum(raw(blank)) > sum(raw(control)) for control in controls):
-                return f"the blank in {blank.well} is brighter than every read control"
-        return None
-
-    for well in saturated:
-        if well.role == "blank":
-            return f"the blank in {well.well} glows"
-    if not blanks:
-        return "it has no blanks"
-    if not controls:
-        return too_bright(GENOTYPES) or "it has no controls"
-
-    limit = faint_limit(wells, signals)
-    bright = [well for well in controls if sum(signals[well]) >= limit]
-    dark = sum(dark_level(wells, unread, signals, limit))
-    for blank in blanks:
-        if sum(raw(blank)) - dark >= limit:
-            return f"the blank in {blank.well} glows"
-
-    shares = [[hex_share(signals[well]) for well in bright if well.role == g] for g in GENOTYPES]
-    for genotype, own in zip(GENOTYPES, shares):
-        if not own:
-            return too_bright([genotype]) or f"it has no {genotype} control that's bright enough"
-    for lower in (0, 1):
-        if min(shares[lower + 1]) - max(shares[lower]) < 500:
-            pair = " and ".join(GENOTYPES[lower : lower + 2])
-            return f"the {pair} controls overlap or are out of order"
-    typical = median_high(sum(signals[well]) for well in controls)
-    if max(sum(signals[well]) for well in controls) > 4 * typical:
-        return "most of its controls failed"
-    return Calibration(limit, shares)
-
-
-def regions(calibration):
-    aa, ab, bb = calibration.shares
-    lower, upper = (min(ab) - max(aa)) // 3, (min(bb) - max(ab)) // 3
-    return [(0, max(aa) + lower), (min(ab) - lower, max(ab) + upper), (min(bb) - upper, 10000)]
-
-
-def new_call(signal, calibration):
-    if isinstance(calibration, str):
-        return "bad plate"
-    limit, shares = calibration
-    if sum(signal) < limit:
-        return "faint"
-
-    share = hex_share(signal)
-    for lower in (0, 1):
-        past_lower, short_of_upper = share - max(shares[lower]), min(shares[lower + 1]) - share
-        if 2 * past_lower <= short_of_upper:
-            return GENOTYPES[lower]
-        if 2 * short_of_upper > past_lower:
-            return "between"
-    return "BB"
-
-
-def possible_signals(control, read):
-    """Returns an unread control's signal with each missing dye at either end of its range."""
-    ends = []
-    for dye, cell in enumerate((control.fam, control.hex)):
-        top = level_text(max(raw(well)[dye] for well in read))
-        ends.append([top if is_over(cell) else "-1e9", "1e12"] if is_missing(cell) else [cell])
-    tries = [control._replace(fam=fam, hex=hex_) for fam, hex_ in product(*ends)]
-    blanks = [well for well in read if well.role == "blank"]
-    signals = corrected(tries + blanks, float)[: len(tries)]
-    return [[thousandths(repr(level)) for level in signal] for signal in signals]
-
-
-def objection(unread, read, signals, calibration):
-    """Returns what an accepted plate's unread wells show against it, whatever they really read."""
-    limit, shares = calibration
-    dark = dark_level(read, unread, signals, limit)
-    for blank in (well for well in unread if well.role == "blank"):
-        for cell, level in zip((blank.fam, blank.hex), dark):
-            if not is_missing(cell) and thousandths(cell) - level >= limit:
-                return f"the blank in {blank.well} glows"
-
-    controls = [(w.role, possible_signals(w, read)) for w in unread if w.role in GENOTYPES]
-    for (role, possible), lower in product(controls, (0, 1)):
-        if all(sum(signal) >= limit for signal in possible):
-            own = [hex_share(signal) for signal in possible]
-            is_too_high = role == GENOTYPES[lower] and min(shares[lower + 1]) - min(own) < 500
-            is_too_low = role == GENOTYPES[lower + 1] and max(own) - max(shares[lower]) < 500
-            if is_too_high or is_too_low:
-                pair = " and ".join(GENOTYPES[lower : lower + 2])
-                return f"the {pair} controls overlap or are out of order"
-
-    for (_, possible), well in product(controls, read):
-        if well.role == "sample" and new_call(signals[well], calibration) in GENOTYPES:
-            if all(max(signal) > 16 * sum(signals[well]) for signal in possible):
-                return "most of its controls failed"
-    return None
-
-
-def contradicts(well, call):
-    mother, father = (PARENTS[well.marker].get(name) or "AB" for name in (well.mother, well.father))
-    return call in GENOTYPES and call not in {"".join(sorted(m + f)) for m in mother for f in father}
-
-
-def place(well):
-    """Returns the cells that name the plate that a well is called with."""
-    return (well.plate, well.marker) if well.marker else (well.plate,)
-
-
-def model(wells):
-    """Returns each plate's verdict and each sample's outcome, in the order that they're printed."""
-    plates = {}
-    for well in wells:
-        plates.setdefault(place(well), []).append(well)
-
-    verdicts, outcomes = {}, []
-    for name, plate in plates.items():
-        read = [well for well in plate if not is_unread(well)]
-        unread = [well for well in plate if is_unread(well)]
-        signals, old_calls = old_method(read)
-        verdict = calibrate(read, unread, signals)
-        if isinstance(verdict, Calibration):
-            verdict = objection(unread, read, signals, verdict) or verdict
-        verdicts[name] = verdict
-        outcomes += [
-            Outcome(well, [None, None], "uncalled", "unread")
-            if is_unread(well)
-            else Outcome(well, signals[well], old_calls[well], new_call(signals[well], verdict))
-            for well in plate
-            if well.role == "sample"
-        ]
-    return verdicts, outcomes
-
-
-def level_text(level):
-    return "" if level is None else f"{Decimal(level) / 1000:f}"
-
-
-def verdict_text(verdict):
-    if isinstance(verdict, str):
-        return f"no new calls: {verdict}"
-    spans = zip(GENOTYPES, regions(verdict))
-    parts = [f"{genotype} {low / 100:.2f}-{high / 100:.2f}%" for genotype, (low, high) in spans]
-    return ", ".join(parts + [f"too faint below {level_text(verdict.limit)}"])
-
-
-def sample_row(outcome):
-    well, _, old, new = outcome
-    parents = " x ".join(PARENTS[well.marker].get(n) or "?" for n in (well.mother, well.father))
-    blamed = ["neither", "old", "new", "both"][contradicts(well, old) + 2 * contradicts(well, new)]
-    return [*place(well), well.well, well.sample, old, new, parents, blamed]
-
-
-def sample_header(outcomes):
-    return (["plate", "marker"] if outcomes[0].well.marker else ["plate"]) + SAMPLE_HEADER
-
-
-def refusal_warnings(verdicts):
-    return [
-        f"plate {', marker '.join(at)}: no new calls: {verdict}"
-        for at, verdict in verdicts.items()
-        if isinstance(verdict, str)
-    ]
-
-
-def parent_warnings(wells, parents=PARENTS):
-    samples = [well for well in wells if well.role == "sample"]
-    named = dict.fromkeys((name, w.marker) for w in samples for name in (w.mother, w.father) if name)
-    return [
-        f"{name} isn't listed at marker {marker}, so is unknown there"
-        for name, marker in named
-        if name not in parents[marker]
-    ]
-
-
-def run(*options):
-    command = [os.environ["PROGRAM"], *options, "wells.csv", "parents.csv"]
-    result = subprocess.run(command, capture_output=True, text=True)
-    assert result.returncode == 0, (result.returncode, result.stderr)
-    return result
-
-
-def output_with(warnings, *options):
-    """Returns what the program prints, once standard error is known to have just these lines."""
-    result = run(*options)
-    for line, warning in zip_longest(result.stderr.splitlines(), warnings):
-        assert line == f"seedcalls: {warning}", (options, line, warning)
-    return result.stdout
-
-
-def cells(section):
-    """Returns the cells in each row of a table, below its title."""
-    return [re.split("  +", row.strip()) for row in section.splitlines()[1:]]
-
-
-def check_rows(printed, expected):
-    for row, expected_row in zip(printed, expected, strict=True):
-        assert row == [str(cell) for cell in expected_row], (row, expected_row)
-
-
-def plate_rows(wells, verdicts):
-    rows = {at: [*at, verdict_text(verdict)] for at, verdict in verdicts.items()}
-    for well in filter(is_unread, wells):
-        row = rows[place(well)]
-        row[-1] += f" {well.well}" if "; unread:" in row[-1] else f"; unread: {well.well}"
-    return rows.values()
-
-
-def check_report(wells, verdicts, outcomes):
-    plates, table, scores, changes = output_with(parent_warnings(wells)).split("\n\n")
-    check_rows(cells(plates), plate_rows(wells, verdicts))
-
-    counts = Counter((outcome.old, outcome.new) for outcome in outcomes)
-    columns = NEW_CALLS + ["unread"] if any(is_unread(o.well) for o in outcomes) else NEW_CALLS
-    rows = {old: [counts[old, new] for new in columns] for old in GENOTYPES + ["uncalled"]}
-    rows["total"] = [sum(column) for column in zip(*rows.values())]
-    assert all(rows["total"]), "the generated plates should give every kind of new call"
-    expected = [[label, *row, sum(row)] for label, row in rows.items()]
-    check_rows(cells(table), [columns + ["total"], *expected])
-
-    expected = [["old", "new"]]
-    both = [outcome for outcome in outcomes if {outcome.old, outcome.new} <= set(GENOTYPES)]
-    for label, scored in ("called", outcomes), ("called by both methods", both):
-        methods = [(o.well, o.old) for o in scored], [(o.well, o.new) for o in scored]
-        called = [sum(call in GENOTYPES for _, call in calls) for calls in methods]
-        wrong = [sum(contradicts(well, call) for well, call in calls) for calls in methods]
-        expected += [[label, *called], ["and contradict the parents", *wrong]]
-    check_rows(cells(scores), expected)
-
-    changed = [o for o in outcomes if o.old != (o.new if o.new in GENOTYPES else "uncalled")]
-    assert changes.startswith(f"Changed calls: {len(changed)}\n"), changes.splitlines()[0]
-    check_rows(cells(changes), [sample_header(outcomes), *map(sample_row, changed)])
-
-
-def check_every_sample(wells, verdicts, outcomes):
-    header = sample_header(outcomes) + ["corrected_fam", "corrected_hex"]
-    rows = [[*sample_row(outcome), *map(level_text, outcome.signal)] for outcome in outcomes]
-    sheet = output_with(refusal_warnings(verdicts) + parent_warnings(wells), "--csv")
-    check_rows(csv.reader(sheet.splitlines()), [header, *rows])
-
-
-def write_csv(name, header, rows):
-    with open(name, "w", newline="") as file:
-        csv.writer(file).writerows([header, *rows])
-
-
-def write_files(wells):
-    if wells[0].marker:
-        write_csv("wells.csv", Well._fields, wells)
-        rows = [(marker, *line) for marker in sorted(MARKERS) for line in PARENTS[marker].items()]
-        write_csv("parents.csv", ["marker", "line", "genotype"], rows)
-    else:
-        write_csv("wells.csv", Well._fields[:-1], [well[:-1] for well in wells])
-        write_csv("parents.csv", ["line", "genotype"], LINES.items())
-
-
-def check_program(wells):
-    """Runs the program on the wells, and returns the verdicts and outcomes that it agreed with."""
-    write_files(wells)
-    verdicts, outcomes = model(wells)
-    check_report(wells, verdicts, outcomes)
-    check_every_sample(wells, verdicts, outcomes)
-    return verdicts, outcomes
+from compare import check_plates
+from generators import generate_plate
 
 
 def main():
@@ -405,7 +20,7 @@ def main():
     plates += [generate_plate(f"D{n}", 1 + n % 4, rng) for n in range(plate_count // 2)]
     wells = [well for plate in plates for well in plate]
     rng.shuffle(wells)
-    check_program(wells)
+    check_plates(wells)
 
 
 if __name__ == "__main__":

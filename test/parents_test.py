@@ -9,8 +9,10 @@ import sys
 
 sys.dont_write_bytecode = True
 
-import model_test as model
-from model_test import GENOTYPES, Well
+import model
+from compare import output_with
+from lab import GENOTYPES, Well
+from runner import write_files
 
 LINES = [f"line {number}" for number in range(60)]
 MARKERS = [f"M{number}" for number in range(40)]
@@ -41,16 +43,14 @@ def main():
     rng = random.Random(1)
     wells = list(generate_wells(int(sys.argv[1]) if len(sys.argv) > 1 else 4000, rng))
     parents = generate_parents(rng)
-    rows = [(marker, *line) for marker, lines in parents.items() for line in lines.items()]
-    model.write_csv("wells.csv", Well._fields, wells)
-    model.write_csv("parents.csv", ["marker", "line", "genotype"], rows)
+    write_files(wells, parents)
 
-    refusals = model.refusal_warnings(model.model(wells)[0])
+    refusals = model.refusal_warnings(model.call_plates(wells)[0])
     unlisted = model.parent_warnings(wells, parents)
     assert refusals and unlisted, "the files should give both kinds of warning"
-    model.output_with(unlisted)
+    output_with(unlisted)
     for options in ["--csv"], ["--seeds"], ["--seeds", "--csv"]:
-        model.output_with(refusals + unlisted, *options)
+        output_with(refusals + unlisted, *options)
 
 
 if __name__ == "__main__":

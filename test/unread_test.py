@@ -9,10 +9,11 @@ import sys
 
 sys.dont_write_bytecode = True
 
-import marker_test
-import model_test as model
-import seed_test
-from model_test import GENOTYPES, MARKERS, Well, is_unread
+import model
+from compare import check_markers_are_independent, check_plates, check_rows, check_seeds
+from generators import generate_marked_plates, generate_seeds
+from lab import GENOTYPES, MARKERS, PARENTS, Well, is_unread
+from runner import printed_samples
 
 MISSING = ["", "", " ", "OVER", " over", "oVeR"]
 
@@ -47,20 +48,20 @@ def with_bright_blanks(wells, rng):
     ]
 
 
-def check_every_objection_was_made(wells, verdicts):
+def check_every_objection_was_made(wells, decisions):
     """Fails if the generator no longer reaches one of the checks on unread blanks and controls."""
-    skipped, _ = model.model([well for well in wells if not is_unread(well)])
-    reasons = [verdicts[at] for at, verdict in skipped.items() if verdict != verdicts[at]]
+    skipped, _ = model.call_plates([well for well in wells if not is_unread(well)])
+    reasons = [decisions[at] for at, decision in skipped.items() if decision != decisions[at]]
     for words in "glows", "AA and AB", "AB and BB", "failed", "too bright to read":
         assert any(words in reason for reason in reasons), words
-    assert any("brighter than every" in verdict for verdict in verdicts.values())
+    assert any("brighter than every" in decision for decision in decisions.values())
 
 
 def check_unread_samples_change_nothing(wells):
     """Needs no model: the other samples' rows are the same when the unread ones are deleted."""
     kept = [well for well in wells if well.role != "sample" or not is_unread(well)]
     before, after = (
-        {(row["plate"], row["well"]): row for row in marker_test.printed_samples(some)}
+        {(row["plate"], row["well"]): row for row in printed_samples(some, PARENTS)}
         for some in (wells, kept)
     )
     assert len(after) < len(before)
@@ -93,20 +94,20 @@ def check_saturated_controls_change_nothing(rng):
         wells += plate
         saturated.append(Well(name, "H1", role, "", fam, hex_, "", ""))
 
-    without, with_them = map(marker_test.printed_samples, (wells, wells + saturated))
+    without, with_them = (printed_samples(some, PARENTS) for some in (wells, wells + saturated))
     assert all(row["new"] != "bad plate" for row in without)
-    model.check_rows((list(row.values()) for row in with_them), (row.values() for row in without))
+    check_rows((list(row.values()) for row in with_them), (row.values() for row in without))
 
 
 def main():
     rng = random.Random(1)
-    wells = marker_test.generate_wells(int(sys.argv[1]) if len(sys.argv) > 1 else 300, rng)
+    wells = generate_marked_plates(int(sys.argv[1]) if len(sys.argv) > 1 else 300, rng)
     wells = with_bright_blanks(with_bright_controls(with_unread(wells, rng), rng), rng)
-    verdicts, _ = model.check_program(wells)
-    check_every_objection_was_made(wells, verdicts)
+    decisions, _ = check_plates(wells)
+    check_every_objection_was_made(wells, decisions)
     check_unread_samples_change_nothing(wells)
-    marker_test.check_markers_are_independent(wells)
-    seed_test.check_program(with_unread(seed_test.generate_wells(2000, MARKERS, rng), rng))
+    check_markers_are_independent(wells)
+    check_seeds(with_unread(generate_seeds(2000, MARKERS, rng), rng))
     check_saturated_controls_change_nothing(rng)
 
 
