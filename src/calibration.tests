@@ -1,6 +1,7 @@
 // Some tests give calibrate its signals. Those that need the correction call a whole plate.
 import ./checks { Decision }
 import ./dyes { Level, RawLevel }
+import ./fixtures { usual_plate }
 import ./methods { called, calls_on, weak_hex_wells }
 
 fn blank(well: Str, fam: RawLevel, hex: RawLevel) -> Blank {
@@ -38,6 +39,12 @@ test "a sample under a quarter of the median control is too faint" {
   calibration = calibrate(dark_blanks(), good_controls(), [])
   expect calibration.call(Signal { fam: 500, hex: 0 }) == :called(:aa)
   expect calibration.call(Signal { fam: each(0, 499.999), hex: 0 }) == :too_faint
+}
+
+// README.md lists this among the limits.
+test "no sample is too bright to call" {
+  plate = called("{usual_plate("P")}\nP,B1,sample,dust,900000,900000,,")
+  expect calls_on(plate) == [(:ab, :called(:ab))]
 }
 
 // Missing and faint wells
@@ -157,6 +164,19 @@ test "a genotype's only control is believed, even if it's nearly the same as ano
     """)
 
   expect calls_on(plate) == [(:aa, :called(:ab))]
+}
+
+// README.md lists this among the limits.
+test "three controls that are all really AB can pass" {
+  plate = called("""
+    P,A1,blank,,300,200,,
+    P,A2,AA,,2540,1960,,
+    P,A3,AB,,2300,2200,,
+    P,A4,BB,,2060,2440,,
+    P,B1,sample,hybrid,2500,2000,,
+    """)
+
+  expect calls_on(plate) == [(:ab, :called(:aa))]
 }
 
 // Failed controls

@@ -234,6 +234,24 @@ test "damaged input is read or refused, and never crashes" (position: u16, new_b
   _ = complaint(bytes.utf8_lossy())
 }
 
+// Damage that goes unnoticed, which README.md lists among the limits
+
+test "two lone ditto marks join their rows" {
+  [plate] = plates_in(header + "P1,B1,sample,\",1,2,,\nP1,B2,sample,\",3,4,,")
+    else panic("there's one plate")
+  expect plate.samples.map(sample => (sample.well, sample.reading))
+    == [("B1", Reading { fam: 3, hex: 4 })]
+}
+
+test "a file that's cut after its last comma loses a father" {
+  expect plates_in(header + "P1,B1,sample,s1,1,2,Alba,")[0].samples[0].parents.father is none
+}
+
+test "a zero-width character makes a different name" {
+  mark = each("\u{200b}", "\u{feff}", "\u{200e}")
+  expect plates_in("{header}P1,A1,blank,,1,2,,\nP1{mark},A2,blank,,1,2,,").size == 2
+}
+
 // Markers
 
 test "each marker's wells on a plate are a plate of their own" {

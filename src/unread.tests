@@ -91,6 +91,20 @@ test "an unread control that overlaps whatever it read still costs its plate" {
   expect decision_with_control("BB,,OVER,4845") is :accepted(_)
 }
 
+// README.md lists this among the limits.
+test "two unread controls aren't compared with each other" {
+  rows = "{usual_plate("P")}\nP,H1,AA,,9000,OVER,,\nP,H2,AB,,OVER,2200,,"
+  expect called(rows).decision is :accepted(_)
+}
+
+// README.md lists this among the limits.
+test "one very bright sample can make a control with an OVER overlap" {
+  rows = "{usual_plate("P")}\nP,H1,AB,,OVER,2300,,"
+  expect called(rows).decision is :accepted(_)
+  expect called("{rows}\nP,B1,sample,,30000,500,,").decision
+    == :refused(:fault(:controls_overlap(Overlap { lower: :aa, upper: :ab })))
+}
+
 test "a bright unread control costs its plate only if it outshines a call sixteen times" {
   rows =
     "{usual_plate("P")}\nP,B1,sample,,1300,1200,,\nP,B2,sample,,310,200,,\nP,B3,sample,,1100,500,,"
