@@ -21,20 +21,14 @@ Where a plate holds several markers, each marker's wells count as a plate of the
 - A call has changed if its genotype differs, or if just one method makes it. A sample that neither calls, such as an unread one, hasn't changed.
 - An unknown parent could be any genotype. An uncalled sample contradicts nothing.
 - Contradictions are also counted among the samples that both methods call, since a method could avoid them by calling less.
-- In the comparison, each sample well counts as one sample. Only `--seeds` merges wells with the same name, and never a blank or a control.
-- To have an unread blank or control skipped whatever it shows, empty both of its dyes.
-- On a plate with no blanks, the old method subtracts nothing and still makes its calls.
-- A refused plate is given one reason, the first of: a blank with an `OVER`, no blanks, no controls, a glowing read blank, a genotype with no bright control (AA, then AB, then BB), overlap, most controls failed, and then what its unread wells show. README.md says when a well that's too bright is named in place of missing controls. Only the first genotype that's missing is looked at for that.
-- Warnings are written once every plate has been called, and before the output. So a mistake in a file or a failure of Python is reported alone. A warning is one line, with any control characters in its names escaped, and changes neither the output nor the exit code.
-- The first mistake in a file stops the run, with its line, and nothing is printed. A parent that's nowhere in the file of parents, or is in it twice at one marker, is a mistake.
-- It's a mistake for just one file to have the column `marker`, even if it has no rows, and for a cell in that column to be empty.
-- An unread sample, or one on a refused plate, gets the warning about an unlisted parent as any other does.
-- A sample that names a parent at a marker that's nowhere in the file of parents is a mistake. The message names the marker, even if the parent is missing too.
-- With `--seeds`, a sample with no name is a mistake, and so is one whose mother or father differs by name from its seed's first well's. An empty parent differs from a named one.
-- Names are trimmed of white space, which includes tabs and no-break spaces but not zero-width characters. They're then compared exactly, so A1 and A01 are different wells. Columns may be in any order and case. Other columns and empty rows are ignored, as are the parents of blanks and controls.
+- On a plate with no read blanks, the old method subtracts nothing and still makes its calls.
+- Warnings are written once every plate has been called, and before the output. So a mistake in a file or a failure of Python is reported alone. A warning is one line, with any control characters in its names escaped.
+- The first mistake in a file stops the run, with its line, and nothing is printed. If a sample's parent and its marker are both missing from the file of parents, the message names the marker.
+- It's a mistake for just one file to have the column `marker` even if it has no rows.
+- With `--seeds`, a seed's parents are compared by name with its first well's, and an empty parent differs from a named one.
+- Names are trimmed of white space, which includes tabs and no-break spaces. They're then compared exactly, so A1 and A01 are different wells. Columns may be in any order and case. Other columns and empty rows are ignored, as are the parents of blanks and controls.
 - The old module works in floats, so with decimal readings a well that's exactly on an old cutoff may fall on either side of it. So may a corrected signal that's halfway between two thousandths.
 - Readings are rounded to a thousandth before either method sees them, with a tie going to the even side, and corrected signals are rounded again. The new method rounds the faint limit up to a thousandth, and shares and a region's third of a gap down to a hundredth of a percent. With an even number of controls, the median is the brighter of the middle two.
 - Plates are listed in the order in which they first appear, with a place for each of their markers, and a plate's samples in the file's order. Seeds, crosses and markers are listed as they first appear in the file of wells, and a marker is listed even if it has no samples.
 - A seed that's `retest` still lists its mismatches at the markers where it has a genotype.
 - With no seeds, each table of `--seeds` is just its title line, and `--seeds --csv` prints just its header.
-- With `--csv`, a name that a spreadsheet would run as a formula gets a ' before it.

@@ -62,7 +62,7 @@ Give it both, and it prints a report.
     P3     B1    seed-11  AB        bad plate  AA x BB  neither
     P4     B1    seed-12  BB        bad plate  ? x ?    neither
 
-The report has four parts. The first gives the boundaries that were drawn for each plate, or the reason why it was refused. The second counts every sample under its old call and its new one. The third counts the calls that contradict the parents, and the last lists the samples whose call has changed. Here HEX was weak on plate P2, so the old method took seed-06 for AA, which its parents can't give.
+The report has four parts. The first gives the boundaries that were drawn for each plate, or the reason why it was refused. The second counts every sample well under its old call and its new one. The third counts the calls that contradict the parents, and the last lists the samples whose call has changed. Here HEX was weak on plate P2, so the old method took seed-06 for AA, which its parents can't give.
 
 With `--csv`, the program prints every sample's calls and corrected signals in place of the report. The first two lines here are [warnings](#warnings-and-exit-codes).
 
