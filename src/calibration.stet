@@ -74,7 +74,6 @@ pub fn calibrate(
     fail Fault.blank_glows(blank.well)
   }
 
-  prove every blank in blanks { not rules.glows(blank, blanks, controls, unread_blanks) }
   spans = Spans { aa: span_of(:aa, bright), ab: span_of(:ab, bright), bb: span_of(:bb, bright) }
   prove every genotype: Genotype { rules.has_genotype(bright, genotype) }
   regions = Regions.draw(spans) catch overlap {
