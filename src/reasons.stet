@@ -22,7 +22,6 @@ pub fn explain(fault: Fault, plate: Plate) -> Refusal {
 
   if saturated is some(control) { return :control_too_bright(control.well) }
   brightest = plate.controls.map(control => control.reading.total()).max() else return :fault(fault)
-  brighter =
-    plate.blanks.first_where(blank => blank.reading.total() > brightest) else return :fault(fault)
-  :blank_outshines_controls(brighter.well)
+  brighter = plate.blanks.first_where(blank => blank.reading.total() > brightest)
+  if brighter is some(blank) { :blank_outshines_controls(blank.well) } else { :fault(fault) }
 }

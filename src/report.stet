@@ -16,9 +16,13 @@ pub fn summary(plates: [CalledPlate], markers: [Marker]) -> Text {
   claim before comparison.tabulate(counted) { counted == plates.flat_map(plate => plate.outcomes) }
 
   outcomes = plates.flat_map(plate => plate.outcomes)
-  [plate_list(plates), comparison_table(outcomes), scores(outcomes), changes(plates, markers)].join(
-    "\n"
-  )
+  parts = [
+    plate_list(plates),
+    comparison_table(outcomes),
+    scores(outcomes),
+    changes(plates, markers),
+  ]
+  parts.join("\n")
 }
 
 pub fn every_sample(plates: [CalledPlate], markers: [Marker]) -> Text {
